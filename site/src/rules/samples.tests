@@ -1,0 +1,28 @@
+// Short ways to build records, which the tests share.
+import time { Date }
+import ./notation
+import ./passage { Passage }
+import ./record { Id, Member, Record }
+
+pub const awa = 1
+pub const binta = 2
+pub const cheikh = 3
+
+// A day in January 2027. Larger and smaller numbers run on into the months around it.
+pub fn january(day: Int) -> Date {
+  (Date.of(2027, 1, 1) else panic("that's a date")).plus_days(day - 1) else panic("out of range")
+}
+
+pub fn hizb(typed: Str) -> Passage {
+  notation.parse(typed, :hizb) catch _ { panic("a test has a mistake in a passage") }
+}
+
+pub fn three_members() -> Record {
+  var record = Record(:hizb)
+  for name in ["Awa", "Binta", "Cheikh"] { _ = record.add_member(Member { name }) }
+  record
+}
+
+pub fn recite(edit record: Record, member: Id, typed: Str, day: Int) -> ignorable Id {
+  record.recite(member, hizb(typed), january(day), january(day))
+}
