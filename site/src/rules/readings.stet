@@ -1,0 +1,101 @@
+// Assembles the record into readings. The first time that a quarter is recited, it counts toward
+// the first reading, the second time toward the second, and so on. So a repeat is carried into the
+// next reading that lacks it. Readings are counted from 0 here, and from 1 on the page.
+import time { Date }
+import ./passage { Numbering, Passage, Quarter, passage_where }
+import ./record { Id, Record }
+
+// What one reading has for one quarter. The id is a recitation's.
+pub type Standing = recited(Id) | open
+
+pub type Readings {
+  pub readonly numbering: Numbering,
+  // For each quarter, the recitations that have it, with one for each reading in turn.
+  recited: List<List<Id>>,
+}
+  claim @recited.size == @numbering.quarters()
+
+pub fn assemble(record: Record) -> Readings {
+  claim result.numbering == record.numbering
+  claim every quarter in 0..record.numbering.quarters() {
+    result.recited[quarter].size == record.times_recited(quarter)
+  }
+
+  count = record.numbering.quarters()
+  Readings {
+    numbering: record.numbering,
+    recited: List.filled_by(count, quarter => recitations_of(record, quarter)),
+  }
+}
+
+// The recitations that have a quarter, in the order that they were recited.
+fn recitations_of(record: Record, quarter: Quarter) -> List<Id> {
+  claim result.size == record.times_recited(quarter)
+  claim every id, recitation in record.recitations {
+    result.has(id) == recitation.passage.has(quarter)
+  }
+
+  claim every id in result { record.recitations.has(id) }
+  claim every i in 0..result.size {
+    every j in 0..i { result[i] != result[j] }
+  }
+
+  var ids = List<Id>()
+  for id, recitation in record.recitations {
+    if recitation.passage.has(quarter) { ids.push(id) }
+  }
+
+  ids.sort_by(id => (record.recitations[id].day.day_number(), id))
+  ids
+}
+
+pub fn Readings.standing(self, reading: Size, quarter: Quarter) -> Standing {
+  require quarter < @numbering.quarters()
+
+  if @recited[quarter].get(reading) is some(id) { return :recited(id) }
+  :open
+}
+
+// How many readings are complete, which is also the number of the first that isn't.
+pub fn Readings.completed(self) -> Size {
+  claim every ids in @recited { result <= ids.size }
+  claim any ids in @recited { result == ids.size }
+
+  @recited.map(ids => ids.size).min() else panic("a reading has quarters")
+}
+
+// How many readings have had something recited.
+pub fn Readings.begun(self) -> Size {
+  @recited.map(ids => ids.size).max() else panic("a reading has quarters")
+}
+
+// All that a reading still lacks.
+pub fn Readings.gaps(self, reading: Size) -> Passage {
+  passage_where(quarter => quarter < @recited.size and @recited[quarter].size <= reading)
+}
+
+// The recitations that have at least a quarter in a reading.
+pub fn Readings.recitations_in(self, reading: Size) -> Set<Id> {
+  Set.of(@recited.filter_map(ids => ids.get(reading)))
+}
+
+// The reading that one quarter of a recitation counts toward.
+pub fn Readings.reading_of(self, id: Id, quarter: Quarter) -> Size? { @recited[quarter].find(id) }
+
+// The readings that a recitation counts toward. There's more than one if only some of its quarters
+// were repeats.
+pub fn Readings.counted_in(self, id: Id, passage: Passage) -> List<Size> {
+  var found = List<Size>()
+  for quarter in passage {
+    reading = @reading_of(id, quarter) else continue
+    if not found.has(reading) { found.push(reading) }
+  }
+
+  found.sorted()
+}
+
+// The day that a reading's last gap was recited, or none if it still has one.
+pub fn Readings.completed_on(self, reading: Size, record: Record) -> Date? {
+  if reading >= @completed() { return none }
+  @recited.map(ids => record.recitations[ids[reading]].day).max()
+}

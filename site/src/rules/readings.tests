@@ -1,0 +1,71 @@
+import ./samples { awa, binta, cheikh, hizb, january, recite, three_members }
+
+test "one missing quarter keeps a reading open, however often the rest is recited" {
+  var record = three_members()
+  recite(edit record, awa, "1-60q3", 1)
+  recite(edit record, binta, "1-60q3", 2)
+  expect assemble(record).completed() == 0
+  expect assemble(record).gaps(0) == hizb("60q4")
+  expect assemble(record).completed_on(0, record) is none
+
+  recite(edit record, cheikh, "60q4", 5)
+  expect assemble(record).completed() == 1
+  expect assemble(record).completed_on(0, record) == january(5)
+}
+
+test "only the repeated part of a recitation is carried into the next reading" {
+  var record = three_members()
+  half = recite(edit record, awa, "5a", 1)
+  whole = recite(edit record, binta, "5", 2)
+  readings = assemble(record)
+  expect readings.gaps(0) == hizb("1-4, 6-60")
+  expect readings.gaps(1) == hizb("1-4, 5b-60")
+  expect readings.counted_in(half, hizb("5a")) == [0]
+  expect readings.counted_in(whole, hizb("5")) == [0, 1]
+  expect readings.recitations_in(1) == Set.of([whole])
+  expect readings.begun() == 2
+}
+
+test "a recitation that's logged late takes its place by the day it was recited" {
+  var record = three_members()
+  later = recite(edit record, awa, "1-60", 9)
+  earlier = recite(edit record, binta, "1-60", 3)
+  readings = assemble(record)
+  expect readings.standing(0, 17) == :recited(earlier)
+  expect readings.standing(1, 17) == :recited(later)
+  expect readings.completed_on(0, record) == january(3)
+}
+
+test "striking a recitation lets a carried one take its place" {
+  var record = three_members()
+  mistake = recite(edit record, awa, "1-60", 1)
+  recite(edit record, binta, "7", 2)
+  record.strike(mistake)
+  expect assemble(record).completed() == 0
+  expect assemble(record).gaps(0) == hizb("1-6, 8-60")
+}
+
+// The model keeps a sheet of paper for each reading, and writes each quarter on the first sheet
+// that has room for it.
+test "readings match sheets that are filled in by hand" (entries: List<(u8, u8)>) {
+  var record = three_members(), sheets = List<Map<Int, Id>>()
+  for day, (from, size) in entries {
+    passage = passage_where(quarter => (quarter + Int(from)) % 240 <= size)
+    id = record.recite(awa, passage, january(day), january(day))
+    for quarter in passage {
+      if sheets.all(sheet => sheet.has(quarter)) { sheets.push(Map()) }
+      first = sheets.find_where(sheet => not sheet.has(quarter)) else panic("there's a new sheet")
+      sheets[first][quarter] = id
+    }
+  }
+
+  readings = assemble(record)
+  expect readings.begun() == sheets.size
+  expect readings.completed() == sheets.count(sheet => sheet.size == 240)
+  for reading, sheet in sheets {
+    for quarter in 0..240 {
+      expected = if sheet.get(quarter) is some(id) { Standing.recited(id) } else { :open }
+      expect readings.standing(reading, quarter) == expected
+    }
+  }
+}
