@@ -1,6 +1,7 @@
 // The brief's rules, each stated from end to end. Nothing calls these functions: `stet prove` shows
 // that each returns true for every record.
-import ./passage { Quarter }
+import time { Date }
+import ./passage { Passage, Quarter }
 import ./readings { assemble }
 import ./record { Id, Record }
 
@@ -45,4 +46,45 @@ pub fn recited_means_logged(record: Record, reading: Size, quarter: Quarter) -> 
 
   :recited(id) = assemble(record).standing(reading, quarter) else return true
   record.recitations.get(id) is some(recitation) and recitation.passage.has(quarter)
+}
+
+// A pledge completes no reading, and closes no gap.
+pub fn a_pledge_is_not_done(
+  record: Record,
+  member: Id,
+  passage: Passage,
+  day: Date,
+  reading: Size,
+  quarter: Quarter,
+) -> Bool {
+  claim result
+
+  var pledged = copy record
+  _ = pledged.pledge(member, passage, day, day) catch _ { return true }
+  (before, after) = (assemble(record), assemble(pledged))
+  after.completed() == before.completed()
+    and after.gaps(reading).has(quarter) == before.gaps(reading).has(quarter)
+}
+
+// If a pledge is handed on and both members finish it, in either order, it's recited twice.
+pub fn handing_on_loses_nothing(
+  record: Record,
+  id: Id,
+  to: Id,
+  day: Date,
+  is_late_one_first: Bool,
+) -> ProofOnly<Bool> {
+  require record.pledges.has(id) and not record.pledges[id].is_handed_on
+  require record.members.has(to) and to != record.pledges[id].member
+  claim succeeds and result
+
+  var after = copy record
+  new_id = after.hand_on(id, to, day, day)
+  after.finish(if is_late_one_first { id } else { new_id }, day)
+  after.finish(if is_late_one_first { new_id } else { id }, day)
+  proof_only(
+    every quarter in record.pledges[id].passage {
+      after.times_recited(quarter) == record.times_recited(quarter) + 2
+    }
+  )
 }

@@ -5,15 +5,18 @@ import time { Date }
 import ./passage { Numbering, Passage, Quarter, passage_where }
 import ./record { Id, Record }
 
-// What one reading has for one quarter. The id is a recitation's.
-pub type Standing = recited(Id) | open
+// What one reading has for one quarter. The id is that of the recitation or the pledge.
+pub type Standing = recited(Id) | pledged(Id) | open
 
 pub type Readings {
   pub readonly numbering: Numbering,
   // For each quarter, the recitations that have it, with one for each reading in turn.
   recited: List<List<Id>>,
+  // For each quarter, the pledges that the lodge is waiting for. They stand in the readings that
+  // come after those, in the order that they're due.
+  pledged: List<List<Id>>,
 }
-  claim @recited.size == @numbering.quarters()
+  claim @recited.size == @pledged.size == @numbering.quarters()
 
 pub fn assemble(record: Record) -> Readings {
   claim result.numbering == record.numbering
@@ -22,9 +25,14 @@ pub fn assemble(record: Record) -> Readings {
   }
 
   count = record.numbering.quarters()
+  awaited = record.pledges_by_due().filter(id => not record.pledges[id].is_handed_on)
   Readings {
     numbering: record.numbering,
     recited: List.filled_by(count, quarter => recitations_of(record, quarter)),
+    pledged: List.filled_by(
+      count,
+      quarter => awaited.filter(id => record.pledges[id].passage.has(quarter)),
+    ),
   }
 }
 
@@ -53,6 +61,7 @@ pub fn Readings.standing(self, reading: Size, quarter: Quarter) -> Standing {
   require quarter < @numbering.quarters()
 
   if @recited[quarter].get(reading) is some(id) { return :recited(id) }
+  if @pledged[quarter].get(reading - @recited[quarter].size) is some(id) { return :pledged(id) }
   :open
 }
 
@@ -64,12 +73,15 @@ pub fn Readings.completed(self) -> Size {
   @recited.map(ids => ids.size).min() else panic("a reading has quarters")
 }
 
-// How many readings have had something recited.
-pub fn Readings.begun(self) -> Size {
-  @recited.map(ids => ids.size).max() else panic("a reading has quarters")
+// For each quarter, the first reading in which it's neither recited nor pledged.
+pub fn Readings.first_open(self) -> List<Int> {
+  List.filled_by(@recited.size, quarter => Int(@recited[quarter].size) + @pledged[quarter].size)
 }
 
-// All that a reading still lacks.
+// How many readings have something recited or pledged.
+pub fn Readings.begun(self) -> Int { @first_open().max() else panic("a reading has quarters") }
+
+// All that a reading still lacks, whether or not it's pledged.
 pub fn Readings.gaps(self, reading: Size) -> Passage {
   passage_where(quarter => quarter < @recited.size and @recited[quarter].size <= reading)
 }

@@ -1,4 +1,4 @@
-import ./samples { awa, binta, cheikh, hizb, january, recite, three_members }
+import ./samples { awa, binta, cheikh, hizb, january, pledge, recite, three_members }
 
 test "one missing quarter keeps a reading open, however often the rest is recited" {
   var record = three_members()
@@ -68,4 +68,25 @@ test "readings match sheets that are filled in by hand" (entries: List<(u8, u8)>
       expect readings.standing(reading, quarter) == expected
     }
   }
+}
+
+test "pledges stand in the first readings that lack them, in the order that they're due" {
+  var record = three_members()
+  later = pledge(edit record, awa, "1-60", 20)
+  sooner = pledge(edit record, binta, "1", 8)
+  readings = assemble(record)
+  expect readings.completed() == 0 and readings.gaps(0).size == 240
+  expect [0, 1, 2].map(it => readings.standing(it, 0)) == [:pledged(sooner), :pledged(later), :open]
+}
+
+test "when the late member finishes after all, the one who took over moves to the next reading" {
+  var record = three_members()
+  late = pledge(edit record, awa, "1", 2)
+  taken_over = record.hand_on(late, binta, january(8), january(4))
+  expect [0, 1].map(it => assemble(record).standing(it, 0)) == [:pledged(taken_over), :open]
+
+  record.finish(late, january(5))
+  expect assemble(record).standing(1, 0) == :pledged(taken_over)
+  record.finish(taken_over, january(6))
+  expect assemble(record).gaps(0) == hizb("2-60") and assemble(record).gaps(1) == hizb("2-60")
 }

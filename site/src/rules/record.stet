@@ -1,9 +1,9 @@
-// The lodge's record: its members, and what they've recited. Nothing here belongs to a particular
-// reading. Readings are worked out from the record, in readings.stet.
+// The lodge's record: its members, and what they've pledged and recited. Nothing here belongs to a
+// particular reading. Readings are worked out from the record, in readings.stet.
 import json { Json }
 import time { Date }
 import unicode
-import ./passage { Numbering, Passage, Quarter }
+import ./passage { Numbering, Passage, Quarter, shared, without }
 
 pub type Id = Int
 
@@ -12,7 +12,15 @@ pub type Pace = Int where 1 <= it <= 240
 
 // With no `pace`, it's learned from the log. A member who's resting is proposed nothing.
 pub data Member { name: Text, pace: Pace? = none, is_resting: Bool = false }
-pub data Recitation { member: Id, passage: Passage, day: Date }
+
+// What's still to be recited of a pledge. Once it's handed on, the lodge no longer waits for it,
+// but its member may still finish it.
+pub data Pledge { member: Id, passage: Passage, due: Date, is_handed_on: Bool = false }
+
+// `kept` has the parts of pledges that this settled, which come back if it's struck.
+pub data Recitation { member: Id, passage: Passage, day: Date, kept: List<Pledge> = [] }
+
+pub fn Pledge.is_late(self, today: Date) -> Bool { not @is_handed_on and @due < today }
 
 pub type Refusal =
   | no_name
@@ -21,15 +29,27 @@ pub type Refusal =
   | member_has_entries
   | no_passage
   | day_to_come
+  | day_gone_by
   | no_such_entry
+  | same_member
+  | already_handed_on
 
 pub type Record {
   pub readonly numbering: Numbering,
   pub readonly members: Map<Id, Member> = Map(),
+  pub readonly pledges: Map<Id, Pledge> = Map(),
   pub readonly recitations: Map<Id, Recitation> = Map(),
   pub readonly next_id: Id = 1,
 }
   claim every id, _ in @members { id < @next_id }
+  claim every id, pledge in @pledges {
+    id < @next_id and @members.has(pledge.member) and fits(pledge.passage, @numbering)
+  }
+  claim every _, recitation in @recitations {
+    every pledge in recitation.kept {
+      pledge.member == recitation.member and fits(pledge.passage, @numbering)
+    }
+  }
   claim every id, recitation in @recitations {
     id < @next_id and @members.has(recitation.member) and fits(recitation.passage, @numbering)
   }
@@ -86,6 +106,7 @@ pub fn Record.change_member(edit self, id: Id, member: Member) {
 
 pub fn Record.has_entries(self, member: Id) -> Bool {
   @recitations.any((_, recitation) => recitation.member == member)
+    or @pledges.any((_, pledge) => pledge.member == member)
 }
 
 pub fn Record.remove_member(edit self, id: Id) {
@@ -95,7 +116,67 @@ pub fn Record.remove_member(edit self, id: Id) {
   _ = @members.swap_remove(id) else fail Refusal.no_such_member
 }
 
-// Logs a finished passage. One that's dated after today is refused, since that's only a pledge.
+pub fn Record.pledge(edit self, member: Id, passage: Passage, due: Date, today: Date) -> Id {
+  // A pledge alone never counts as done.
+  claim identical(@recitations, old @recitations)
+  claim succeeds == (@members.has(member) and fits(passage, @numbering) and due >= today)
+  claim if succeeds { @pledges.get(result) == Pledge { member, passage, due } }
+  claim every id, pledge in old @pledges { @pledges.get(id) == pledge }
+
+  if not @members.has(member) { fail Refusal.no_such_member }
+  if not fits(passage, @numbering) { fail Refusal.no_passage }
+  if due < today { fail Refusal.day_gone_by }
+  @pledges[@next_id] = Pledge { member, passage, due }
+  @next_id += 1
+  @next_id - 1
+}
+
+// Gives another member a pledge for the same passage. The first pledge stays, so that both can be
+// finished.
+pub fn Record.hand_on(edit self, id: Id, to: Id, due: Date, today: Date) -> Id {
+  claim identical(@recitations, old @recitations)
+  claim if fails { identical(self, old self) }
+
+  first = copy (@pledges.get(id) else fail Refusal.no_such_entry)
+  if first.is_handed_on { fail Refusal.already_handed_on }
+  if first.member == to { fail Refusal.same_member }
+  second = @pledge(to, first.passage, due, today)
+  @pledges[id].is_handed_on = true
+  second
+}
+
+// Lets a member off a pledge.
+pub fn Record.release(edit self, id: Id) {
+  claim identical(@recitations, old @recitations)
+
+  _ = @pledges.swap_remove(id) else fail Refusal.no_such_entry
+}
+
+// Logs the whole of one pledge as recited.
+pub fn Record.finish(edit self, id: Id, today: Date) {
+  claim succeeds == (old @pledges).has(id)
+  claim if fails { identical(self, old self) }
+  claim not @pledges.has(id)
+  claim every other, pledge in old @pledges { other == id or @pledges.get(other) == pledge }
+  claim if (old @pledges).get(id) is some(pledge) {
+    every quarter: Quarter {
+      @times_recited(quarter) == old @times_recited(quarter) + Int(pledge.passage.has(quarter))
+    }
+  }
+
+  pledge = @pledges.swap_remove(id) else fail Refusal.no_such_entry
+  @recitations[@next_id] = Recitation {
+    member: pledge.member,
+    passage: pledge.passage,
+    day: today,
+    kept: [pledge],
+  }
+
+  @next_id += 1
+}
+
+// Logs a finished passage, and takes it off whatever that member had pledged. One that's dated
+// after today is refused, since that's only a pledge.
 pub fn Record.recite(edit self, member: Id, passage: Passage, day: Date, today: Date) -> Id {
   claim succeeds == (@members.has(member) and fits(passage, @numbering) and day <= today)
   claim if fails { identical(self, old self) }
@@ -105,15 +186,44 @@ pub fn Record.recite(edit self, member: Id, passage: Passage, day: Date, today: 
     }
   }
 
+  claim every id, pledge in old @pledges { pledge.member == member or @pledges.get(id) == pledge }
+
   if not @members.has(member) { fail Refusal.no_such_member }
   if not fits(passage, @numbering) { fail Refusal.no_passage }
   if day > today { fail Refusal.day_to_come }
-  @recitations[@next_id] = Recitation { member, passage, day }
+  kept = @settle(member, passage)
+  @recitations[@next_id] = Recitation { member, passage, day, kept }
   @next_id += 1
   @next_id - 1
 }
 
-// Takes out a recitation that was logged by mistake.
+// Takes a passage off a member's pledges, and returns the parts that came off. A quarter that they
+// pledged twice comes off just one, which is the one that the lodge needs soonest.
+fn Record.settle(edit self, member: Id, passage: Passage) -> List<Pledge> {
+  claim identical(self, Record { ..old self, pledges: @pledges })
+  claim every id, pledge in old @pledges { pledge.member == member or @pledges.get(id) == pledge }
+  claim every pledge in result { pledge.member == member and fits(pledge.passage, @numbering) }
+
+  var unmatched = copy passage, kept = List<Pledge>()
+  for id in @pledges_by_due() {
+    pledge = copy (@pledges.get(id) else continue)
+    if pledge.member != member { continue }
+    (done, rest) = (shared(pledge.passage, unmatched), without(pledge.passage, unmatched))
+    if done.is_empty() { continue }
+    unmatched = without(unmatched, done)
+    kept.push(Pledge { ..pledge, passage: done })
+    if rest.is_empty() { _ = @pledges.swap_remove(id) } else { @pledges[id].passage = rest }
+  }
+
+  kept
+}
+
+// The pledges' ids, from the one that's due first. Those that were handed on come last.
+pub fn Record.pledges_by_due(self) -> List<Id> {
+  @pledges.keys().sorted_by(id => (@pledges[id].is_handed_on, @pledges[id].due.day_number(), id))
+}
+
+// Takes out a recitation that was logged by mistake, and reopens the pledges that it had settled.
 pub fn Record.strike(edit self, id: Id) {
   claim succeeds == (old @recitations).has(id)
   claim not @recitations.has(id)
@@ -121,5 +231,9 @@ pub fn Record.strike(edit self, id: Id) {
     other == id or @recitations.get(other) == recitation
   }
 
-  _ = @recitations.swap_remove(id) else fail Refusal.no_such_entry
+  struck = @recitations.swap_remove(id) else fail Refusal.no_such_entry
+  for pledge in struck.kept {
+    @pledges[@next_id] = pledge
+    @next_id += 1
+  }
 }

@@ -1,4 +1,4 @@
-import ./samples { awa, binta, hizb, january, recite, three_members }
+import ./samples { awa, binta, cheikh, hizb, january, pledge, recite, three_members }
 
 test "two members can't share a name, however it's typed" {
   var record = three_members()
@@ -33,4 +33,43 @@ test "a saved record reads back, unless it breaks a rule" {
   expect json.try_decode<Record>(saved) == record
   expect json.try_decode<Record>(saved.replace("[4,5]", "[4,4]")) is none
   expect json.try_decode<Record>(saved.replace(`"member":2`, `"member":9`)) is none
+}
+
+test "reciting part of a pledge leaves the rest, and nobody else's pledge changes" {
+  var record = three_members()
+  hers = pledge(edit record, awa, "5-6", 8)
+  other = pledge(edit record, binta, "5", 8)
+  recite(edit record, awa, "4-6a", 3)
+  expect record.pledges[hers].passage == hizb("6b")
+  expect record.pledges[other].passage == hizb("5")
+}
+
+test "a passage that's pledged twice has to be recited twice" {
+  var record = three_members()
+  later = pledge(edit record, awa, "5", 20)
+  pledge(edit record, awa, "5", 8)
+  recite(edit record, awa, "5", 3)
+  expect record.pledges.keys() == [later]
+  recite(edit record, awa, "5", 4)
+  expect record.pledges.is_empty()
+}
+
+test "striking a recitation reopens what it had settled" {
+  var record = three_members()
+  pledge(edit record, awa, "5", 8)
+  record.strike(recite(edit record, awa, "4-5", 3))
+  expect record.pledges.values() == [Pledge { member: awa, passage: hizb("5"), due: january(8) }]
+}
+
+test "a pledge is late from the day after it's due, until it's handed on" {
+  var record = three_members()
+  id = pledge(edit record, awa, "5", 8)
+  expect not record.pledges[id].is_late(january(8))
+  expect record.pledges[id].is_late(january(9))
+  expect record.hand_on(id, awa, january(12), january(9)) fails Refusal.same_member
+  expect record.hand_on(id, binta, january(8), january(9)) fails Refusal.day_gone_by
+  _ = record.hand_on(id, binta, january(12), january(9))
+  expect not record.pledges[id].is_late(january(9))
+  expect record.hand_on(id, cheikh, january(12), january(9)) fails Refusal.already_handed_on
+  expect record.remove_member(binta) fails Refusal.member_has_entries
 }

@@ -26,3 +26,7 @@ pub fn three_members() -> Record {
 pub fn recite(edit record: Record, member: Id, typed: Str, day: Int) -> ignorable Id {
   record.recite(member, hizb(typed), january(day), january(day))
 }
+
+pub fn pledge(edit record: Record, member: Id, typed: Str, due: Int) -> ignorable Id {
+  record.pledge(member, hizb(typed), january(due), january(due))
+}
