@@ -40,9 +40,9 @@ pub fn portions(first: Int, last: Int) -> Passage {
 
 pub fn portion(number: Int) -> Passage { portions(number, number) }
 
-pub fn shared(a: Passage, b: Passage) -> Passage { a.filter(quarter => b.has(quarter)) }
+pub fn shared(a: Passage, b: [Quarter]) -> Passage { a.filter(quarter => b.has(quarter)) }
 
-pub fn without(a: Passage, b: Passage) -> Passage { a.filter(quarter => not b.has(quarter)) }
+pub fn without(a: Passage, b: [Quarter]) -> Passage { a.filter(quarter => not b.has(quarter)) }
 
 pub fn joined(a: Passage, b: Passage) -> Passage {
   passage_where(quarter => a.has(quarter) or b.has(quarter))

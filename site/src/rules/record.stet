@@ -1,6 +1,7 @@
 // The lodge's record: its members, and what they've pledged and recited. Nothing here belongs to a
 // particular reading. Readings are worked out from the record, in readings.stet.
 import json { Json }
+import text_search
 import time { Date }
 import unicode
 import ./passage { Numbering, Passage, Quarter, shared, without }
@@ -69,6 +70,11 @@ pub spec fn Record.times_recited(self, quarter: Quarter) -> Int {
 
 pub fn Record.name_of(self, member: Id) -> Text {
   (@members.get(member) else panic("a member who has entries is never removed")).name
+}
+
+// Members are only ever listed by name, so that no list ranks them.
+pub fn Record.members_by_name(self) -> List<Id> {
+  @members.keys().sorted_by(id => text_search.fold(@members[id].name))
 }
 
 pub fn Record.member_named(self, name: Str) -> Id? {

@@ -1,0 +1,70 @@
+// How much a member usually recites, and so how much more they have room for. It's all in quarters.
+import time { Date }
+import ./passage { Numbering }
+import ./record { Id, Record }
+
+pub const weeks_remembered = 8
+
+// A newcomer starts with a hizb a week, which is half a juz.
+table newcomer_pace(numbering: Numbering) -> Int {
+  :hizb => 4
+  :juz  => 2
+}
+
+// A member's quarters a week: what they've asked for, or else what the log shows.
+pub fn usual_pace(record: Record, member: Id) -> Int {
+  if record.members[member].pace is some(asked) { return asked }
+  logged_pace(record, member) else newcomer_pace(record.numbering)
+}
+
+// The weekly average over the weeks that end with a member's latest recitation. Ending there, and
+// not today, means that someone who's been away comes back to the pace that they left with.
+pub fn logged_pace(record: Record, member: Id) -> Int? {
+  var theirs = List<(Int, Int)>()
+  for _, recitation in record.recitations {
+    if recitation.member == member {
+      theirs.push((recitation.day.day_number(), recitation.passage.size))
+    }
+  }
+
+  days = theirs.map(((day, _)) => day)
+  (first, last) = (try days.min(), try days.max())
+  weeks = min(nearest_week(last - first) + 1, weeks_remembered)
+  total = theirs.filter(((day, _)) => nearest_week(last - day) < weeks).sum(((_, size)) => size)
+  max(1, (total + weeks / 2) / weeks)
+}
+
+// Someone who recites weekly is seldom on the same weekday, so a gap of six days is a week too.
+fn nearest_week(days: Int) -> Int { (days + 3) / 7 }
+
+// What the lodge is still waiting for from a member.
+pub fn carried(record: Record, member: Id) -> Int {
+  record.pledges.values()
+    .filter(it => it.member == member and not it.is_handed_on)
+    .sum(it => it.passage.size)
+}
+
+// How much more a member could recite from today to `due`, with both days counted.
+pub fn room(record: Record, member: Id, today: Date, due: Date) -> Size {
+  spec spare =
+    usual_pace(record, member) * (time.days_between(today, due) + 1) / 7 - carried(record, member)
+
+  // Nobody is asked for more than their pace allows, and nobody who has room is passed over.
+  claim result <= max(spare, 0)
+  claim (result == 0) == (spare <= 0 or record.members[member].is_resting)
+
+  // Rounding takes off less than a portion.
+  claim result == 0 or result > min(spare, record.numbering.quarters()) - 4
+
+  if record.members[member].is_resting { return 0 }
+  days = time.days_between(today, due) + 1
+  left = usual_pace(record, member) * days / 7 - carried(record, member)
+  tidy(left.clamp(0, record.numbering.quarters()))
+}
+
+// Rounds down to whole portions or halves, except for the smallest shares.
+fn tidy(quarters: Size) -> Size {
+  if quarters >= 8 { return quarters - quarters % 4 }
+  if quarters >= 2 { return quarters - quarters % 2 }
+  quarters
+}

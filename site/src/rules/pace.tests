@@ -1,0 +1,45 @@
+import ./record { Member }
+import ./samples { awa, binta, january, pledge, recite, three_members }
+
+test "a newcomer starts gently, and a pace that's asked for outweighs the log" {
+  var record = three_members()
+  expect usual_pace(record, awa) == 4
+  recite(edit record, awa, "1-5", 1)
+  expect usual_pace(record, awa) == 20
+  record.change_member(awa, Member { name: "Awa", pace: 2 })
+  expect usual_pace(record, awa) == 2
+}
+
+test "a weekly habit is learned though its weekday wanders" {
+  var record = three_members()
+  for day in [1, 9, 14, 21] { recite(edit record, awa, "1-2", day) }
+  recite(edit record, binta, "1-60", 21)
+  expect logged_pace(record, awa) == 8
+}
+
+test "a quiet week lowers the pace, and what's older than eight weeks is forgotten" {
+  var record = three_members()
+  recite(edit record, awa, "1-60", -100)
+  for day in [1, 15, 29, 43] { recite(edit record, awa, "1-2", day) }
+  expect logged_pace(record, awa) == 4
+}
+
+test "room follows the days that are left, less what's already pledged" {
+  var record = three_members()
+  record.change_member(awa, Member { name: "Awa", pace: 8 })
+  expect [1, 3, 7, 14].map(due => room(record, awa, january(1), january(due))) == [1, 2, 8, 16]
+  expect room(record, awa, january(1), january(-5)) == 0
+  expect room(record, awa, january(1), january(900_000)) == 240
+
+  id = pledge(edit record, awa, "1-2a", 7)
+  expect room(record, awa, january(1), january(7)) == 2
+  _ = record.hand_on(id, binta, january(7), january(1))
+  expect room(record, awa, january(1), january(7)) == 8
+  expect room(record, binta, january(1), january(7)) == 0
+}
+
+test "a member who's resting has no room" {
+  var record = three_members()
+  record.change_member(awa, Member { name: "Awa", is_resting: true })
+  expect room(record, awa, january(1), january(7)) == 0
+}
