@@ -1,0 +1,79 @@
+// Chooses the passages that are most needed, and shares them out before a gathering.
+import time { Date }
+import ./passage { Passage, Quarter, passage_where }
+import ./readings { Readings }
+import ./record { Id, Record }
+
+pub data Share { member: Id, quarters: Size }
+pub data Proposal { key member: Id, passage: Passage }
+
+// Chooses `amount` quarters, given the first reading in which each quarter is open.
+pub fn most_needed(first_open: [Int], amount: Size) -> Passage {
+  require first_open.size <= 240
+  claim result.size == min(amount, first_open.size)
+
+  // Nothing is offered for a later reading while an earlier one has a gap that nobody has taken.
+  claim every chosen in result {
+    every other in 0..first_open.size {
+      result.has(other) or first_open[chosen] <= first_open[other]
+    }
+  }
+
+  var quarters = List.filled_by(first_open.size, quarter => Quarter(quarter))
+  quarters.sort_by(quarter => (first_open[quarter], misfit(first_open, quarter, amount)))
+  quarters.truncate(amount)
+  quarters.sort()
+  quarters
+}
+
+// How badly the gap that a quarter is in suits a share. The largest gap that fits comes first, so
+// that whole portions stay whole, and the halves and quarters go to those who take little.
+fn misfit(first_open: [Int], quarter: Int, amount: Size) -> Int {
+  start = quarter - quarter % 4
+  gap = first_open[start..min(start + 4, first_open.size)].count(it => it == first_open[quarter])
+  if gap <= amount { -gap } else { gap }
+}
+
+// Gives each share in turn the most needed passage that's left.
+pub fn share_out(readings: Readings, shares: [Share]) -> List<Proposal> {
+  claim result.size == shares.size
+  claim every i, share in shares {
+    result[i].member == share.member
+      and result[i].passage.size == min(share.quarters, readings.numbering.quarters())
+  }
+
+  var first_open = readings.first_open(), proposals = List<Proposal>()
+  for share in shares {
+    passage = most_needed(first_open, share.quarters)
+    for quarter in passage { first_open[quarter] += 1 }
+    proposals.push(Proposal { member: share.member, passage })
+  }
+
+  proposals
+}
+
+// The order in which members are given their portions. It goes by name, and starts one further on
+// each week, so that the opening of the Quran doesn't always fall to the same person.
+pub fn turns(record: Record, gathering: Date) -> List<Id> {
+  members = record.members_by_name()
+  if members.is_empty() { return [] }
+  first = Int(gathering.day_number()).floor_div(7).floor_mod(members.size)
+  members[first..] + members[..first]
+}
+
+// How many readings would be complete at a gathering, if these proposals and every pledge that's
+// due by then were recited.
+pub fn forecast(record: Record, proposals: [Proposal], gathering: Date) -> Int {
+  var counts = List.filled(record.numbering.quarters(), 0)
+  for _, recitation in record.recitations { tally(edit counts, recitation.passage) }
+  for proposal in proposals { tally(edit counts, proposal.passage) }
+  for _, pledge in record.pledges {
+    if not pledge.is_handed_on and pledge.due <= gathering { tally(edit counts, pledge.passage) }
+  }
+
+  counts.min() else panic("a reading has quarters")
+}
+
+fn tally(edit counts: List<Int>, passage: Passage) {
+  for quarter in passage { counts[quarter] += 1 }
+}
