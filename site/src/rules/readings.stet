@@ -86,11 +86,6 @@ pub fn Readings.gaps(self, reading: Size) -> Passage {
   passage_where(quarter => quarter < @recited.size and @recited[quarter].size <= reading)
 }
 
-// The recitations that have at least a quarter in a reading.
-pub fn Readings.recitations_in(self, reading: Size) -> Set<Id> {
-  Set.of(@recited.filter_map(ids => ids.get(reading)))
-}
-
 // The reading that one quarter of a recitation counts toward.
 pub fn Readings.reading_of(self, id: Id, quarter: Quarter) -> Size? { @recited[quarter].find(id) }
 

@@ -22,7 +22,7 @@ test "only the repeated part of a recitation is carried into the next reading" {
   expect readings.gaps(1) == hizb("1-4, 5b-60")
   expect readings.counted_in(half, hizb("5a")) == [0]
   expect readings.counted_in(whole, hizb("5")) == [0, 1]
-  expect readings.recitations_in(1) == Set.of([whole])
+  expect readings.standing(1, 16) == :recited(whole)
   expect readings.begun() == 2
 }
 
