@@ -2,18 +2,67 @@
 import locale
 import storage
 import time { Date }
+import extra/undo
+import widgets/toasts
 import ./rules/example { example }
+import ./rules/lodge { Lodge }
+import ./rules/record { Refusal }
 import ./rules/readings { assemble }
 
 pub var today = local_today()
 
 // The `:unsent` area is the one that survives a browser's being killed.
-live store = storage.slot("lodge", example(@today), area: :unsent)
+live store =
+  storage.slot("lodge", example(@today), area: :unsent, on.outside_change: forget_history())
+
+var history = undo.History<Lodge>.new(max_steps: 30)
 
 pub live lodge = @store.value
 pub live record = @lodge.record
 pub live numbering = @record.numbering
 pub live readings = assemble(@record)
+pub live next_gathering = @lodge.next_gathering(@today)
+pub live can_undo = @history.can_undo()
+
+// Saves a change as one step, and says what was done. If it's refused, nothing changes.
+pub fn change(done: Str, make_change: pure fn(edit Lodge) fails Refusal) {
+  before = @store.change(saved => {
+    unchanged = copy saved
+    make_change(edit saved)
+    unchanged
+  })
+
+  @history.record(before)
+  offer_undo(done)
+}
+
+// Tells of a refusal that has no form to be shown in.
+pub fn report(refusal: Refusal) { toasts.show(refusal.message, kind: :error) }
+
+// Only the latest change has a toast, so its button can't undo a different one.
+action offer_undo(done: Text) {
+  restart if running
+
+  if await toasts.show_with_button(done, "Undo", kind: :success, duration: 6s) { step_back() }
+}
+
+pub fn undo_last_change() {
+  offer_undo.stop()
+  step_back()
+}
+
+fn step_back() {
+  var earlier = copy @lodge
+  if not @history.undo(edit earlier) { return }
+  @store.set(earlier)
+  toasts.show("The last change was undone.", duration: 3s)
+}
+
+// Undoing after another tab has saved would erase that tab's work.
+fn forget_history() {
+  offer_undo.stop()
+  @history.clear()
+}
 
 fn local_today() -> Date { locale.local_date(Clock.now()) else time.date(Clock.now()) }
 

@@ -78,6 +78,14 @@ pub fn Readings.first_open(self) -> List<Int> {
   List.filled_by(@recited.size, quarter => Int(@recited[quarter].size) + @pledged[quarter].size)
 }
 
+// Splits a passage by the reading whose gap each quarter would fill, if it were recited or pledged
+// now.
+pub fn Readings.placing(self, passage: Passage, is_pledge: Bool) -> List<(Int, Passage)> {
+  next = if is_pledge { @first_open() } else { @recited.map(ids => Int(ids.size)) }
+  readings = Set.of(passage.map(quarter => next[quarter])).keys().sorted()
+  readings.map(reading => (reading, passage.filter(quarter => next[quarter] == reading)))
+}
+
 // How many readings have something recited or pledged.
 pub fn Readings.begun(self) -> Int { @first_open().max() else panic("a reading has quarters") }
 

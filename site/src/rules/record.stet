@@ -23,17 +23,18 @@ pub data Recitation { member: Id, passage: Passage, day: Date, kept: List<Pledge
 
 pub fn Pledge.is_late(self, today: Date) -> Bool { not @is_handed_on and @due < today }
 
-pub type Refusal =
-  | no_name
-  | name_taken
-  | no_such_member
-  | member_has_entries
-  | no_passage
-  | day_to_come
-  | day_gone_by
-  | no_such_entry
-  | same_member
-  | already_handed_on
+pub table Refusal    | message: Str {
+  no_name            | "Enter a name."
+  name_taken         | "Another member has that name. Add something to tell them apart."
+  no_such_member     | "Choose a member from the list."
+  member_has_entries | "A member who has recited or pledged can’t be removed."
+  no_passage         | "Enter the numbers of the portions."
+  day_to_come        | "That day hasn’t come yet. Log it as a pledge instead."
+  day_gone_by        | "That day has gone by. Choose today or a later one."
+  no_such_entry      | "That entry is no longer in the record."
+  same_member        | "Choose someone other than the member who has it now."
+  already_handed_on  | "That pledge has already been handed on."
+}
 
 pub type Record {
   pub readonly numbering: Numbering,
@@ -179,6 +180,14 @@ pub fn Record.finish(edit self, id: Id, today: Date) {
   }
 
   @next_id += 1
+}
+
+// Whether a member already has some of a passage logged for a day, as if it were being entered
+// twice.
+pub fn Record.has_logged(self, member: Id, passage: Passage, day: Date) -> Bool {
+  @recitations.any(
+    (_, it) => it.member == member and it.day == day and not shared(it.passage, passage).is_empty()
+  )
 }
 
 // Logs a finished passage, and takes it off whatever that member had pledged. One that's dated

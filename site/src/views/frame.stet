@@ -1,6 +1,9 @@
 // What surrounds every screen.
 import icons { Icon }
 import router
+import widgets/dialog
+import widgets/toasts
+import widgets/tooltips
 import ../state
 
 pub view Frame(children: view()) {
@@ -10,8 +13,22 @@ pub view Frame(children: view()) {
       <nav aria-label="Screens">
         <a href="/" aria-current={current("")}><Icon name={icons.book_open}/>"Readings"</a>
       </nav>
+      <div class="row">
+        <button
+          class="ghost icon"
+          aria-label="Undo the last change"
+          data-tip="Undo the last change"
+          disabled={not state.can_undo}
+          on.click={state.undo_last_change()}
+        >
+          <Icon name={icons.undo_2}/>
+        </button>
+      </div>
     </header>
     <main class="flow">children()</main>
+    <dialog.ConfirmDialog/>
+    <toasts.ToastList/>
+    <tooltips.Tooltips/>
   </div>
 }
 

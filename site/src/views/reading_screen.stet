@@ -2,16 +2,19 @@
 // names another.
 import ../rules/sheet { lay_out }
 import ../state
+import ./entry_form { EntryForm }
 import ./frame { Frame }
 import ./summary { Summary }
 
 view ReadingScreen(reading: Int? = none) at "/" in Frame {
+  var typed = ""
   live shown = shown_reading(reading)
   live sheet = lay_out(state.record, state.readings, @shown, state.today)
 
   <title>"Reading {@shown + 1} · {state.lodge.name}"</title>
   <div class="desk">
     <Summary sheet={@sheet}/>
+    <EntryForm typed={edit @typed}/>
   </div>
 }
 

@@ -1,0 +1,193 @@
+// The form in which the secretary logs what a member has recited or pledged.
+import locale
+import time { Date }
+import widgets/dialog
+import ../rules/notation { describe, shorthand }
+import ../rules/pace
+import ../rules/passage { Passage }
+import ../rules/proposals
+import ../rules/record { Id, Refusal }
+import ../state
+import ./member_field { MemberField }
+
+pub view EntryForm(edit typed: Text, children: view()) {
+  var is_pledge = false
+  var name = ""
+  var recited_on: Date? = state.today
+  var due: Date? = state.next_gathering
+  var problem: Text? = none
+  live member = state.record.member_named(@name)
+  live passage = chosen(@typed)
+
+  task follow_the_date {
+    restart on state.today
+
+    (@recited_on, @due) = (state.today, state.next_gathering)
+  }
+
+  task withdraw_the_problem {
+    restart on @is_pledge, @name, @typed, @recited_on, @due
+
+    @problem = none
+  }
+
+  action submit() {
+    skip if running
+
+    who = copy (@member else return refuse(Refusal.no_such_member.message))
+    what = notation.parse(@typed, state.numbering) catch mistake {
+      return refuse(mistake.explain(state.numbering))
+    }
+
+    when = copy ((if @is_pledge { @due } else { @recited_on }) else return refuse("Enter a date."))
+    if not @is_pledge and state.record.has_logged(who, what, when) {
+      if not await confirm_repeat(who, when) { return }
+    }
+
+    save(who, what, when, @is_pledge) catch refusal { return refuse(refusal.message) }
+    (@name, @typed) = ("", "")
+  }
+
+  fn refuse(reason: Str) { @problem = reason }
+
+  <form class="entry card" aria-labelledby="entry-title" on.submit={submit()}>
+    <h2 id="entry-title">"Log a portion"</h2>
+    <div class="segmented" role="group" aria-label="Kind of entry">
+      <button type="button" aria-pressed={not @is_pledge} on.click={@is_pledge = false}>
+        "Recited"
+      </button>
+      <button type="button" aria-pressed={@is_pledge} on.click={@is_pledge = true}>
+        "Pledged"
+      </button>
+    </div>
+    <MemberField name={edit @name}/>
+    if @member is some(id) {
+      if @is_pledge {
+        <Offer
+          member={id}
+          due={@due else state.next_gathering}
+          on.take={@typed = shorthand(value)}
+        />
+      } else {
+        <OwnPledges member={id} on.take={@typed = shorthand(value)}/>
+      }
+    }
+    <div class="field">
+      <label>
+        "{state.numbering.title} numbers"
+        <input
+          id="portions"
+          autocomplete="off"
+          autocapitalize="off"
+          spellcheck="false"
+          aria-describedby="portions-hint"
+          value={edit @typed}
+        />
+      </label>
+      <small id="portions-hint" class="muted">
+        "Such as "
+        <b>"7, 12-14"</b>
+        ". Halves are "
+        <b>"12a"</b>
+        " and "
+        <b>"12b"</b>
+        ", and quarters "
+        <b>"12q1"</b>
+        " to "
+        <b>"12q4"</b> "."
+      </small>
+    </div>
+    children()
+    if @is_pledge {
+      <label>"Due by" <input type="date" value={edit @due}/></label>
+    } else {
+      <label>"Recited on" <input type="date" value={edit @recited_on}/></label>
+    }
+    <Placing passage={@passage} is_pledge={@is_pledge}/>
+    if @problem is some(message) { <p class="alert danger" role="alert">{message}</p> }
+    <button class="primary">
+      if @is_pledge { "Log the pledge" } else { "Log the recitation" }
+    </button>
+  </form>
+}
+
+// The passage that's been typed so far. A mistake is only pointed out when the form is sent.
+pub fn chosen(typed: Str) -> Passage {
+  notation.parse(typed, state.numbering) catch _ { return [] }
+}
+
+fn confirm_repeat(member: Id, day: Date) -> Bool {
+  await dialog.confirm(
+    "Was this recited twice?",
+    detail: "{state.record.name_of(member)} already has some of it logged for {locale.date(day)}. Logging it again counts it toward another reading.",
+    accept: "Log it again",
+  )
+}
+
+fn save(member: Id, passage: Passage, day: Date, is_pledge: Bool) {
+  today = copy state.today
+  name = state.record.members.get(member)?.name else fail Refusal.no_such_member
+  words = describe(passage, state.numbering)
+  if is_pledge {
+    state.change("{name} pledged {words}.", it => _ = it.record.pledge(member, passage, day, today))
+  } else {
+    state.change("{name} recited {words}.", it => _ = it.record.recite(member, passage, day, today))
+  }
+}
+
+// The most needed passage that a member has room for.
+view Offer(member: Id, due: Date, on.take: Passage) {
+  room = pace.room(state.record, member, state.today, due)
+  offer = proposals.most_needed(state.readings.first_open(), room)
+
+  if offer.is_empty() {
+    <p class="suggestions muted">
+      if state.record.members[member].is_resting {
+        "They’re resting, so nothing is proposed."
+      } else {
+        "Their usual pace leaves no room for more by that day."
+      }
+    </p>
+  } else {
+    <p class="suggestions">
+      "Most needed, at their pace:"
+      <button type="button" class="small" on.click={on.take(offer)}>
+        {describe(offer, state.numbering)}
+      </button>
+    </p>
+  }
+}
+
+view OwnPledges(member: Id, on.take: Passage) {
+  pledges = state.record.pledges
+  theirs = state.record.pledges_by_due().filter(id => pledges[id].member == member)
+
+  if theirs.is_empty() { return }
+  <p class="suggestions">
+    "They pledged:"
+    for id in theirs {
+      <button type="button" class="small" on.click={on.take(pledges[id].passage)}>
+        {describe(pledges[id].passage, state.numbering)}
+      </button>
+    }
+  </p>
+}
+
+// Says which reading each part of the passage would go to.
+view Placing(passage: Passage, is_pledge: Bool) {
+  if passage.is_empty() { return }
+  <ul class="placing" aria-label="Where it goes">
+    for (reading, part) in state.readings.placing(passage, is_pledge) key reading {
+      <li>
+        <b>{describe(part, state.numbering)}</b>
+        if is_pledge {
+          " will be awaited for reading {reading + 1}."
+        } else if reading == state.readings.completed() {
+          " counts toward reading {reading + 1}."
+        } else {
+          " is carried into reading {reading + 1}."
+        }
+      </li>
+    }
+  </ul>
+}

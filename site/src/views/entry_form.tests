@@ -1,0 +1,140 @@
+import test_tabs { css, open_tab, role, wait }
+import ../rules/samples { awa, binta, pledge, recite, three_members }
+import ./steps { fill_in, gaps, log_recitation, open_with, problem, progress, today }
+
+with test_tabs
+
+test "a recitation closes its gap, clears the form and is there after a reload" {
+  tab = open_with(three_members())
+  log_recitation(tab, "awa", "1-2, 5b")
+  expect tab.is_visible("Awa recited Hizb 1–2, 5 (2nd half).")
+  expect tab.value("Member") == "" and tab.value("Hizb numbers") == ""
+  tab.reload()
+  expect progress(tab) == "2½ of 60 hizb recited"
+  expect gaps(tab) == ["Open: Hizb 3–4, 5 (1st half), 6–60"]
+}
+
+test "pledging all of a reading completes none of it" {
+  tab = open_with(three_members())
+  tab.click("Pledged")
+  fill_in(tab, "Awa", "1-60")
+  tab.click("Log the pledge")
+  expect progress(tab) == "0 of 60 hizb recited"
+  expect gaps(tab) == ["Pledged: Hizb 1–60"]
+  expect tab.is_visible("0 readings complete")
+}
+
+test "the form says which part is a repeat, and the next reading then has it" {
+  var record = three_members()
+  recite(edit record, binta, "5a", today)
+  tab = open_with(record)
+  fill_in(tab, "Awa", "5-6")
+  expect tab.texts(css(".placing li")) == [
+    "Hizb 5 (2nd half), 6 counts toward reading 1.",
+    "Hizb 5 (1st half) is carried into reading 2.",
+  ]
+
+  tab.click("Log the recitation")
+  expect progress(tab) == "2 of 60 hizb recited"
+  tab.click("Reading 2")
+  expect progress(tab) == "½ of 60 hizb carried forward"
+}
+
+test "a member is offered the first gaps that nobody has pledged, at their pace" {
+  var record = three_members()
+  recite(edit record, awa, "1-2", today - 1)
+  pledge(edit record, binta, "3", today + 2)
+  tab = open_with(record)
+  tab.click("Pledged")
+  fill_in(tab, "Awa", "")
+  tab.click("Hizb 4–5")
+  expect tab.texts(css(".placing li")) == ["Hizb 4–5 will be awaited for reading 1."]
+  tab.click("Log the pledge")
+  expect gaps(tab) == ["Open: Hizb 6–60", "Pledged: Hizb 3–5"]
+
+  fill_in(tab, "Binta", "")
+  expect tab.is_visible("Their usual pace leaves no room for more by that day.")
+}
+
+test "a member's pledge is one click away, and reciting part of it leaves the rest" {
+  var record = three_members()
+  pledge(edit record, binta, "3-4", today)
+  tab = open_with(record)
+  fill_in(tab, "Binta", "")
+  tab.click("Hizb 3–4")
+  expect tab.value("Hizb numbers") == "3-4"
+  log_recitation(tab, "Binta", "3")
+  expect gaps(tab) == ["Open: Hizb 1–2, 5–60", "Pledged: Hizb 4"]
+}
+
+test "each mistake is explained, and nothing is logged" {
+  tab = open_with(three_members())
+  log_recitation(tab, "Nobody", "1")
+  expect problem(tab) == "Choose a member from the list."
+  log_recitation(tab, "Awa", "")
+  expect problem(tab) == "Enter the numbers of the portions."
+  log_recitation(tab, "Awa", "1, 61")
+  expect problem(tab) == "There’s no hizb 61. They go from 1 to 60."
+  tab.type("Recited on", "2027-03-02")
+  expect problem(tab) == ""
+  log_recitation(tab, "Awa", "1")
+  expect problem(tab) == "That day hasn’t come yet. Log it as a pledge instead."
+  tab.type("Recited on", "")
+  tab.click("Log the recitation")
+  expect problem(tab) == "Enter a date."
+  expect gaps(tab) == ["Open: Hizb 1–60"] and tab.value("Hizb numbers") == "1"
+}
+
+test "the same report entered twice is only counted if the secretary says so" {
+  tab = open_with(three_members())
+  log_recitation(tab, "Awa", "1")
+  log_recitation(tab, "Awa", "1")
+  tab.click("Cancel")
+  expect not tab.is_visible(role(:link, "Reading 2"))
+  tab.click("Log the recitation")
+  tab.click("Log it again")
+  expect tab.is_visible(role(:link, "Reading 2"))
+}
+
+test "a name is completed from the list, or added to it" {
+  tab = open_with(three_members())
+  tab.type("Member", "bin")
+  tab.press("enter")
+  expect tab.value("Member") == "Binta"
+  tab.type("Member", "Daouda ")
+  tab.click("Add “Daouda” as a new member")
+  tab.type("Hizb numbers", "9")
+  tab.click("Log the recitation")
+  expect tab.is_visible("Daouda recited Hizb 9.")
+}
+
+test "changes are undone one at a time, from the toast or the top bar" {
+  tab = open_with(three_members())
+  log_recitation(tab, "Awa", "1")
+  log_recitation(tab, "Binta", "2-3")
+  tab.click("Undo")
+  expect progress(tab) == "1 of 60 hizb recited"
+  tab.click("Undo the last change")
+  expect progress(tab) == "0 of 60 hizb recited"
+  expect tab.is_disabled("Undo the last change")
+}
+
+test "two tabs keep each other's entries, and neither can undo the other's" {
+  first = open_with(three_members())
+  second = open_tab("/")
+  fill_in(second, "Binta", "2")
+  log_recitation(first, "Awa", "1")
+  second.click("Log the recitation")
+  expect gaps(first) == ["Open: Hizb 3–60"] and gaps(second) == gaps(first)
+  expect first.is_disabled("Undo the last change") and not first.is_visible("Undo")
+}
+
+test "a tab that's left open overnight moves on to the new day" {
+  var record = three_members()
+  pledge(edit record, awa, "1", today)
+  tab = open_with(record)
+  expect gaps(tab) == ["Open: Hizb 2–60", "Pledged: Hizb 1"]
+  wait(16h)
+  expect gaps(tab) == ["Open: Hizb 2–60", "Late: Hizb 1"]
+  expect tab.value("Recited on") == "2027-03-02"
+}
