@@ -22,7 +22,10 @@
   body { background: var(--paper); }
 }
 
-h1, h2 { font-weight: 500; font-variant-numeric: lining-nums; }
+/* A toast moves into an open dialog, whose colors it mustn't take. */
+.toasts { color: var(--foreground); text-align: start; }
+
+h1, h2 { font-family: var(--font-heading); font-weight: 500; font-variant-numeric: lining-nums; }
 
 .brand { min-width: 0; font: 1.2rem var(--font-heading); }
 .brand img { width: 1.9rem; height: 1.9rem; }

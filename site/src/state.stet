@@ -17,6 +17,9 @@ live store =
 
 var history = undo.History<Lodge>.new(max_steps: 30)
 
+// The reading that the latest change completed, until that's been seen.
+pub var just_completed: Size? = none
+
 pub live lodge = @store.value
 pub live record = @lodge.record
 pub live numbering = @record.numbering
@@ -26,6 +29,7 @@ pub live can_undo = @history.can_undo()
 
 // Saves a change as one step, and says what was done. If it's refused, nothing changes.
 pub fn change(done: Str, make_change: pure fn(edit Lodge) fails Refusal) {
+  completed = @readings.completed()
   before = @store.change(saved => {
     unchanged = copy saved
     make_change(edit saved)
@@ -33,6 +37,7 @@ pub fn change(done: Str, make_change: pure fn(edit Lodge) fails Refusal) {
   })
 
   @history.record(before)
+  @just_completed = if @readings.completed() > completed { @readings.completed() - 1 } else { none }
   offer_undo(done)
 }
 
@@ -63,6 +68,8 @@ fn forget_history() {
   offer_undo.stop()
   @history.clear()
 }
+
+pub fn dismiss_completion() { @just_completed = none }
 
 fn local_today() -> Date { locale.local_date(Clock.now()) else time.date(Clock.now()) }
 

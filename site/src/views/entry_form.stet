@@ -10,7 +10,7 @@ import ../rules/record { Id, Refusal }
 import ../state
 import ./member_field { MemberField }
 
-pub view EntryForm(edit typed: Text, children: view()) {
+pub view EntryForm(edit typed: Text, children: view(), on.logged) {
   var is_pledge = false
   var name = ""
   var recited_on: Date? = state.today
@@ -46,6 +46,10 @@ pub view EntryForm(edit typed: Text, children: view()) {
 
     save(who, what, when, @is_pledge) catch refusal { return refuse(refusal.message) }
     (@name, @typed) = ("", "")
+    await on.logged()
+
+    // This readies the next entry, but on a phone it would bring up the keyboard over the tiles.
+    if Window.matches_media("(pointer: fine)") { Window.focus("member") }
   }
 
   fn refuse(reason: Str) { @problem = reason }

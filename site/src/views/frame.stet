@@ -5,6 +5,7 @@ import widgets/dialog
 import widgets/toasts
 import widgets/tooltips
 import ../state
+import ./completion { Completion }
 
 pub view Frame(children: view()) {
   <div class="shell">
@@ -26,6 +27,7 @@ pub view Frame(children: view()) {
       </div>
     </header>
     <main class="flow">children()</main>
+    <Completion/>
     <dialog.ConfirmDialog/>
     <toasts.ToastList/>
     <tooltips.Tooltips/>

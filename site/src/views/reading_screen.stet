@@ -1,20 +1,51 @@
 // The first screen, which shows one reading. That's the first unfinished one, unless the address
 // names another.
+import icons { Icon }
+import ../rules/notation { describe, shorthand }
+import ../rules/passage { Passage, portion, toggled }
 import ../rules/sheet { lay_out }
 import ../state
+import ./board { Board, QuarterPicker }
 import ./entry_form { EntryForm }
 import ./frame { Frame }
 import ./summary { Summary }
 
 view ReadingScreen(reading: Int? = none) at "/" in Frame {
+  // The tiles and the form both work on this text, so they can't disagree.
   var typed = ""
+  var last_tile: Int? = none
+  live chosen = entry_form.chosen(@typed)
   live shown = shown_reading(reading)
   live sheet = lay_out(state.record, state.readings, @shown, state.today)
 
+  fn toggle(part: Passage) { @typed = shorthand(toggled(@chosen, part)) }
+
+  fn pick_tile(number: Int) {
+    toggle(portion(number))
+    @last_tile = if @chosen.has(number * 4 - 1) { number } else { none }
+  }
+
   <title>"Reading {@shown + 1} · {state.lodge.name}"</title>
   <div class="desk">
-    <Summary sheet={@sheet}/>
-    <EntryForm typed={edit @typed}/>
+    <div class="reading">
+      <Summary sheet={@sheet}/>
+      <Board sheet={@sheet} chosen={@chosen} on.pick={pick_tile(value)}/>
+      <button class="to-form primary" on.click={Window.scroll_to("entry")}>
+        if @chosen.is_empty() {
+          "Log a portion"
+        } else {
+          "Log {describe(@chosen, state.numbering)}"
+        }
+        <Icon name={icons.arrow_down}/>
+      </button>
+    </div>
+    <div class="side" id="entry">
+      <EntryForm typed={edit @typed} on.logged={@last_tile = none}>
+        if @last_tile is some(number) and number <= state.numbering.portions {
+          <QuarterPicker sheet={@sheet} number={number} chosen={@chosen} on.pick={toggle(value)}/>
+        }
+      </EntryForm>
+    </div>
   </div>
 }
 

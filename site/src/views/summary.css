@@ -11,8 +11,8 @@
   print-color-adjust: exact;
 }
 
-.picture { flex: 0 1 16rem; }
-.words { flex: 1 1 17rem; min-width: 0; }
+.picture { flex: 0 1 15rem; margin: 0; }
+.words { flex: 1 1 17rem; min-width: 0; margin: 0; }
 h1 { margin: 0.75rem 0 0; font-size: 2.4rem; line-height: 1.1; color: inherit; }
 .progress { margin: 0.15rem 0 0.9rem; color: var(--gold); font: 1.2rem var(--font-heading); }
 .reciters { margin: 0; }
