@@ -111,12 +111,21 @@ pub fn shorthand(passage: Passage) -> Text {
 // Writes a passage in words, as in "Hizb 7–9, 12 (2nd half)".
 pub fn describe(passage: Passage, numbering: Numbering) -> Text {
   var words = List<Text>()
-  for piece in pieces(passage) {
-    numbers = piece.numbers("–")
-    words.push(if piece.part == :whole { numbers } else { "{numbers} ({piece.part.words})" })
+  for _, parts in pieces(passage).group_by(piece => piece.first) {
+    words.push(match parts {
+      [piece] if piece.part == :whole => piece.numbers("–")
+      [piece] => "{piece.first} ({piece.part.words})"
+      else => list_quarters(parts[0].first, passage)
+    })
   }
 
   "{numbering.title} {words.join(", ")}"
+}
+
+fn list_quarters(number: Int, passage: Passage) -> Text {
+  places =
+    passage.filter(quarter => portion_of(quarter) == number).map(quarter => "{quarter % 4 + 1}")
+  "{number} (quarters {places.join(", ")})"
 }
 
 // Writes a count of quarters as a number of portions, as in "2¾".

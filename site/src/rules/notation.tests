@@ -32,6 +32,8 @@ test "a passage is written in as few pieces as it can be" {
   passage = parse("3, 4, 5, 7q1, 7q2, 7q3, 8, 10q2, 10q3, 12b", :hizb)
   expect shorthand(passage) == "3-5, 7a, 7q3, 8, 10q2, 10q3, 12b"
   expect describe(parse("3-5, 7b, 9q1", :juz), :juz) == "Juz 3–5, 7 (2nd half), 9 (1st quarter)"
+  expect describe(passage, :hizb)
+    == "Hizb 3–5, 7 (quarters 1, 2, 3), 8, 10 (quarters 2, 3), 12 (2nd half)"
 }
 
 test "shorthand reads back as the same passage" (runs: List<(Quarter, u8)>) {
