@@ -13,6 +13,11 @@ pub view Frame(children: view()) {
       <a class="brand" href="/"><img src="/star.svg" alt=""/><span>{state.lodge.name}</span></a>
       <nav aria-label="Screens">
         <a href="/" aria-current={current("")}><Icon name={icons.book_open}/>"Readings"</a>
+        <a href="/pledges" aria-current={current("pledges")}>
+          <Icon name={icons.hand_heart}/>
+          "Pledges"
+          <LateCount/>
+        </a>
       </nav>
       <div class="row">
         <button
@@ -32,6 +37,14 @@ pub view Frame(children: view()) {
     <toasts.ToastList/>
     <tooltips.Tooltips/>
   </div>
+}
+
+view LateCount() {
+  late = state.record.pledges.count((_, pledge) => pledge.is_late(state.today))
+
+  if late > 0 {
+    <span class="late-count">"{late}" <span class="sr-only">" late"</span></span>
+  }
 }
 
 fn current(screen: Str) -> Text? {

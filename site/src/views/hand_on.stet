@@ -1,0 +1,71 @@
+// Asks who is to take over a pledge.
+import time { Date }
+import widgets/dialog
+import ../rules/notation { describe }
+import ../rules/pace
+import ../rules/record { Id, Pledge, Refusal }
+import ../state
+import ./member_field { MemberField }
+
+pub view HandOnDialog(id: Id, pledge: Pledge, on.close) {
+  var name = ""
+  var due: Date? = state.next_gathering
+  var problem: Text? = none
+  live passage = describe(pledge.passage, state.numbering)
+  live with_room = members_with_room(pledge, @due else state.next_gathering)
+
+  fn submit() {
+    to = state.record.member_named(@name) else return refuse(Refusal.no_such_member.message)
+    day = copy (@due else return refuse("Enter a date."))
+    hand_on(id, @passage, to, day) catch refusal { return refuse(refusal.message) }
+    on.close()
+  }
+
+  fn refuse(reason: Str) { @problem = reason }
+
+  <dialog.Dialog aria-labelledby="hand-on-title" on.close={on.close()}>
+    <form on.submit={submit()}>
+      <h2 id="hand-on-title">"Hand on {@passage}"</h2>
+      <p class="muted">
+        "{state.record.name_of(pledge.member)} may still finish it. If both do, the second recitation is carried into the next reading."
+      </p>
+      if not @with_room.is_empty() {
+        <div class="with-room" role="group" aria-labelledby="with-room-title">
+          <p id="with-room-title">"These members have room for it, at their usual pace:"</p>
+          for other in @with_room {
+            <button
+              type="button"
+              class="small"
+              aria-pressed={@name == other}
+              on.click={@name = other}
+            >
+              {other}
+            </button>
+          }
+        </div>
+      }
+      <MemberField name={edit @name}/>
+      <label>"Due by" <input type="date" value={edit @due}/></label>
+      if @problem is some(message) { <p class="alert danger" role="alert">{message}</p> }
+      <footer>
+        <button type="button" on.click={on.close()}>"Cancel"</button>
+        <button class="primary">"Hand it on"</button>
+      </footer>
+    </form>
+  </dialog.Dialog>
+}
+
+fn hand_on(id: Id, passage: Str, to: Id, due: Date) {
+  today = copy state.today
+  done = "{passage} was handed on to {state.record.name_of(to)}."
+  state.change(done, it => _ = it.record.hand_on(id, to, due, today))
+}
+
+fn members_with_room(pledge: Pledge, due: Date) -> List<Text> {
+  record = state.record
+  record.members_by_name()
+    .filter(
+      id => id != pledge.member and pace.room(record, id, state.today, due) >= pledge.passage.size
+    )
+    .map(id => record.name_of(id))
+}
