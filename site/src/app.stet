@@ -2,6 +2,7 @@
 // state.stet, and the screens are in views/.
 import calls { CallError }
 import ./views/frame { Frame }
+import ./views/gathering_screen
 import ./views/pledges_screen
 import ./views/reading_screen
 

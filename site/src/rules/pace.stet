@@ -62,6 +62,22 @@ pub fn room(record: Record, member: Id, today: Date, due: Date) -> Size {
   tidy(left.clamp(0, record.numbering.quarters()))
 }
 
+// How much to propose to a member. Someone who already has a pledge isn't troubled with scraps, so
+// once the proposals have been logged, there are no more.
+pub fn share(record: Record, member: Id, today: Date, due: Date) -> Size {
+  claim result <= room(record, member, today, due)
+
+  free = room(record, member, today, due)
+  if free < 4 and carried(record, member) > 0 { 0 } else { free }
+}
+
+// The next amount up or down, for a secretary who adjusts a share.
+pub fn more(quarters: Size) -> Size {
+  tidy(quarters + if quarters >= 8 { 4 } else if quarters >= 2 { 2 } else { 1 })
+}
+
+pub fn less(quarters: Size) -> Size { tidy(max(quarters, 1) - 1) }
+
 // Rounds down to whole portions or halves, except for the smallest shares.
 fn tidy(quarters: Size) -> Size {
   if quarters >= 8 { return quarters - quarters % 4 }

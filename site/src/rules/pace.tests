@@ -43,3 +43,8 @@ test "a member who's resting has no room" {
   record.change_member(awa, Member { name: "Awa", is_resting: true })
   expect room(record, awa, january(1), january(7)) == 0
 }
+
+test "a share is adjusted by quarters, then halves, then whole portions" {
+  expect [0, 1, 2, 4, 6, 8, 12].map(it => more(it)) == [1, 2, 4, 6, 8, 12, 16]
+  expect [0, 1, 2, 4, 6, 8, 12].map(it => less(it)) == [0, 0, 1, 2, 4, 6, 8]
+}

@@ -1,5 +1,6 @@
 // Chooses the passages that are most needed, and shares them out before a gathering.
 import time { Date }
+import ./pace
 import ./passage { Passage, Quarter, passage_where }
 import ./readings { Readings }
 import ./record { Id, Record }
@@ -52,9 +53,37 @@ pub fn share_out(readings: Readings, shares: [Share]) -> List<Proposal> {
   proposals
 }
 
+// A proposal for every member, in order of name. It's empty for one who has no room. `adjusted` has
+// the amounts that the secretary has set by hand.
+pub fn propose(
+  record: Record,
+  readings: Readings,
+  adjusted: Map<Id, Size>,
+  today: Date,
+  gathering: Date,
+) -> List<Proposal> {
+  shares = turns(record, gathering).map(member => Share {
+    member,
+    quarters: adjusted.get(member) else pace.share(record, member, today, gathering),
+  })
+
+  names = record.members_by_name()
+  share_out(readings, shares)
+    .sorted_by(proposal => names.find(proposal.member) else panic("it's a member's"))
+}
+
+pub fn accept(edit record: Record, proposals: [Proposal], today: Date, gathering: Date) {
+  claim identical(record.recitations, old record.recitations)
+
+  for proposal in proposals {
+    if proposal.passage.is_empty() { continue }
+    _ = record.pledge(proposal.member, proposal.passage, gathering, today)
+  }
+}
+
 // The order in which members are given their portions. It goes by name, and starts one further on
 // each week, so that the opening of the Quran doesn't always fall to the same person.
-pub fn turns(record: Record, gathering: Date) -> List<Id> {
+fn turns(record: Record, gathering: Date) -> List<Id> {
   members = record.members_by_name()
   if members.is_empty() { return [] }
   first = Int(gathering.day_number()).floor_div(7).floor_mod(members.size)

@@ -1,5 +1,6 @@
 import ./notation { shorthand }
 import ./readings { assemble }
+import ./record { Member, Pace }
 import ./samples { awa, binta, cheikh, hizb, january, pledge, recite, three_members }
 
 fn proposed(record: Record, amounts: [Size]) -> List<Text> {
@@ -50,4 +51,21 @@ test "the forecast leaves out pledges that are due later, or were handed on" {
   expect forecast(record, last, january(7)) == 0
   _ = record.hand_on(first, cheikh, january(9), january(8))
   expect forecast(record, last, january(8)) == 0
+}
+
+type Days = Int where 0 <= it <= 6
+
+test "proposals stay within each pace, and logging them leaves no more" (
+  paces: List<Pace>,
+  days: Days,
+) {
+  var record = Record(:hizb)
+  for i, pace in paces { _ = record.add_member(Member { name: "Member {i}", pace }) }
+  (today, gathering) = (january(1), january(1 + days))
+  proposals = propose(record, assemble(record), Map(), today, gathering)
+  expect proposals.map(it => it.member) == record.members_by_name()
+  expect proposals.all(it => it.passage.size * 7 <= paces[it.member - 1] * (days + 1))
+
+  accept(edit record, proposals, today, gathering)
+  expect propose(record, assemble(record), Map(), today, gathering).all(it => it.passage.is_empty())
 }

@@ -141,8 +141,8 @@ fn save(member: Id, passage: Passage, day: Date, is_pledge: Bool) {
 
 // The most needed passage that a member has room for.
 view Offer(member: Id, due: Date, on.take: Passage) {
-  room = pace.room(state.record, member, state.today, due)
-  offer = proposals.most_needed(state.readings.first_open(), room)
+  share = pace.share(state.record, member, state.today, due)
+  offer = proposals.most_needed(state.readings.first_open(), share)
 
   if offer.is_empty() {
     <p class="suggestions muted">

@@ -18,6 +18,9 @@ pub view Frame(children: view()) {
           "Pledges"
           <LateCount/>
         </a>
+        <a href="/gathering" aria-current={current("gathering")}>
+          <Icon name={icons.moon_star}/>"Gathering"
+        </a>
       </nav>
       <div class="row">
         <button

@@ -72,17 +72,11 @@ view Due(row: Row) {
   </span>
 }
 
-// A row goes when it's finished or released, and the next moves up under the pointer. So the second
-// click of a double click is ignored.
 view Actions(row: Row, on.hand_on) {
   whose = "{row.member}, {row.passage}"
 
   <div class="actions">
-    <button
-      class="small"
-      aria-label="Recited: {whose}"
-      on.click={if event.click_count < 2 { finish(row) }}
-    >
+    <button class="small" aria-label="Recited: {whose}" on.click={finish(row)}>
       <Icon name={icons.check}/>
       "Recited"
     </button>
@@ -91,11 +85,7 @@ view Actions(row: Row, on.hand_on) {
         "Hand on"
       </button>
     }
-    <button
-      class="small ghost release"
-      aria-label="Release: {whose}"
-      on.click={if event.click_count < 2 { release(row) }}
-    >
+    <button class="small ghost release" aria-label="Release: {whose}" on.click={release(row)}>
       "Release"
     </button>
   </div>

@@ -1,0 +1,65 @@
+.gathering { display: grid; grid-template-columns: minmax(0, 1fr) 22rem; align-items: start; gap: 1.25rem; }
+.beside { display: grid; gap: 1.25rem; }
+.proposals { padding-block: 0.4rem 0; }
+ul { margin: 0; padding: 0; list-style: none; }
+
+li {
+  display: grid;
+  grid-template-columns: auto minmax(0, 2fr) minmax(0, 3fr) auto;
+  align-items: center;
+  gap: 0 0.85rem;
+  min-height: 3.4rem;
+  margin: 0;
+  padding-block: 0.3rem;
+  border-bottom: 1px solid var(--border);
+}
+
+.name { overflow-wrap: anywhere; }
+.offer { display: grid; line-height: 1.3; }
+.offer b { font: 1.1rem/1.3 var(--font-heading); font-variant-numeric: lining-nums; }
+.stepper { display: flex; gap: 0.3rem; }
+
+footer {
+  position: sticky;
+  bottom: 0;
+  display: flex;
+  justify-content: end;
+  gap: 0.5rem;
+  margin: 0;
+  padding-block: 0.8rem;
+  background: var(--card);
+}
+
+.outlook {
+  display: grid;
+  gap: 1rem;
+  padding: 1.25rem;
+  border-radius: 1rem;
+  background: radial-gradient(circle at 15% 10%, #17594a, var(--night) 70%);
+  color: var(--on-night);
+  print-color-adjust: exact;
+}
+
+.outlook input { color: var(--foreground); background: var(--card); }
+.outlook a { color: var(--late-on-night); }
+.outlook p { margin: 0; }
+.forecast { display: grid; gap: 0.4rem; }
+.forecast strong { color: var(--gold); font: 1.5rem/1.2 var(--font-heading); font-variant-numeric: lining-nums; }
+
+@media (max-width: 58rem) {
+  .gathering { grid-template-columns: minmax(0, 1fr); }
+  .beside { display: contents; }
+  .outlook { order: -1; }
+  footer { position: static; }
+}
+
+@media (max-width: 34rem) {
+  li { grid-template-columns: auto minmax(0, 1fr) auto; padding-block: 0.55rem; }
+  li > :global(:first-child), .stepper { grid-row: 1 / 3; }
+  .offer { grid-area: 2 / 2; }
+  .stepper { grid-column: 3; }
+}
+
+@media print {
+  .stepper, footer { display: none; }
+}

@@ -1,0 +1,177 @@
+// Before a gathering, proposes a passage for each member, which the secretary can adjust and then
+// log as pledges.
+import avatar
+import icons { Icon }
+import locale
+import time { Date }
+import ../rules/notation { describe }
+import ../rules/pace
+import ../rules/passage { portion_of }
+import ../rules/proposals { Proposal }
+import ../rules/record { Id, Refusal }
+import ../rules/suras { opening_sura }
+import ../state
+import ./frame { Frame }
+
+view GatheringScreen() at "/gathering" in Frame {
+  var adjusted = Map<Id, Size>()
+  live plan =
+    proposals.propose(state.record, state.readings, @adjusted, state.today, state.next_gathering)
+  live count = @plan.count(proposal => not proposal.passage.is_empty())
+
+  fn log_pledges() {
+    accept(@plan, @count) catch refusal { return state.report(refusal) }
+
+    // Whoever was given less than their pace mustn't now be proposed the rest.
+    for member in @adjusted.keys() { @adjusted[member] = 0 }
+  }
+
+  <title>"Gathering · {state.lodge.name}"</title>
+  <header>
+    <hgroup>
+      <h1>"Before the gathering"</h1>
+      <p>
+        "The gaps, shared out to suit each member’s usual pace. Nothing is pledged until you log it."
+      </p>
+    </hgroup>
+  </header>
+  <div class="gathering">
+    <div class="proposals card">
+      if @plan.is_empty() {
+        <p class="empty">"Once the lodge has members, each will be proposed a passage here."</p>
+      } else {
+        <ul aria-label="Proposals">
+          for proposal in @plan {
+            <ProposalRow proposal={proposal} on.adjust={@adjusted[proposal.member] = value}/>
+          }
+        </ul>
+        <footer>
+          if not @adjusted.is_empty() {
+            <button class="ghost" on.click={@adjusted.clear()}>"Reset the amounts"</button>
+          }
+          <button class="primary" disabled={@count == 0} on.click={log_pledges()}>
+            if @count == 0 {
+              "Nothing to log"
+            } else {
+              "Log {@count.with_noun("pledge", "pledges")}"
+            }
+          </button>
+        </footer>
+      }
+    </div>
+    <div class="beside">
+      <div class="outlook">
+        <GatheringDate/>
+        <Forecast plan={@plan}/>
+      </div>
+    </div>
+  </div>
+}
+
+fn accept(plan: [Proposal], count: Int) {
+  (today, gathering) = (copy state.today, copy state.next_gathering)
+  state.change("Logged {count.with_noun("pledge", "pledges")}.", it => {
+    it.gathering = gathering
+    proposals.accept(edit it.record, plan, today, gathering)
+  })
+}
+
+view ProposalRow(proposal: Proposal, on.adjust: Size) {
+  member = state.record.members.get(proposal.member) else return
+  size = proposal.passage.size
+
+  <li>
+    <avatar.Avatar name={member.name}/>
+    <span class="name">{member.name}</span>
+    <span class="offer">
+      if proposal.passage.first() is some(first) {
+        <b>{describe(proposal.passage, state.numbering)}</b>
+        <small class="muted">"From {opening_sura(portion_of(first), state.numbering)}"</small>
+      } else if member.is_resting {
+        <span class="muted">"Resting"</span>
+      } else if pace.carried(state.record, proposal.member) > 0 {
+        <span class="muted">"Has a pledge already"</span>
+      } else {
+        <span class="muted">"Nothing this time"</span>
+      }
+    </span>
+    <span class="stepper">
+      <button
+        class="icon small"
+        aria-label="Less for {member.name}"
+        disabled={size == 0}
+        on.click={on.adjust(pace.less(size))}
+      >
+        <Icon name={icons.minus}/>
+      </button>
+      <button
+        class="icon small"
+        aria-label="More for {member.name}"
+        disabled={size == state.numbering.quarters()}
+        on.click={on.adjust(pace.more(size))}
+      >
+        <Icon name={icons.plus}/>
+      </button>
+    </span>
+  </li>
+}
+
+// The field has a var of its own, since a date that's half typed is often in the past.
+view GatheringDate() {
+  var day: Date? = state.next_gathering
+
+  task follow_the_record {
+    restart on state.next_gathering
+
+    @day = state.next_gathering
+  }
+
+  <label>
+    "Next gathering"
+    <input
+      type="date"
+      value={edit @day}
+      on.change={set_gathering(@day)}
+      on.blur={@day = state.next_gathering}
+    />
+  </label>
+  if @day is some(typed) and typed < state.today {
+    <p role="alert">{Refusal.day_gone_by.message}</p>
+  }
+}
+
+fn set_gathering(typed: Date?) {
+  day = typed else return
+  if day < state.today { return }
+  state.change(
+    "The gathering is on {locale.date(day, :long)}.",
+    it => it.gathering = day,
+  ) catch refusal {
+    state.report(refusal)
+  }
+}
+
+view Forecast(plan: List<Proposal>) {
+  now = state.readings.completed()
+  then = proposals.forecast(state.record, plan, state.next_gathering)
+  late = state.record.pledges.count((_, pledge) => pledge.is_late(state.today))
+
+  <div class="forecast">
+    <p>"If these passages, and the pledges due by then, are all recited:"</p>
+    <strong>
+      match then - now {
+        0 => "Reading {now + 1} will still have gaps."
+        1 => "Reading {then} will be complete."
+        2 => "Readings {now + 1} and {then} will be complete."
+        else => "Readings {now + 1} to {then} will be complete."
+      }
+    </strong>
+    if late > 0 {
+      <p>
+        "That counts on "
+        <a href="/pledges">{late.with_noun("late pledge", "late pledges")}</a>
+        ", which you can hand on."
+      </p>
+    }
+  </div>
+}

@@ -1,0 +1,77 @@
+import test_tabs { BrowserTab, css }
+import ../rules/record { Member, Record }
+import ../rules/samples { awa, binta, cheikh, pledge, recite, three_members }
+import ./steps { gaps, open_with, progress, today }
+
+with test_tabs
+
+// Hizb 56 to 60 are missing. Awa takes half a hizb a week, Binta three, and Cheikh one. This week
+// the turns begin with Binta.
+fn nearly_complete() -> Record {
+  var record = three_members()
+  recite(edit record, cheikh, "1-55", today - 30)
+  record.change_member(awa, Member { name: "Awa", pace: 2 })
+  record.change_member(binta, Member { name: "Binta", pace: 12 })
+  record.change_member(cheikh, Member { name: "Cheikh", pace: 4 })
+  record
+}
+
+fn offers(tab: BrowserTab) -> List<Text> { tab.texts(css(".offer > :first-child")) }
+
+fn forecast(tab: BrowserTab) -> Text { tab.texts(css(".forecast strong")).join("") }
+
+test "members are listed by name, each with a share of the gaps at their pace" {
+  tab = open_with(nearly_complete(), "/gathering")
+  expect tab.texts(css(".name")) == ["Awa", "Binta", "Cheikh"]
+  expect offers(tab) == ["Hizb 60 (1st half)", "Hizb 56–58", "Hizb 59"]
+  expect forecast(tab) == "Reading 1 will still have gaps."
+}
+
+test "the secretary adjusts a share, and logs them all as pledges and no more" {
+  tab = open_with(nearly_complete(), "/gathering")
+  tab.click("More for Awa")
+  expect offers(tab) == ["Hizb 60", "Hizb 56–58", "Hizb 59"]
+  expect forecast(tab) == "Reading 1 will be complete."
+
+  tab.click("Less for Binta")
+  tab.click("Log 3 pledges")
+  expect offers(tab).all(offer => offer == "Has a pledge already")
+  expect tab.is_disabled("Nothing to log")
+  tab.click("Readings")
+  expect progress(tab) == "55 of 60 hizb recited"
+  expect gaps(tab) == ["Open: Hizb 60", "Pledged: Hizb 56–59"]
+}
+
+test "a later gathering makes the shares larger, and they run on into the next reading" {
+  tab = open_with(nearly_complete(), "/gathering")
+  tab.type("Next gathering", "2027-03-14")
+  tab.press("tab")
+  tab.reload()
+  expect tab.value("Next gathering") == "2027-03-14"
+  expect tab.texts(css(".offer b")).size == 3
+  tab.click("Log 3 pledges")
+  tab.visit("/?reading=2")
+  expect gaps(tab) == ["Open: Hizb 5–60", "Pledged: Hizb 1–4"]
+}
+
+test "a gathering can't be set in the past" {
+  tab = open_with(nearly_complete(), "/gathering")
+  tab.type("Next gathering", "2027-02-01")
+  expect tab.is_visible("That day has gone by. Choose today or a later one.")
+  tab.focus("More for Awa")
+  expect tab.value("Next gathering") == "2027-03-08"
+}
+
+test "nothing is proposed to a member who's resting or busy, and a late pledge is pointed out" {
+  var record = nearly_complete()
+  record.change_member(awa, Member { name: "Awa", is_resting: true })
+  pledge(edit record, cheikh, "56-57", today - 1)
+  tab = open_with(record, "/gathering")
+  expect offers(tab) == ["Resting", "Hizb 58–60", "Has a pledge already"]
+  expect forecast(tab) == "Reading 1 will be complete." and tab.is_visible("1 late pledge")
+}
+
+test "a lodge with no members is told what's missing" {
+  tab = open_with(Record(:juz), "/gathering")
+  expect tab.is_visible("Once the lodge has members, each will be proposed a passage here.")
+}
