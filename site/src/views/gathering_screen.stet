@@ -12,6 +12,7 @@ import ../rules/record { Id, Refusal }
 import ../rules/suras { opening_sura }
 import ../state
 import ./frame { Frame }
+import ./message_card { MessageCard }
 
 view GatheringScreen() at "/gathering" in Frame {
   var adjusted = Map<Id, Size>()
@@ -64,6 +65,7 @@ view GatheringScreen() at "/gathering" in Frame {
         <GatheringDate/>
         <Forecast plan={@plan}/>
       </div>
+      <MessageCard/>
     </div>
   </div>
 }

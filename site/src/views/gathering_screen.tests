@@ -1,6 +1,6 @@
 import test_tabs { BrowserTab, css }
 import ../rules/record { Member, Record }
-import ../rules/samples { awa, binta, cheikh, pledge, recite, three_members }
+import ../rules/samples { awa, binta, cheikh, january, pledge, recite, three_members }
 import ./steps { gaps, open_with, progress, today }
 
 with test_tabs
@@ -74,4 +74,27 @@ test "nothing is proposed to a member who's resting or busy, and a late pledge i
 test "a lodge with no members is told what's missing" {
   tab = open_with(Record(:juz), "/gathering")
   expect tab.is_visible("Once the lodge has members, each will be proposed a passage here.")
+}
+
+test "the message lists logged pledges by name, and calls nobody late" {
+  var record = nearly_complete()
+  pledge(edit record, cheikh, "56", today - 1)
+  pledge(edit record, binta, "57a", today + 2)
+  _ = record.hand_on(
+    pledge(edit record, binta, "58", today),
+    awa,
+    january(today + 7),
+    january(today),
+  )
+  tab = open_with(record, "/gathering")
+  tab.click("Copy the message")
+  expect tab.copied() == """
+    Test lodge: for the gathering on Mar 8
+
+    Awa: Hizb 58
+    Binta: Hizb 57 (1st half), by Mar 3
+    Cheikh: Hizb 56
+
+    Still open in reading 1: Hizb 57 (2nd half), 59–60
+    """
 }
