@@ -26,6 +26,12 @@
 .toasts { color: var(--foreground); text-align: start; }
 
 h1, h2 { font-family: var(--font-heading); font-weight: 500; font-variant-numeric: lining-nums; }
+h1 { font-size: 2rem; }
+h2 { font-size: 1.35rem; }
+
+/* A card that holds a table and its search box. */
+.ledger { --background: var(--card); display: grid; grid-template-columns: minmax(0, 1fr); gap: 0.75rem; }
+.ledger > input { max-width: 20rem; }
 
 .brand { min-width: 0; font: 1.2rem var(--font-heading); }
 .brand img { width: 1.9rem; height: 1.9rem; }

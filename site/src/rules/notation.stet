@@ -139,6 +139,13 @@ pub fn amount(quarters: Int, numbering: Numbering) -> Text {
   "{in_portions(quarters)} {numbering.name}"
 }
 
+// Names readings by their numbers on the page, as in "Readings 4 and 5".
+pub fn name_readings(readings: [Int]) -> Text {
+  numbers = readings.map(reading => "{reading + 1}")
+  if numbers.size < 2 { return "Reading {numbers.join("")}" }
+  "Readings {numbers[..numbers.size - 1].join(", ")} and {numbers[numbers.size - 1]}"
+}
+
 pub fn Mistake.explain(self, numbering: Numbering) -> Text {
   match self {
     :unreadable(word) => "“{word}” isn’t a portion. Write 12, 12-14, 12a or 12q3."

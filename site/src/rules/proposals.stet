@@ -6,7 +6,9 @@ import ./readings { Readings }
 import ./record { Id, Record }
 
 pub data Share { member: Id, quarters: Size }
-pub data Proposal { key member: Id, passage: Passage }
+
+// `readings` has the readings whose gaps the passage would fill.
+pub data Proposal { key member: Id, passage: Passage, readings: List<Int> = [] }
 
 // Chooses `amount` quarters, given the first reading in which each quarter is open.
 pub fn most_needed(first_open: [Int], amount: Size) -> Passage {
@@ -46,8 +48,9 @@ pub fn share_out(readings: Readings, shares: [Share]) -> List<Proposal> {
   var first_open = readings.first_open(), proposals = List<Proposal>()
   for share in shares {
     passage = most_needed(first_open, share.quarters)
+    filled = Set.of(passage.map(quarter => first_open[quarter])).keys().sorted()
     for quarter in passage { first_open[quarter] += 1 }
-    proposals.push(Proposal { member: share.member, passage })
+    proposals.push(Proposal { member: share.member, passage, readings: filled })
   }
 
   proposals

@@ -1,6 +1,5 @@
 .entry { display: grid; gap: 0.9rem; }
 h2, p { margin: 0; }
-h2 { font-size: 1.35rem; }
 .segmented { display: flex; width: 100%; }
 .segmented button { flex: 1; }
 .field { display: grid; gap: 0.35rem; }

@@ -1,6 +1,6 @@
 .gathering { display: grid; grid-template-columns: minmax(0, 1fr) 22rem; align-items: start; gap: 1.25rem; }
 .beside { display: grid; gap: 1.25rem; }
-.proposals { padding-block: 0.4rem 0; }
+.proposals { padding-bottom: 0.4rem; }
 ul { margin: 0; padding: 0; list-style: none; }
 
 li {
@@ -11,7 +11,7 @@ li {
   min-height: 3.4rem;
   margin: 0;
   padding-block: 0.3rem;
-  border-bottom: 1px solid var(--border);
+  border-top: 1px solid var(--border);
 }
 
 .name { overflow-wrap: anywhere; }
@@ -19,16 +19,8 @@ li {
 .offer b { font: 1.1rem/1.3 var(--font-heading); font-variant-numeric: lining-nums; }
 .stepper { display: flex; gap: 0.3rem; }
 
-footer {
-  position: sticky;
-  bottom: 0;
-  display: flex;
-  justify-content: end;
-  gap: 0.5rem;
-  margin: 0;
-  padding-block: 0.8rem;
-  background: var(--card);
-}
+.heading { display: flex; flex-wrap: wrap; align-items: center; gap: 0.5rem; margin-bottom: 0.8rem; }
+.heading h2 { margin: 0 auto 0 0; }
 
 .outlook {
   display: grid;
@@ -50,7 +42,6 @@ footer {
   .gathering { grid-template-columns: minmax(0, 1fr); }
   .beside { display: contents; }
   .outlook { order: -1; }
-  footer { position: static; }
 }
 
 @media (max-width: 34rem) {
@@ -61,5 +52,5 @@ footer {
 }
 
 @media print {
-  .stepper, footer { display: none; }
+  .stepper, .heading button { display: none; }
 }

@@ -4,12 +4,10 @@ import avatar
 import icons { Icon }
 import locale
 import time { Date }
-import ../rules/notation { describe }
+import ../rules/notation { describe, name_readings }
 import ../rules/pace
-import ../rules/passage { portion_of }
 import ../rules/proposals { Proposal }
 import ../rules/record { Id, Refusal }
-import ../rules/suras { opening_sura }
 import ../state
 import ./frame { Frame }
 import ./message_card { MessageCard }
@@ -41,12 +39,8 @@ view GatheringScreen() at "/gathering" in Frame {
       if @plan.is_empty() {
         <p class="empty">"Once the lodge has members, each will be proposed a passage here."</p>
       } else {
-        <ul aria-label="Proposals">
-          for proposal in @plan {
-            <ProposalRow proposal={proposal} on.adjust={@adjusted[proposal.member] = value}/>
-          }
-        </ul>
-        <footer>
+        <div class="heading">
+          <h2>"Proposals"</h2>
           if not @adjusted.is_empty() {
             <button class="ghost" on.click={@adjusted.clear()}>"Reset the amounts"</button>
           }
@@ -57,7 +51,12 @@ view GatheringScreen() at "/gathering" in Frame {
               "Log {@count.with_noun("pledge", "pledges")}"
             }
           </button>
-        </footer>
+        </div>
+        <ul aria-label="Proposals">
+          for proposal in @plan {
+            <ProposalRow proposal={proposal} on.adjust={@adjusted[proposal.member] = value}/>
+          }
+        </ul>
       }
     </div>
     <div class="beside">
@@ -86,9 +85,9 @@ view ProposalRow(proposal: Proposal, on.adjust: Size) {
     <avatar.Avatar name={member.name}/>
     <span class="name">{member.name}</span>
     <span class="offer">
-      if proposal.passage.first() is some(first) {
+      if size > 0 {
         <b>{describe(proposal.passage, state.numbering)}</b>
-        <small class="muted">"From {opening_sura(portion_of(first), state.numbering)}"</small>
+        <small class="muted">{name_readings(proposal.readings)}</small>
       } else if member.is_resting {
         <span class="muted">"Resting"</span>
       } else if pace.carried(state.record, proposal.member) > 0 {
@@ -170,7 +169,7 @@ view Forecast(plan: List<Proposal>) {
     </strong>
     if late > 0 {
       <p>
-        "That counts on "
+        "That includes "
         <a href="/pledges">{late.with_noun("late pledge", "late pledges")}</a>
         ", which you can hand on."
       </p>

@@ -48,7 +48,10 @@ test "a later gathering makes the shares larger, and they run on into the next r
   tab.press("tab")
   tab.reload()
   expect tab.value("Next gathering") == "2027-03-14"
-  expect tab.texts(css(".offer b")).size == 3
+
+  // That's two weeks' worth for each, and it's Cheikh's turn to begin.
+  expect offers(tab) == ["Hizb 58", "Hizb 1–4, 59–60", "Hizb 56–57"]
+  expect tab.texts(css(".offer small")) == ["Reading 1", "Readings 1 and 2", "Reading 1"]
   tab.click("Log 3 pledges")
   tab.visit("/?reading=2")
   expect gaps(tab) == ["Open: Hizb 5–60", "Pledged: Hizb 1–4"]

@@ -1,5 +1,4 @@
 .stack { --gap: 0.6rem; }
-h2 { font-size: 1.35rem; }
 
 .message {
   padding: 0.75rem 0.9rem;

@@ -32,18 +32,20 @@ view PledgesScreen() at "/pledges" in Frame {
         "A pledge counts once it’s recited. If one is handed on and both members finish it, both count."
       </p>
     </hgroup>
-    <data_table.Search table={@table} label="Search the pledges"/>
   </header>
-  <data_table.Table table={@table} label="Pledges" empty="Nothing is pledged at the moment.">
-    view cell(row, field) {
-      match field {
-        "due" => <Due row={row}/>
-        "actions" => <Actions row={row} on.hand_on={@handing_on = row.id}/>
-        else => "{@table.cell_text(row, field)}"
+  <div class="card ledger">
+    <data_table.Search table={@table} label="Search the pledges"/>
+    <data_table.Table table={@table} label="Pledges" empty="Nothing is pledged at the moment.">
+      view cell(row, field) {
+        match field {
+          "due" => <Due row={row}/>
+          "actions" => <Actions row={row} on.hand_on={@handing_on = row.id}/>
+          else => "{@table.cell_text(row, field)}"
+        }
       }
-    }
-  </data_table.Table>
-  if state.record.pledges.size > 10 { <data_table.Footer table={@table}/> }
+    </data_table.Table>
+    if state.record.pledges.size > 10 { <data_table.Footer table={@table}/> }
+  </div>
   if @handing_on is some(id) and state.record.pledges.get(id) is some(pledge) {
     <HandOnDialog id={id} pledge={pledge} on.close={@handing_on = none}/>
   }
