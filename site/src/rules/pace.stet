@@ -6,7 +6,7 @@ import ./record { Id, Record }
 pub const weeks_remembered = 8
 
 // A newcomer starts with a hizb a week, which is half a juz.
-table newcomer_pace(numbering: Numbering) -> Int {
+pub table newcomer_pace(numbering: Numbering) -> Int {
   :hizb => 4
   :juz  => 2
 }

@@ -4,7 +4,7 @@ import json { Json }
 import text_search
 import time { Date }
 import unicode
-import ./passage { Numbering, Passage, Quarter, shared, without }
+import ./passage { Numbering, Passage, Quarter, passage_where, shared, without }
 
 pub type Id = Int
 
@@ -150,6 +150,12 @@ pub fn Record.hand_on(edit self, id: Id, to: Id, due: Date, today: Date) -> Id {
   second = @pledge(to, first.passage, due, today)
   @pledges[id].is_handed_on = true
   second
+}
+
+// All that the lodge is waiting for from one member.
+pub fn Record.awaited_from(self, member: Id) -> Passage {
+  theirs = @pledges.values().filter(pledge => pledge.member == member and not pledge.is_handed_on)
+  passage_where(quarter => theirs.any(pledge => pledge.passage.has(quarter)))
 }
 
 // Lets a member off a pledge.

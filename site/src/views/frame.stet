@@ -21,6 +21,7 @@ pub view Frame(children: view()) {
         <a href="/gathering" aria-current={current("gathering")}>
           <Icon name={icons.moon_star}/>"Gathering"
         </a>
+        <a href="/members" aria-current={current("members")}><Icon name={icons.users}/>"Members"</a>
       </nav>
       <div class="row">
         <button
