@@ -3,6 +3,7 @@
 import calls { CallError }
 import ./views/frame { Frame }
 import ./views/gathering_screen
+import ./views/log_screen
 import ./views/members_screen
 import ./views/pledges_screen
 import ./views/reading_screen

@@ -109,6 +109,12 @@ pub fn Readings.counted_in(self, id: Id, passage: Passage) -> List<Size> {
   found.sorted()
 }
 
+// Whether the last complete reading would have a gap, if a recitation of this passage were struck.
+pub fn Readings.would_reopen(self, passage: Passage) -> Bool {
+  completed = @completed()
+  passage.any(quarter => @recited[quarter].size == completed)
+}
+
 // The day that a reading's last gap was recited, or none if it still has one.
 pub fn Readings.completed_on(self, reading: Size, record: Record) -> Date? {
   if reading >= @completed() { return none }

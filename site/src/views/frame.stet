@@ -22,6 +22,7 @@ pub view Frame(children: view()) {
           <Icon name={icons.moon_star}/>"Gathering"
         </a>
         <a href="/members" aria-current={current("members")}><Icon name={icons.users}/>"Members"</a>
+        <a href="/log" aria-current={current("log")}><Icon name={icons.scroll_text}/>"Log"</a>
       </nav>
       <div class="row">
         <button
