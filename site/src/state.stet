@@ -25,6 +25,7 @@ pub live record = @lodge.record
 pub live numbering = @record.numbering
 pub live readings = assemble(@record)
 pub live next_gathering = @lodge.next_gathering(@today)
+pub live is_unreadable = @store.is_unreadable
 pub live can_undo = @history.can_undo()
 
 // Saves a change as one step, and says what was done. If it's refused, nothing changes.
@@ -39,6 +40,11 @@ pub fn change(done: Str, make_change: pure fn(edit Lodge) fails Refusal) {
   @history.record(before)
   @just_completed = if @readings.completed() > completed { @readings.completed() - 1 } else { none }
   offer_undo(done)
+}
+
+pub fn replace_lodge(done: Str, replacement: Lodge) {
+  change(done, it => it = copy replacement) catch refusal { report(refusal) }
+  dismiss_completion()
 }
 
 // Tells of a refusal that has no form to be shown in.
@@ -68,6 +74,8 @@ fn forget_history() {
   offer_undo.stop()
   @history.clear()
 }
+
+pub fn saved_text() -> Text { Storage.get(:unsent, "lodge") else "" }
 
 pub fn dismiss_completion() { @just_completed = none }
 

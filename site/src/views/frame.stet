@@ -6,6 +6,7 @@ import widgets/toasts
 import widgets/tooltips
 import ../state
 import ./completion { Completion }
+import ./lodge_menu { LodgeDialogs, LodgeMenu, Notices }
 
 pub view Frame(children: view()) {
   <div class="shell">
@@ -34,9 +35,14 @@ pub view Frame(children: view()) {
         >
           <Icon name={icons.undo_2}/>
         </button>
+        <LodgeMenu/>
       </div>
     </header>
-    <main class="flow">children()</main>
+    <main class="flow">
+      <Notices/>
+      children()
+    </main>
+    <LodgeDialogs/>
     <Completion/>
     <dialog.ConfirmDialog/>
     <toasts.ToastList/>

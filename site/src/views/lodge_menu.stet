@@ -1,0 +1,174 @@
+// What concerns the record as a whole: starting one, naming it, and keeping a backup.
+import browser
+import icons { Icon }
+import json
+import router
+import unicode
+import uploads
+import widgets/dialog
+import widgets/menus
+import ../rules/lodge { Lodge }
+import ../rules/passage { Numbering }
+import ../rules/record { Record, Refusal }
+import ../state
+
+type Question = start | rename | backup
+
+var asking: Question? = none
+
+pub view LodgeMenu() {
+  <menus.Menu class="ghost icon" aria-label="More">
+    view label() { <Icon name={icons.ellipsis}/> }
+    <menus.MenuItem on.click={@asking = :backup}>"Back up or restore…"</menus.MenuItem>
+    <menus.MenuItem on.click={@asking = :rename}>"Rename the lodge…"</menus.MenuItem>
+    <menus.MenuItem on.click={@asking = :start}>"Start a new record…"</menus.MenuItem>
+  </menus.Menu>
+}
+
+pub view LodgeDialogs() {
+  question = @asking else return
+
+  match question {
+    :start => <StartDialog/>
+    :rename => <RenameDialog/>
+    :backup => <BackupDialog/>
+  }
+}
+
+pub view Notices() {
+  if state.is_unreadable {
+    <div class="notice alert danger" role="alert">
+      <span>
+        "The record that’s saved here can’t be read, so an example is shown. Keep a copy of it before you go on."
+      </span>
+      <button on.click={Files.download(File([state.saved_text()], "unreadable-record.json"))}>
+        "Download it"
+      </button>
+    </div>
+  } else if state.lodge.is_example {
+    <div class="notice example">
+      <span>
+        <b>"This is an example lodge."</b>
+        " Try anything: its members share out complete readings of the Quran."
+      </span>
+      <button class="small" on.click={@asking = :start}>"Start your own record"</button>
+    </div>
+  }
+}
+
+// Nothing but the example is replaced without a question.
+fn may_replace(replacement: Str) -> Bool {
+  if state.lodge.is_example { return true }
+  await dialog.confirm(
+    "Replace the record of {state.lodge.name}?",
+    detail: "It will be replaced by {replacement}. Download a backup first if you may need it again.",
+    accept: "Replace it",
+    is_destructive: true,
+  )
+}
+
+view StartDialog() {
+  var name = ""
+  var numbering = Numbering.hizb
+
+  action start() {
+    skip if running
+
+    fresh = Lodge { name: unicode.trim(@name), record: Record(@numbering) }
+    if not await may_replace("an empty one") { return }
+    state.replace_lodge("A new record was started.", fresh)
+    router.push("/members")
+    @asking = none
+  }
+
+  <dialog.Dialog aria-labelledby="start-title" on.close={@asking = none}>
+    <form on.submit={start()}>
+      <h2 id="start-title">"Start a new record"</h2>
+      <label>"Name of the lodge" <input autocomplete="off" value={edit @name}/></label>
+      <label>
+        "Portions are numbered by"
+        <select value={edit @numbering}>
+          for choice in Numbering.all {
+            <option value={choice.name}>"{choice.title}, from 1 to {choice.portions}"</option>
+          }
+        </select>
+      </label>
+      <p class="muted">
+        "Either can be split into halves and quarters. The numbering can’t be changed later."
+      </p>
+      <footer>
+        <button type="button" on.click={@asking = none}>"Cancel"</button>
+        <button class="primary" disabled={unicode.trim(@name).is_empty()}>"Start"</button>
+      </footer>
+    </form>
+  </dialog.Dialog>
+}
+
+view RenameDialog() {
+  var name = state.lodge.name
+
+  fn rename() {
+    chosen: Text = unicode.trim(@name)
+    state.change("The lodge was renamed.", it => it.name = copy chosen) catch refusal {
+      state.report(refusal)
+    }
+
+    @asking = none
+  }
+
+  <dialog.Dialog aria-labelledby="rename-title" on.close={@asking = none}>
+    <form on.submit={rename()}>
+      <h2 id="rename-title">"Rename the lodge"</h2>
+      <label>"Name of the lodge" <input autocomplete="off" value={edit @name}/></label>
+      <footer>
+        <button type="button" on.click={@asking = none}>"Cancel"</button>
+        <button class="primary" disabled={unicode.trim(@name).is_empty()}>"Rename"</button>
+      </footer>
+    </form>
+  </dialog.Dialog>
+}
+
+view BackupDialog() {
+  var problem: Text? = none
+
+  action restore(file: File) {
+    skip if running
+
+    @problem = none
+    backup = json.try_decode<Lodge>(await Files.read_text(file) else "") else {
+      @problem = "That file isn’t a backup of a record, or it’s damaged. Nothing was changed."
+      return
+    }
+
+    if not await may_replace("the backup of {backup.name}") { return }
+    state.replace_lodge("The backup was restored.", backup)
+    @asking = none
+  }
+
+  <dialog.Dialog aria-labelledby="backup-title" on.close={@asking = none}>
+    <div class="stack">
+      <h2 id="backup-title">"Back up or restore"</h2>
+      <p>
+        "The record is kept only in this browser. A backup keeps it safe, and can take it to another device or another secretary."
+      </p>
+      <div class="row">
+        <button class="primary" on.click={download_backup()}>
+          <Icon name={icons.download}/>"Download a backup"
+        </button>
+        <uploads.FileButton
+          accept=".json,application/json"
+          multiple={false}
+          on.files={for file in value { restore(file) }}
+        >
+          "Restore a backup"
+        </uploads.FileButton>
+        <button class="ghost end" on.click={@asking = none}>"Close"</button>
+      </div>
+      if @problem is some(message) { <p class="alert danger" role="alert">{message}</p> }
+    </div>
+  </dialog.Dialog>
+}
+
+fn download_backup() {
+  Files.download(File([json.encode(state.lodge)], "recitation-record-{state.today}.json"))
+}

@@ -1,0 +1,84 @@
+import test_tabs { BrowserTab, css, open_tab, role }
+import ../rules/samples { awa, binta, pledge, recite, three_members }
+import ./steps { gaps, log_recitation, open_with, progress, today }
+
+with test_tabs
+
+fn choose(tab: BrowserTab, item: Str) {
+  tab.click("More")
+  tab.click(item)
+}
+
+fn restore(tab: BrowserTab, contents: [u8]) {
+  choose(tab, "Back up or restore…")
+  tab.add_file("backup.json", "application/json", contents)
+  tab.type(css("input[type=file]"), "backup.json")
+}
+
+test "a secretary leaves the example, and completes a reading by juz" {
+  tab = open_tab("/")
+  tab.click("Start your own record")
+  expect tab.is_disabled("Start")
+  tab.type("Name of the lodge", "Dahira Thiès")
+  tab.type("Portions are numbered by", "Juz, from 1 to 30")
+  tab.click("Start")
+  expect not tab.is_visible("Start your own record")
+  tab.type("New member’s name", "Awa")
+  tab.click("Add")
+
+  tab.click("Readings")
+  expect tab.count(css(".tile")) == 30 and progress(tab) == "0 of 30 juz recited"
+  log_recitation(tab, "Awa", "1-30")
+  expect tab.is_visible("Reading 1 is complete")
+}
+
+test "a real record is replaced only after a question, and that can be undone" {
+  var record = three_members()
+  recite(edit record, awa, "1", today)
+  tab = open_with(record)
+  choose(tab, "Start a new record…")
+  tab.type("Name of the lodge", "Another")
+  tab.click("Start")
+  expect tab.is_visible("Replace the record of Test lodge?")
+    and tab.title() == "Reading 1 · Test lodge"
+  tab.click("Replace it")
+  expect tab.title() == "Members · Another"
+  tab.click("Undo")
+  tab.click("Readings")
+  expect progress(tab) == "1 of 60 hizb recited"
+}
+
+test "a backup takes the record to another device" {
+  var record = three_members()
+  recite(edit record, awa, "1-60", today)
+  recite(edit record, awa, "1-2a", today)
+  pledge(edit record, binta, "9", today - 1)
+  tab = open_with(record)
+  choose(tab, "Rename the lodge…")
+  tab.type("Name of the lodge", "Dahira Kaolack")
+  tab.click("Rename")
+  choose(tab, "Back up or restore…")
+  tab.click("Download a backup")
+  backup = tab.downloads()[0]
+  expect backup.name == "recitation-record-2027-03-01.json"
+
+  phone = open_tab("/", browser: "phone")
+  restore(phone, backup.body)
+  expect phone.title() == "Reading 2 · Dahira Kaolack" and not phone.is_visible(role(:dialog))
+  expect gaps(phone) == ["Open: Hizb 2 (2nd half), 3–8, 10–60", "Late: Hizb 9"]
+}
+
+test "a file that isn't a backup changes nothing" {
+  tab = open_with(three_members())
+  restore(tab, each("", "\{}", `{"name":"X","record":{"numbering":"sura"}}`))
+  expect tab.has_text(role(:alert), "Nothing was changed.")
+  expect tab.title() == "Reading 1 · Test lodge"
+}
+
+test "a saved record that can't be read is offered for download" {
+  tab = open_tab("/")
+  tab.store(:unsent, "lodge", "\{cut short")
+  tab.reload()
+  tab.click("Download it")
+  expect tab.downloads()[0].text() == "\{cut short"
+}
