@@ -1,4 +1,7 @@
 import test_tabs { css, open_tab }
+import ./rules/record { Member }
+import ./rules/samples { pledge, recite, three_members }
+import ./views/steps { open_with, today }
 
 with test_tabs
 
@@ -11,4 +14,17 @@ test "a first visit shows an example, with its gaps" {
     "Hizb 24–25",
     "Hizb 41 (2nd quarter), 47, 50–51, 53",
   ]
+}
+
+test "every screen fits a phone, even with a long name" {
+  var record = three_members()
+  member = record.add_member(Member { name: "Serigne Mouhamadou Moustapha Abdoulkhadrediakhate" })
+  recite(edit record, member, "1q1, 3q2, 5b, 7-9, 11a, 13, 15, 17", today)
+  pledge(edit record, member, "2q1, 4q2, 6b, 10, 12a, 14, 16, 18", today - 1)
+  tab = open_with(record)
+  tab.resize(360, 740)
+  for address in ["/", "/pledges", "/gathering", "/members", "/log"] {
+    tab.visit(address)
+    expect not tab.overflows_horizontally(css("html"))
+  }
 }

@@ -20,7 +20,7 @@ pub view EntryForm(edit typed: Text, children: view(), on.logged) {
   live passage = chosen(@typed)
 
   task follow_the_date {
-    restart on state.today
+    restart on state.today, state.next_gathering
 
     (@recited_on, @due) = (state.today, state.next_gathering)
   }
@@ -149,7 +149,7 @@ view Offer(member: Id, due: Date, on.take: Passage) {
       if state.record.members[member].is_resting {
         "They’re resting, so nothing is proposed."
       } else {
-        "Their usual pace leaves no room for more by that day."
+        "At their usual pace, there’s nothing more to propose by that day."
       }
     </p>
   } else {

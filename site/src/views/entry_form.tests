@@ -53,7 +53,7 @@ test "a member is offered the first gaps that nobody has pledged, at their pace"
   expect gaps(tab) == ["Open: Hizb 6–60", "Pledged: Hizb 3–5"]
 
   fill_in(tab, "Binta", "")
-  expect tab.is_visible("Their usual pace leaves no room for more by that day.")
+  expect tab.is_visible("At their usual pace, there’s nothing more to propose by that day.")
 }
 
 test "a member's pledge is one click away, and reciting part of it leaves the rest" {

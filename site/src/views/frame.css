@@ -11,3 +11,12 @@ nav a { position: relative; }
   line-height: 1.15rem;
   text-align: center;
 }
+
+/* On a phone, the links are stacked icons along the bottom, with no room beside the word. */
+@media (max-width: 48rem) {
+  .late-count { position: absolute; top: 0.1rem; left: calc(50% + 0.5rem); }
+}
+
+@media screen {
+  main { padding-top: 1.1rem; }
+}

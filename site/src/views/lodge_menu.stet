@@ -48,8 +48,8 @@ pub view Notices() {
   } else if state.lodge.is_example {
     <div class="notice example">
       <span>
-        <b>"This is an example lodge."</b>
-        " Try anything: its members share out complete readings of the Quran."
+        <b>"This is an example."</b>
+        " A lodge shares out readings of the Quran, and you’re its secretary. Try anything."
       </span>
       <button class="small" on.click={@asking = :start}>"Start your own record"</button>
     </div>

@@ -34,7 +34,7 @@ view ReadingScreen(reading: Int? = none) at "/" in Frame {
         if @chosen.is_empty() {
           "Log a portion"
         } else {
-          "Log {describe(@chosen, state.numbering)}"
+          "Continue with {describe(@chosen, state.numbering)}"
         }
         <Icon name={icons.arrow_down}/>
       </button>

@@ -81,3 +81,14 @@ test "an address for a reading that doesn't exist shows the current one" {
   tab = open_with(three_members(), "/?reading=99")
   expect tab.texts(css("h1")) == ["Reading 1"]
 }
+
+test "a lodge with many readings can go back through them" {
+  var record = three_members()
+  for day in 1..=9 { recite(edit record, awa, "1-60", day) }
+  tab = open_with(record)
+  expect tab.texts(css("h1")) == ["Reading 10"]
+  tab.click("Earlier readings")
+  expect tab.texts(css("h1")) == ["Reading 5"] and progress(tab) == "Completed on January 5, 2027"
+  tab.click("Current reading")
+  expect tab.is_visible("9 readings complete")
+}

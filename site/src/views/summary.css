@@ -56,10 +56,12 @@ a:focus-visible { outline-color: var(--on-night); }
 a.complete { border-color: var(--gold); background: var(--gold); color: var(--night); font-weight: 600; }
 a[aria-current] { box-shadow: 0 0 0 2px var(--night), 0 0 0 4px var(--on-night); }
 .back { border-color: transparent; }
-.tally { margin-inline-start: 0.4rem; color: #bfd6cc; font-size: 0.875rem; }
+.tally { padding-inline-start: 0.3rem; color: #bfd6cc; font-size: 0.875rem; }
 
 @media (max-width: 40rem) {
   .summary { padding: 1.25rem; }
   .picture { flex-basis: 12rem; }
   h1 { font-size: 1.9rem; }
+  nav { justify-content: center; }
+  .tally { flex-basis: 100%; text-align: center; }
 }

@@ -51,6 +51,11 @@ view ReadingLinks(shown: Size) {
   first = max(0, min(shown - 2, count - 5))
 
   <nav aria-label="Readings">
+    if first > 0 {
+      <a class="back" href="/?reading={first}" aria-label="Earlier readings">
+        <Icon name={icons.chevron_left}/>
+      </a>
+    }
     for reading in first..min(first + 5, count) {
       <a
         href="/?reading={reading + 1}"
