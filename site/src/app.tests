@@ -1,7 +1,8 @@
 import test_tabs { css, open_tab }
+import ./rules/passage { portion }
 import ./rules/record { Member }
-import ./rules/samples { pledge, recite, three_members }
-import ./views/steps { open_with, today }
+import ./rules/samples { awa, january, pledge, recite, three_members }
+import ./views/steps { log_recitation, open_with, progress, today }
 
 with test_tabs
 
@@ -27,4 +28,25 @@ test "every screen fits a phone, even with a long name" {
     tab.visit(address)
     expect not tab.overflows_horizontally(css("html"))
   }
+}
+
+test "years of readings can be opened and added to" {
+  set_time_limit(2m)
+  var record = three_members()
+  for index in 0..200 * 60 {
+    day = january(index / 9 - 1400)
+    _ = record.recite(awa + index % 3, portion(index % 60 + 1), day, day)
+  }
+
+  tab = open_with(record)
+  log_recitation(tab, "Awa", "1-2")
+  expect tab.is_visible("200 readings complete") and progress(tab) == "2 of 60 hizb recited"
+  tab.click("Log")
+  expect tab.count(css("tbody tr")) == 25
+}
+
+test "no run of clicks and typing breaks the page" {
+  set_time_limit(3m)
+  tab = open_tab(each("/", "/pledges", "/gathering", "/members", "/log"))
+  tab.run_random_steps(60)
 }

@@ -26,6 +26,7 @@ pub live numbering = @record.numbering
 pub live readings = assemble(@record)
 pub live next_gathering = @lodge.next_gathering(@today)
 pub live is_unreadable = @store.is_unreadable
+pub live has_save_failed = @store.has_failed
 pub live can_undo = @history.can_undo()
 
 // Saves a change as one step, and says what was done. If it's refused, nothing changes.

@@ -36,7 +36,14 @@ pub view LodgeDialogs() {
 }
 
 pub view Notices() {
-  if state.is_unreadable {
+  if state.has_save_failed {
+    <div class="notice alert danger" role="alert">
+      <span>
+        "This browser couldn’t save the latest changes. Download a backup before you close the page."
+      </span>
+      <button on.click={download_backup()}>"Download a backup"</button>
+    </div>
+  } else if state.is_unreadable {
     <div class="notice alert danger" role="alert">
       <span>
         "The record that’s saved here can’t be read, so an example is shown. Keep a copy of it before you go on."

@@ -82,3 +82,15 @@ test "a saved record that can't be read is offered for download" {
   tab.click("Download it")
   expect tab.downloads()[0].text() == "\{cut short"
 }
+
+test "if the browser can't save, the page says so, and a backup has the unsaved entry" {
+  tab = open_with(three_members())
+  tab.set_storage_full(true)
+  log_recitation(tab, "Awa", "1")
+  log_recitation(tab, "Binta", "2")
+  tab.click("Download a backup")
+
+  other = open_tab("/", browser: "other")
+  restore(other, tab.downloads()[0].body)
+  expect progress(other) == "2 of 60 hizb recited"
+}
