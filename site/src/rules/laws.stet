@@ -4,6 +4,7 @@ import time { Date }
 import ./passage { Passage, Quarter }
 import ./readings { assemble }
 import ./record { Id, Record }
+import ./sheet { lay_out }
 
 // A reading is complete when every quarter has been recited for it, and only then.
 pub fn complete_means_all_recited(record: Record, reading: Size) -> ProofOnly<Bool> {
@@ -27,6 +28,29 @@ pub fn gaps_are_what_is_missing(
 
   is_gap = assemble(record).gaps(reading).has(quarter)
   proof_only(is_gap == (record.times_recited(quarter) <= reading))
+}
+
+// The sheet that's drawn marks a quarter as recited when it has been, and never for a pledge.
+pub fn marks_are_true(
+  record: Record,
+  reading: Size,
+  quarter: Quarter,
+  today: Date,
+) -> ProofOnly<Bool> {
+  require quarter < record.numbering.quarters()
+  claim result
+
+  mark = lay_out(record, assemble(record), reading, today).marks[quarter]
+  proof_only((mark.state == :recited) == (record.times_recited(quarter) > reading))
+}
+
+// Proposals go by the first reading in which a quarter is open, and that is what the page shows.
+pub fn first_open_is_first(record: Record, reading: Size, quarter: Quarter) -> Bool {
+  require quarter < record.numbering.quarters()
+  claim result
+
+  readings = assemble(record)
+  (readings.standing(reading, quarter) == :open) == (reading >= readings.first_open()[quarter])
 }
 
 // Each quarter of a recitation is in one reading, so it's neither lost nor counted twice.

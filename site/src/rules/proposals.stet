@@ -65,6 +65,14 @@ pub fn propose(
   today: Date,
   gathering: Date,
 ) -> List<Proposal> {
+  claim result.size == record.members.size
+
+  // Unless the secretary asks for it, nobody is proposed more than they have room for.
+  claim every proposal in result {
+    adjusted.has(proposal.member)
+      or proposal.passage.size <= pace.room(record, proposal.member, today, gathering)
+  }
+
   shares = turns(record, gathering).map(member => Share {
     member,
     quarters: adjusted.get(member) else pace.share(record, member, today, gathering),

@@ -2,7 +2,7 @@
 // names another.
 import icons { Icon }
 import ../rules/notation { describe, shorthand }
-import ../rules/passage { Passage, portion, toggled }
+import ../rules/passage { Passage, portion, shared, toggled }
 import ../rules/sheet { lay_out }
 import ../state
 import ./board { Board, QuarterPicker }
@@ -22,7 +22,7 @@ view ReadingScreen(reading: Int? = none) at "/" in Frame {
 
   fn pick_tile(number: Int) {
     toggle(portion(number))
-    @last_tile = if @chosen.has(number * 4 - 1) { number } else { none }
+    @last_tile = if shared(@chosen, portion(number)).is_empty() { none } else { number }
   }
 
   <title>"Reading {@shown + 1} · {state.lodge.name}"</title>
