@@ -25,6 +25,11 @@
 /* A toast moves into an open dialog, whose colors it mustn't take. */
 .toasts { color: var(--foreground); text-align: start; }
 
+/* At the right, a toast's Undo could cover the button that logs the next entry. */
+@media (min-width: 66rem) {
+  .toasts { --toasts-inset: auto auto 1rem 1rem; }
+}
+
 h1, h2 { font-family: var(--font-heading); font-weight: 500; font-variant-numeric: lining-nums; }
 h1 { font-size: 2rem; }
 h2 { font-size: 1.35rem; }

@@ -17,19 +17,6 @@ pub fn complete_means_all_recited(record: Record, reading: Size) -> ProofOnly<Bo
   )
 }
 
-// A reading's gaps are exactly the quarters that haven't been recited for it.
-pub fn gaps_are_what_is_missing(
-  record: Record,
-  reading: Size,
-  quarter: Quarter,
-) -> ProofOnly<Bool> {
-  require quarter < record.numbering.quarters()
-  claim result
-
-  is_gap = assemble(record).gaps(reading).has(quarter)
-  proof_only(is_gap == (record.times_recited(quarter) <= reading))
-}
-
 // The sheet that's drawn marks a quarter as recited when it has been, and never for a pledge.
 pub fn marks_are_true(
   record: Record,
@@ -81,13 +68,14 @@ pub fn a_pledge_is_not_done(
   reading: Size,
   quarter: Quarter,
 ) -> Bool {
+  require quarter < record.numbering.quarters()
   claim result
 
   var pledged = copy record
   _ = pledged.pledge(member, passage, day, day) catch _ { return true }
   (before, after) = (assemble(record), assemble(pledged))
   after.completed() == before.completed()
-    and after.gaps(reading).has(quarter) == before.gaps(reading).has(quarter)
+    and (after.standing(reading, quarter) is :recited(_)) == (before.standing(reading, quarter) is :recited(_))
 }
 
 // If a pledge is handed on and both members finish it, in either order, it's recited twice.

@@ -89,11 +89,6 @@ pub fn Readings.placing(self, passage: Passage, is_pledge: Bool) -> List<(Int, P
 // How many readings have something recited or pledged.
 pub fn Readings.begun(self) -> Int { @first_open().max() else panic("a reading has quarters") }
 
-// All that a reading still lacks, whether or not it's pledged.
-pub fn Readings.gaps(self, reading: Size) -> Passage {
-  passage_where(quarter => quarter < @recited.size and @recited[quarter].size <= reading)
-}
-
 // The reading that one quarter of a recitation counts toward.
 pub fn Readings.reading_of(self, id: Id, quarter: Quarter) -> Size? { @recited[quarter].find(id) }
 

@@ -1,4 +1,10 @@
+import ./passage { passage_where }
 import ./samples { awa, binta, cheikh, hizb, january, pledge, recite, three_members }
+
+// All that a reading still lacks, whether or not it's pledged.
+fn Readings.gaps(self, reading: Size) -> Passage {
+  passage_where(quarter => @standing(reading, quarter) is not :recited(_))
+}
 
 test "one missing quarter keeps a reading open, however often the rest is recited" {
   var record = three_members()
