@@ -138,3 +138,21 @@ test "a tab that's left open overnight moves on to the new day" {
   expect gaps(tab) == ["Open: Hizb 2–60", "Late: Hizb 1"]
   expect tab.value("Recited on") == "2027-03-02"
 }
+
+test "the same passage on another day is logged without a question" {
+  var record = three_members()
+  recite(edit record, awa, "1", today - 1)
+  tab = open_with(record)
+  log_recitation(tab, "Awa", "1")
+  expect tab.is_visible(role(:link, "Reading 2"))
+}
+
+test "someone else's pledge holds back a second pledge, but not a recitation" {
+  var record = three_members()
+  pledge(edit record, binta, "3", today)
+  tab = open_with(record)
+  fill_in(tab, "Awa", "3")
+  expect tab.texts(css(".placing li")) == ["Hizb 3 counts toward reading 1."]
+  tab.click("Pledged")
+  expect tab.texts(css(".placing li")) == ["Hizb 3 will be awaited for reading 2."]
+}

@@ -1,4 +1,4 @@
-import test_tabs { BrowserTab, css }
+import test_tabs { BrowserTab, css, wait }
 import ../rules/record { Member, Record }
 import ../rules/samples { awa, binta, cheikh, january, pledge, recite, three_members }
 import ./steps { gaps, open_with, progress, today }
@@ -100,4 +100,28 @@ test "the message lists logged pledges by name, and calls nobody late" {
 
     Still open in reading 1: Hizb 57 (2nd half), 59–60
     """
+}
+
+test "the forecast and the message go on from the readings that are complete" {
+  var record = nearly_complete()
+  recite(edit record, cheikh, "56-60", today - 20)
+  pledge(edit record, awa, "1-60", today + 7)
+  pledge(edit record, awa, "1-56", today + 7)
+  tab = open_with(record, "/gathering")
+  expect forecast(tab) == "Readings 2 and 3 will be complete."
+  expect tab.has_text(css(".message"), "All of reading 2 is recited or pledged.")
+}
+
+test "logging the proposals fixes the gathering's date" {
+  tab = open_with(nearly_complete(), "/gathering")
+  tab.click("Log 3 pledges")
+  wait(16h)
+  expect tab.value("Next gathering") == "2027-03-08"
+}
+
+test "the message names the gaps of the reading that's under way" {
+  var record = nearly_complete()
+  recite(edit record, awa, "50-60", today)
+  tab = open_with(record, "/gathering")
+  expect tab.has_text(css(".message"), "Still open in reading 2: Hizb 1–49, 56–60")
 }

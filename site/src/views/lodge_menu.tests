@@ -94,3 +94,11 @@ test "if the browser can't save, the page says so, and a backup has the unsaved 
   restore(other, tab.downloads()[0].body)
   expect progress(other) == "2 of 60 hizb recited"
 }
+
+test "a backup doesn't replace a real record if the secretary declines" {
+  tab = open_with(three_members())
+  restore(tab, json.encode(Lodge { name: "Other", record: Record(:juz) }))
+  expect tab.is_visible("Replace the record of Test lodge?")
+  tab.click("Cancel")
+  expect tab.title() == "Reading 1 · Test lodge"
+}

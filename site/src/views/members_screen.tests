@@ -1,5 +1,5 @@
 import test_tabs { BrowserTab, css }
-import ../rules/samples { awa, binta, cheikh, pledge, recite, three_members }
+import ../rules/samples { awa, binta, cheikh, january, pledge, recite, three_members }
 import ./steps { open_with, problem, today }
 
 with test_tabs
@@ -14,7 +14,7 @@ fn add(tab: BrowserTab, name: Str) {
 test "members are listed by name, whoever has recited most" {
   var record = three_members()
   recite(edit record, cheikh, "1-40", today)
-  pledge(edit record, binta, "41", today)
+  _ = record.hand_on(pledge(edit record, awa, "41", today), binta, january(today), january(today))
   pledge(edit record, binta, "42a", today + 1)
   tab = open_with(record, "/members")
   add(tab, " aïda ")
