@@ -75,7 +75,8 @@ pub fn a_pledge_is_not_done(
   _ = pledged.pledge(member, passage, day, day) catch _ { return true }
   (before, after) = (assemble(record), assemble(pledged))
   after.completed() == before.completed()
-    and (after.standing(reading, quarter) is :recited(_)) == (before.standing(reading, quarter) is :recited(_))
+    and (after.standing(reading, quarter) is :recited(_))
+      == (before.standing(reading, quarter) is :recited(_))
 }
 
 // If a pledge is handed on and both members finish it, in either order, it's recited twice.
