@@ -24,6 +24,22 @@ test "a quiet week lowers the pace, and what's older than eight weeks is forgott
   expect logged_pace(record, awa) == 4
 }
 
+test "a hizb a day adds up through the first week, and then stays at seven" {
+  var record = three_members(), paces = List<Int>()
+  for day in 1..=10 {
+    recite(edit record, awa, "1", day)
+    paces.push(usual_pace(record, awa))
+  }
+
+  expect paces == [4, 8, 12, 16, 20, 24, 28, 28, 28, 28]
+}
+
+test "two hizb a fortnight are one a week" {
+  var record = three_members()
+  for day in [1, 15, 29, 43] { recite(edit record, binta, "1-2", day) }
+  expect logged_pace(record, binta) == 4
+}
+
 test "room follows the days that are left, less what's already pledged" {
   var record = three_members()
   record.change_member(awa, Member { name: "Awa", pace: 8 })

@@ -1,6 +1,6 @@
 import test_tabs { BrowserTab, css, wait }
 import ../rules/record { Member, Record }
-import ../rules/samples { awa, binta, cheikh, january, pledge, recite, three_members }
+import ../rules/samples { awa, binta, cheikh, hizb, january, pledge, recite, three_members }
 import ./steps { gaps, open_with, progress, today }
 
 with test_tabs
@@ -17,6 +17,14 @@ fn nearly_complete() -> Record {
 }
 
 fn offers(tab: BrowserTab) -> List<Text> { tab.texts(css(".offer > :first-child")) }
+
+// How many hizb each member is proposed, where they're all whole ones.
+fn amounts(tab: BrowserTab) -> List<Int> {
+  offers(tab).map(offer => match offer.strip_prefix("Hizb ") {
+    some(numbers) => hizb(numbers.replace("–", "-")).size / 4
+    none => 0
+  })
+}
 
 fn forecast(tab: BrowserTab) -> Text { tab.texts(css(".forecast strong")).join("") }
 
@@ -124,4 +132,17 @@ test "the message names the gaps of the reading that's under way" {
   recite(edit record, awa, "50-60", today)
   tab = open_with(record, "/gathering")
   expect tab.has_text(css(".message"), "Still open in reading 2: Hizb 1–49, 56–60")
+}
+
+test "a hizb a day is seven a week, just as seven in one entry are" {
+  var record = three_members()
+  for ago in 0..each(7, 10, 14, 28, 60) { recite(edit record, awa, "{ago + 1}", today - ago) }
+  recite(edit record, binta, "1-7", today)
+  tab = open_with(record, "/members")
+  tab.click("Edit Awa")
+  expect tab.has_text(css("select"), "about 7 hizb a week")
+  tab.visit("/gathering")
+  tab.type("Next gathering", "2027-03-07")
+  tab.focus("More for Awa")
+  expect amounts(tab) == [7, 7, 1]
 }
