@@ -3,7 +3,10 @@ import time { Date }
 import ./passage { Numbering }
 import ./record { Id, Record }
 
-pub const weeks_remembered = 8
+const days_remembered = 8 * 7
+
+// Just enough for eight weekly recitations, and too few for a ninth however the weekday wanders.
+const days_averaged = 7 * 7 + 1
 
 // A newcomer starts with a hizb a week, which is half a juz.
 pub table newcomer_pace(numbering: Numbering) -> Int {
@@ -17,9 +20,19 @@ pub fn usual_pace(record: Record, member: Id) -> Int {
   logged_pace(record, member) else newcomer_pace(record.numbering)
 }
 
-// The weekly average over the weeks that end with a member's latest recitation. Ending there, and
-// not today, means that someone who's been away comes back to the pace that they left with.
+// The pace as it stood at a member's latest recitation. Ending there, and not today, means that
+// someone who's been away comes back to the pace that they left with.
 pub fn logged_pace(record: Record, member: Id) -> Int? {
+  amounts = try daily_amounts(record, member)
+  days_running = amounts.find(0) else amounts.size
+  if days_running >= 7 { return amounts[..7].sum() }
+
+  // Taking the best day of the run means that keeping it up never lowers the pace.
+  List.filled_by(days_running, ago => weekly_average(amounts[ago..ago + days_averaged])).max()
+}
+
+// What a member recited on each day, going back from their latest recitation.
+fn daily_amounts(record: Record, member: Id) -> List<Int>? {
   var theirs = List<(Int, Int)>()
   for _, recitation in record.recitations {
     if recitation.member == member {
@@ -27,11 +40,25 @@ pub fn logged_pace(record: Record, member: Id) -> Int? {
     }
   }
 
-  days = theirs.map(((day, _)) => day)
-  (first, last) = (try days.min(), try days.max())
-  weeks = min(nearest_week(last - first) + 1, weeks_remembered)
-  total = theirs.filter(((day, _)) => nearest_week(last - day) < weeks).sum(((_, size)) => size)
-  max(1, (total + weeks / 2) / weeks)
+  latest = try theirs.map(((day, _)) => day).max()
+  var amounts = List.filled(days_remembered, 0)
+  for (day, size) in theirs {
+    if latest - day < days_remembered { amounts[latest - day] += size }
+  }
+
+  amounts
+}
+
+// Each day of reciting stands for one usual gap, so the days that are covered run on for one gap
+// past the latest. `amounts` goes back from that day.
+fn weekly_average(amounts: [Int]) -> Int {
+  times = amounts.count(amount => amount > 0)
+  if times == 1 { return amounts.sum() }
+  span = amounts.find_last_where(amount => amount > 0) else panic("it starts at a recitation")
+  gap = span / (times - 1)
+  covered = if nearest_week(gap) == 0 { span + gap } else { times * nearest_week(gap) * 7 }
+  days = covered.clamp(7, days_remembered)
+  max(1, (amounts.sum() * 7 + days / 2) / days)
 }
 
 // Someone who recites weekly is seldom on the same weekday, so a gap of six days is a week too.

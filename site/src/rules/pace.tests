@@ -40,6 +40,24 @@ test "two hizb a fortnight are one a week" {
   expect logged_pace(record, binta) == 4
 }
 
+fn pace_of_a_hizb_on(days: [Int]) -> Int {
+  var record = three_members()
+  for day in days { recite(edit record, awa, "1", day) }
+  usual_pace(record, awa)
+}
+
+// Uneven logs, worked out by hand from README.md.
+test pace_of_a_hizb_on {
+  [1, 3]                                => 8
+  [1, 3, 5, 7]                          => 14
+  [1, 4, 8, 11]                         => 9
+  [1, 11, 21]                           => 4
+  [1, 2, 3, 4, 5, 6, 7, 9, 10]          => 25
+  [1, 4, 8, 15, 18, 22, 29, 36, 43, 50] => 5
+  [1, 50]                               => 1
+  [1, 51]                               => 4
+}
+
 test "room follows the days that are left, less what's already pledged" {
   var record = three_members()
   record.change_member(awa, Member { name: "Awa", pace: 8 })
