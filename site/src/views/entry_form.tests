@@ -56,6 +56,17 @@ test "a member is offered the first gaps that nobody has pledged, at their pace"
   expect tab.is_visible("At their usual pace, there’s nothing more to propose by that day.")
 }
 
+test "a pledge that's due in a week is offered a week's worth" {
+  var record = three_members()
+  recite(edit record, awa, "1-7", today)
+  tab = open_with(record)
+  tab.click("Pledged")
+  fill_in(tab, "Awa", "")
+  expect tab.texts(css(".suggestions button")) == ["Hizb 8–14"]
+  tab.type("Due by", "2027-03-09")
+  expect tab.texts(css(".suggestions button")) == ["Hizb 8–16"]
+}
+
 test "a member's pledge is one click away, and reciting part of it leaves the rest" {
   var record = three_members()
   pledge(edit record, binta, "3-4", today)

@@ -1,5 +1,5 @@
 import test_tabs { BrowserTab, css, wait }
-import ../rules/record { Member, Record }
+import ../rules/record { Member, Pace, Record }
 import ../rules/samples { awa, binta, cheikh, hizb, january, pledge, recite, three_members }
 import ./steps { gaps, open_with, progress, today }
 
@@ -24,6 +24,11 @@ fn amounts(tab: BrowserTab) -> List<Int> {
     some(numbers) => hizb(numbers.replace("–", "-")).size / 4
     none => 0
   })
+}
+
+fn move_to_march(tab: BrowserTab, day: Int) {
+  tab.type("Next gathering", "2027-03-{day.zero_pad(2)}")
+  tab.focus("More for Awa")
 }
 
 fn forecast(tab: BrowserTab) -> Text { tab.texts(css(".forecast strong")).join("") }
@@ -142,7 +147,19 @@ test "a hizb a day is seven a week, just as seven in one entry are" {
   tab.click("Edit Awa")
   expect tab.has_text(css("select"), "about 7 hizb a week")
   tab.visit("/gathering")
-  tab.type("Next gathering", "2027-03-07")
-  tab.focus("More for Awa")
+  move_to_march(tab, 7)
   expect amounts(tab) == [7, 7, 1]
+}
+
+fn awa_at(pace: Pace) -> Record {
+  var record = three_members()
+  record.change_member(awa, Member { name: "Awa", pace })
+  record
+}
+
+test "a gathering that's whole weeks away gets just that many weeks' worth" {
+  (day, expected) = each((1, 1), (7, 7), (8, 7), (9, 9), (14, 14), (15, 14))
+  tab = open_with(awa_at(28), "/gathering")
+  move_to_march(tab, day)
+  expect amounts(tab)[0] == expected
 }

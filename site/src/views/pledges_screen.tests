@@ -70,6 +70,17 @@ test "only members who have room are suggested, and it can't go back to the same
   expect dues(tab) == ["Feb 28, 2027 Late", "Mar 1, 2027"]
 }
 
+test "a member who has a week's worth has no room for more in that week" {
+  var record = two_pledges()
+  record.change_member(cheikh, Member { name: "Cheikh", pace: 28 })
+  pledge(edit record, cheikh, "11-17", today + 7)
+  tab = open_with(record, "/pledges")
+  tab.click("Hand on: Awa, Hizb 5")
+  expect tab.texts(css(".with-room button")) == []
+  tab.type("Due by", "2027-03-09")
+  expect tab.texts(css(".with-room button")) == ["Cheikh"]
+}
+
 test "the question goes if another tab finishes the pledge meanwhile" {
   tab = open_with(two_pledges(), "/pledges")
   tab.click("Hand on: Awa, Hizb 5")
