@@ -1,6 +1,7 @@
 // The brief's rules, each stated from end to end. Nothing calls these functions: `stet prove` shows
 // that each returns true for every record.
 import time { Date }
+import ./pace
 import ./passage { Passage, Quarter }
 import ./readings { assemble }
 import ./record { Id, Record }
@@ -100,4 +101,28 @@ pub fn handing_on_loses_nothing(
       after.times_recited(quarter) == record.times_recited(quarter) + 2
     }
   )
+}
+
+// For a day that's whole weeks away, a member has room for just that many weeks' worth, less what
+// they've pledged.
+pub fn whole_weeks_give_their_worth(
+  record: Record,
+  member: Id,
+  today: Date,
+  due: Date,
+  weeks: Int,
+) -> ProofOnly<Bool> {
+  require record.members.has(member) and not record.members[member].is_resting
+  require weeks >= 1 and time.days_between(today, due) == weeks * 7
+  claim result
+
+  spec spare = pace.usual_pace(record, member) * weeks - pace.carried(record, member)
+  room = pace.room(record, member, today, due)
+  proof_only(room == rounded_down(min(max(spare, 0), record.numbering.quarters())))
+}
+
+// Whole portions from two up, halves below that, and a lone quarter as it is.
+spec fn rounded_down(quarters: Int) -> Int {
+  unit = if quarters >= 8 { 4 } else if quarters >= 2 { 2 } else { 1 }
+  quarters / unit * unit
 }
