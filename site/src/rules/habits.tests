@@ -1,5 +1,5 @@
 // Draws steady habits, and expects each to come out as the pace that it really is.
-import ./pace { usual_pace }
+import ./pace { share, usual_pace }
 import ./passage { passage_where }
 import ./record { Pace, Record }
 import ./samples { awa, january, three_members }
@@ -69,6 +69,21 @@ test "twice is enough, if the weekday moved by three days at most" (quarters: Pa
   var record = three_members()
   for day in [0, weeks * 7 + drift] { recite(edit record, quarters, day) }
   expect usual_pace(record, awa) == quarters.ceil_div(weeks)
+}
+
+type Portions = Int where 1 <= it <= 8
+
+test "a daily or weekly habit is proposed a week's worth for a week away" (
+  portions: Portions,
+  days: Days,
+) {
+  (gap, times_a_week) = each((1, 7), (7, 1))
+  var record = three_members()
+  for ago in 0..6 + days {
+    if ago % gap == 0 { recite(edit record, portions * 4, -ago) }
+  }
+
+  expect share(record, awa, january(0), january(7)) == portions * 4 * times_a_week
 }
 
 test "it makes no difference how many entries a day's reciting is logged in" (past: Past) {

@@ -116,8 +116,9 @@ pub fn whole_weeks_give_their_worth(
   require weeks >= 1 and time.days_between(today, due) == weeks * 7
   claim result
 
-  spec spare = pace.usual_pace(record, member) * weeks - pace.carried(record, member)
+  (usual, carried) = (pace.usual_pace(record, member), pace.carried(record, member))
   room = pace.room(record, member, today, due)
+  spec spare = usual * weeks - carried
   proof_only(room == rounded_down(min(max(spare, 0), record.numbering.quarters())))
 }
 

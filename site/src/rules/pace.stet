@@ -71,10 +71,19 @@ pub fn carried(record: Record, member: Id) -> Int {
     .sum(it => it.passage.size)
 }
 
-// How much more a member could recite from today to `due`, with both days counted.
+// The days that there are to recite in. Both today and `due` count, unless they're whole weeks
+// apart, or else a weekly gathering's day would be counted in two weeks.
+fn days_to_recite(today: Date, due: Date) -> Int {
+  spec apart = time.days_between(today, due)
+  claim result == apart + 1 - Int(apart >= 7 and apart / 7 * 7 == apart)
+
+  away = time.days_between(today, due)
+  if away > 0 and away % 7 == 0 { away } else { away + 1 }
+}
+
+// How much more a member could recite from today to `due`.
 pub fn room(record: Record, member: Id, today: Date, due: Date) -> Size {
-  spec spare =
-    usual_pace(record, member) * (time.days_between(today, due) + 1) / 7 - carried(record, member)
+  spec spare = usual_pace(record, member) * days_to_recite(today, due) / 7 - carried(record, member)
 
   // Nobody is asked for more than their pace allows, and nobody who has room is passed over.
   claim result <= max(spare, 0)
@@ -84,8 +93,7 @@ pub fn room(record: Record, member: Id, today: Date, due: Date) -> Size {
   claim result == 0 or result > min(spare, record.numbering.quarters()) - 4
 
   if record.members[member].is_resting { return 0 }
-  days = time.days_between(today, due) + 1
-  left = usual_pace(record, member) * days / 7 - carried(record, member)
+  left = usual_pace(record, member) * days_to_recite(today, due) / 7 - carried(record, member)
   tidy(left.clamp(0, record.numbering.quarters()))
 }
 

@@ -147,6 +147,7 @@ test "a hizb a day is seven a week, just as seven in one entry are" {
   tab.click("Edit Awa")
   expect tab.has_text(css("select"), "about 7 hizb a week")
   tab.visit("/gathering")
+  expect amounts(tab) == [7, 7, 1]
   move_to_march(tab, 7)
   expect amounts(tab) == [7, 7, 1]
 }
