@@ -2,7 +2,7 @@
 import time { Date }
 import ./notation
 import ./passage { Passage }
-import ./record { Id, Member, Record }
+import ./record { Id, Member, Pace, Record }
 
 pub const awa = 1
 pub const binta = 2
@@ -20,6 +20,12 @@ pub fn hizb(typed: Str) -> Passage {
 pub fn three_members() -> Record {
   var record = Record(:hizb)
   for name in ["Awa", "Binta", "Cheikh"] { _ = record.add_member(Member { name }) }
+  record
+}
+
+pub fn awa_at(pace: Pace) -> Record {
+  var record = three_members()
+  record.change_member(awa, Member { name: "Awa", pace })
   record
 }
 

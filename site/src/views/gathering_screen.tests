@@ -1,7 +1,7 @@
 import test_tabs { BrowserTab, css, wait }
-import ../rules/record { Member, Pace, Record }
-import ../rules/samples { awa, binta, cheikh, hizb, january, pledge, recite, three_members }
-import ./steps { gaps, open_with, progress, today }
+import ../rules/record { Member, Record }
+import ../rules/samples { awa, awa_at, binta, cheikh, january, pledge, recite, three_members }
+import ./steps { amounts, gaps, move_to_march, offers, open_with, progress, today }
 
 with test_tabs
 
@@ -14,21 +14,6 @@ fn nearly_complete() -> Record {
   record.change_member(binta, Member { name: "Binta", pace: 12 })
   record.change_member(cheikh, Member { name: "Cheikh", pace: 4 })
   record
-}
-
-fn offers(tab: BrowserTab) -> List<Text> { tab.texts(css(".offer > :first-child")) }
-
-// How many hizb each member is proposed, where they're all whole ones.
-fn amounts(tab: BrowserTab) -> List<Int> {
-  offers(tab).map(offer => match offer.strip_prefix("Hizb ") {
-    some(numbers) => hizb(numbers.replace("–", "-")).size / 4
-    none => 0
-  })
-}
-
-fn move_to_march(tab: BrowserTab, day: Int) {
-  tab.type("Next gathering", "2027-03-{day.zero_pad(2)}")
-  tab.focus("More for Awa")
 }
 
 fn forecast(tab: BrowserTab) -> Text { tab.texts(css(".forecast strong")).join("") }
@@ -150,12 +135,6 @@ test "a hizb a day is seven a week, just as seven in one entry are" {
   expect amounts(tab) == [7, 7, 1]
   move_to_march(tab, 7)
   expect amounts(tab) == [7, 7, 1]
-}
-
-fn awa_at(pace: Pace) -> Record {
-  var record = three_members()
-  record.change_member(awa, Member { name: "Awa", pace })
-  record
 }
 
 test "a gathering that's whole weeks away gets just that many weeks' worth" {

@@ -3,6 +3,7 @@ import json
 import test_tabs { BrowserTab, css, open_blank_tab }
 import ../rules/lodge { Lodge }
 import ../rules/record { Record }
+import ../rules/samples { hizb }
 
 // Days are counted as `samples.january` counts them.
 pub const today = 60
@@ -36,3 +37,18 @@ pub fn gaps(tab: BrowserTab) -> List<Text> {
 }
 
 pub fn problem(tab: BrowserTab) -> Text { tab.texts(css("form [role=alert]")).join("") }
+
+pub fn offers(tab: BrowserTab) -> List<Text> { tab.texts(css(".offer > :first-child")) }
+
+// How many hizb each member is proposed, where they're all whole ones.
+pub fn amounts(tab: BrowserTab) -> List<Int> {
+  offers(tab).map(offer => match offer.strip_prefix("Hizb ") {
+    some(numbers) => hizb(numbers.replace("–", "-")).size / 4
+    none => 0
+  })
+}
+
+pub fn move_to_march(tab: BrowserTab, day: Int) {
+  tab.type("Next gathering", "2027-03-{day.zero_pad(2)}")
+  tab.focus("More for Awa")
+}
