@@ -1,5 +1,6 @@
 // Chooses the passages that are most needed, and shares them out before a gathering.
 import time { Date }
+import ./lodge { Lodge }
 import ./pace
 import ./passage { Passage, Quarter, passage_where }
 import ./readings { Readings }
@@ -57,25 +58,34 @@ pub fn share_out(readings: Readings, shares: [Share]) -> List<Proposal> {
 }
 
 // A proposal for every member, in order of name. It's empty for one who has no room. `adjusted` has
-// the amounts that the secretary has set by hand.
+// the amounts that the secretary has set by hand, and hasn't logged yet.
 pub fn propose(
-  record: Record,
+  lodge: Lodge,
   readings: Readings,
   adjusted: Map<Id, Size>,
   today: Date,
-  gathering: Date,
 ) -> List<Proposal> {
-  claim result.size == record.members.size
+  claim result.size == lodge.record.members.size
 
   // Unless the secretary asks for it, nobody is proposed more than they have room for.
   claim every proposal in result {
     adjusted.has(proposal.member)
-      or proposal.passage.size <= pace.room(record, proposal.member, today, gathering)
+      or proposal.passage.size
+        <= pace.room(lodge.record, proposal.member, today, lodge.next_gathering(today))
   }
 
+  // Nor is anyone whose share was lowered proposed any more.
+  claim every proposal in result {
+    if lodge.is_lowered(proposal.member, today) {
+      adjusted.has(proposal.member) or proposal.passage.is_empty()
+    }
+  }
+
+  record = lodge.record
+  gathering = lodge.next_gathering(today)
   shares = turns(record, gathering).map(member => Share {
     member,
-    quarters: adjusted.get(member) else pace.share(record, member, today, gathering),
+    quarters: adjusted.get(member) else unadjusted_share(lodge, member, today),
   })
 
   names = record.members_by_name()
@@ -83,12 +93,35 @@ pub fn propose(
     .sorted_by(proposal => names.find(proposal.member) else panic("it's a member's"))
 }
 
-pub fn accept(edit record: Record, proposals: [Proposal], today: Date, gathering: Date) {
-  claim identical(record.recitations, old record.recitations)
+fn unadjusted_share(lodge: Lodge, member: Id, today: Date) -> Size {
+  if lodge.is_lowered(member, today) { return 0 }
+  pace.share(lodge.record, member, today, lodge.next_gathering(today))
+}
 
+// Whether a proposal is for less than the page would have proposed by itself. Its member may have
+// been removed in another tab.
+fn lowers_share(lodge: Lodge, proposal: Proposal, today: Date) -> Bool {
+  lodge.record.members.has(proposal.member)
+    and proposal.passage.size < unadjusted_share(lodge, proposal.member, today)
+}
+
+// Logs proposals as pledges, which fixes the gathering's date, and notes whose shares were lowered.
+pub fn accept(edit lodge: Lodge, proposals: [Proposal], today: Date) {
+  claim identical(lodge.record.recitations, old lodge.record.recitations)
+  claim identical(lodge.record.members, old lodge.record.members)
+  claim every member: Id {
+    lodge.is_lowered(member, today)
+      == ((old lodge).is_lowered(member, today)
+        or proposals.any(it => it.member == member and lowers_share(old lodge, it, today)))
+  }
+
+  lowered = proposals.filter(it => lowers_share(lodge, it, today)).map(it => it.member)
+  gathering = lodge.next_gathering(today)
+  lodge.set_gathering(gathering)
+  lodge.lowered.extend(lowered)
   for proposal in proposals {
     if proposal.passage.is_empty() { continue }
-    _ = record.pledge(proposal.member, proposal.passage, gathering, today)
+    _ = lodge.record.pledge(proposal.member, proposal.passage, gathering, today)
   }
 }
 

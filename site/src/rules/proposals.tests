@@ -61,11 +61,12 @@ test "proposals stay within each pace, and logging them leaves no more" (
 ) {
   var record = Record(:hizb)
   for i, pace in paces { _ = record.add_member(Member { name: "Member {i}", pace }) }
-  (today, gathering) = (january(1), january(1 + days))
-  proposals = propose(record, assemble(record), Map(), today, gathering)
+  var lodge = Lodge { name: "Test lodge", record, gathering: january(1 + days) }
+  today = january(1)
+  proposals = propose(lodge, assemble(record), Map(), today)
   expect proposals.map(it => it.member) == record.members_by_name()
   expect proposals.all(it => it.passage.size * 7 <= paces[it.member - 1] * (days + 1))
 
-  accept(edit record, proposals, today, gathering)
-  expect propose(record, assemble(record), Map(), today, gathering).all(it => it.passage.is_empty())
+  accept(edit lodge, proposals, today)
+  expect propose(lodge, assemble(lodge.record), Map(), today).all(it => it.passage.is_empty())
 }

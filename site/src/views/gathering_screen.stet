@@ -14,15 +14,21 @@ import ./message_card { MessageCard }
 
 view GatheringScreen() at "/gathering" in Frame {
   var adjusted = Map<Id, Size>()
-  live plan =
-    proposals.propose(state.record, state.readings, @adjusted, state.today, state.next_gathering)
+  live plan = proposals.propose(state.lodge, state.readings, @adjusted, state.today)
   live count = @plan.count(proposal => not proposal.passage.is_empty())
+  live has_lowered = state.record.members.any((id, _) => state.lodge.is_lowered(id, state.today))
 
   fn log_pledges() {
     accept(@plan, @count) catch refusal { return state.report(refusal) }
+    @adjusted.clear()
+  }
 
-    // Whoever was given less than their pace mustn't now be proposed the rest.
-    for member in @adjusted.keys() { @adjusted[member] = 0 }
+  fn reset_amounts() {
+    @adjusted.clear()
+    if not @has_lowered { return }
+    state.change("The amounts were reset.", it => it.lowered.clear()) catch refusal {
+      state.report(refusal)
+    }
   }
 
   <title>"Gathering · {state.lodge.name}"</title>
@@ -41,8 +47,8 @@ view GatheringScreen() at "/gathering" in Frame {
       } else {
         <div class="heading">
           <h2>"Proposals"</h2>
-          if not @adjusted.is_empty() {
-            <button class="ghost" on.click={@adjusted.clear()}>"Reset the amounts"</button>
+          if @has_lowered or not @adjusted.is_empty() {
+            <button class="ghost" on.click={reset_amounts()}>"Reset the amounts"</button>
           }
           <button class="primary" disabled={@count == 0} on.click={log_pledges()}>
             if @count == 0 {
@@ -70,11 +76,11 @@ view GatheringScreen() at "/gathering" in Frame {
 }
 
 fn accept(plan: [Proposal], count: Int) {
-  (today, gathering) = (copy state.today, copy state.next_gathering)
-  state.change("Logged {count.with_noun("pledge", "pledges")}.", it => {
-    it.gathering = gathering
-    proposals.accept(edit it.record, plan, today, gathering)
-  })
+  today = copy state.today
+  state.change(
+    "Logged {count.with_noun("pledge", "pledges")}.",
+    it => proposals.accept(edit it, plan, today),
+  )
 }
 
 view ProposalRow(proposal: Proposal, on.adjust: Size) {
@@ -146,7 +152,7 @@ fn set_gathering(typed: Date?) {
   if day < state.today { return }
   state.change(
     "The gathering is on {locale.date(day, :long)}.",
-    it => it.gathering = day,
+    it => it.set_gathering(day),
   ) catch refusal {
     state.report(refusal)
   }

@@ -1,19 +1,8 @@
 import test_tabs { BrowserTab, css, open_tab, role }
 import ../rules/samples { awa, binta, pledge, recite, three_members }
-import ./steps { gaps, log_recitation, open_with, progress, today }
+import ./steps { amounts, choose, gaps, log_recitation, open_with, progress, restore, today }
 
 with test_tabs
-
-fn choose(tab: BrowserTab, item: Str) {
-  tab.click("More")
-  tab.click(item)
-}
-
-fn restore(tab: BrowserTab, contents: [u8]) {
-  choose(tab, "Back up or restore…")
-  tab.add_file("backup.json", "application/json", contents)
-  tab.type(css("input[type=file]"), "backup.json")
-}
 
 test "a secretary leaves the example, and completes a reading by juz" {
   tab = open_tab("/")
@@ -101,4 +90,24 @@ test "a backup doesn't replace a real record if the secretary declines" {
   expect tab.is_visible("Replace the record of Test lodge?")
   tab.click("Cancel")
   expect tab.title() == "Reading 1 · Test lodge"
+}
+
+// As the page wrote it before it saved which shares were lowered.
+const first_layout = `{"name":"Dahira","record":{"numbering":"hizb","members":[`
+  + `[1,{"name":"Awa","pace":12,"is_resting":false}],[2,{"name":"Binta","is_resting":false}],`
+  + `[3,{"name":"Cheikh","is_resting":false}]],`
+  + `"pledges":[[4,{"member":1,"passage":[4,5,6,7],"due":"2027-03-08","is_handed_on":false}]],`
+  + `"recitations":[[5,{"member":1,"passage":[0,1,2,3],"day":"2027-02-28",`
+  + `"kept":[{"member":1,"passage":[0,1,2,3],"due":"2027-03-08","is_handed_on":false}]}]],`
+  + `"next_id":6},"gathering":"2027-03-08","is_example":false}`
+
+test "a record or a backup in the first layout still opens, with all that's in it" {
+  tab = open_tab("/")
+  is_backup = each(false, true)
+  if is_backup { restore(tab, first_layout) } else { tab.store(:unsent, "lodge", first_layout) }
+  tab.reload()
+  expect progress(tab) == "1 of 60 hizb recited"
+  expect gaps(tab) == ["Open: Hizb 3–60", "Pledged: Hizb 2"]
+  tab.click("Gathering")
+  expect tab.texts(css(".name")) == ["Awa", "Binta", "Cheikh"] and amounts(tab) == [2, 1, 1]
 }

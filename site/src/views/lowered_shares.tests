@@ -1,7 +1,9 @@
 // What becomes of a share that the secretary has lowered. The gathering is on March 8.
-import test_tabs { BrowserTab, css }
-import ../rules/samples { awa_at, binta, cheikh }
-import ./steps { amounts, move_to_march, offers, open_with }
+import json
+import test_tabs { BrowserTab, css, open_tab, wait }
+import ../rules/lodge { Lodge }
+import ../rules/samples { awa_at, binta, cheikh, january }
+import ./steps { amounts, choose, fill_in, move_to_march, offers, open_with, restore, today }
 
 with test_tabs
 
@@ -43,6 +45,43 @@ test "undoing the logging ends it" {
   expect tab.is_visible("Nothing is pledged at the moment.")
 }
 
+test "it lasts through the gathering's day, and is gone for the next gathering" {
+  record = awa_at(12)
+  lodge = Lodge { name: "Test lodge", record, gathering: january(today), lowered: Set.of([binta]) }
+  tab = open_tab("/gathering")
+  tab.store(:unsent, "lodge", json.encode(lodge))
+  expect tab.is_visible("Reset the amounts")
+  wait(16h)
+  expect amounts(tab) == [3, 1, 1] and not tab.is_visible("Reset the amounts")
+  tab.click("Log 3 pledges")
+  expect not tab.is_visible("Reset the amounts")
+}
+
+test "a backup takes it to another device" {
+  tab = lower_and_log()
+  choose(tab, "Back up or restore…")
+  tab.click("Download a backup")
+  phone = open_tab("/gathering", browser: "phone")
+  restore(phone, tab.downloads()[0].body)
+  expect amounts(phone) == [0, 0, 0] and phone.is_disabled("Nothing to log")
+}
+
+test "another tab sees it, and can reset it" {
+  tab = lower_and_log()
+  other = open_tab("/gathering")
+  expect other.is_disabled("Nothing to log")
+  other.click("Reset the amounts")
+  expect amounts(tab) == [1, 1, 0] and amounts(other) == [1, 1, 0]
+}
+
+test "the pledge form still goes by the member's usual pace" {
+  tab = lower_and_log()
+  tab.click("Readings")
+  tab.click("Pledged")
+  fill_in(tab, "Binta", "")
+  expect tab.texts(css(".suggestions button")) == ["Hizb 4"]
+}
+
 type Hizb = Int where 0 <= it <= 5
 type Step = set(Hizb) | log | set_and_log(Hizb) | reset | undo | move | finish | leave | reload
 type Steps = List<Step> where it.size <= 12
@@ -50,8 +89,12 @@ type Steps = List<Step> where it.size <= 12
 // What the page should have saved of Awa, who takes 3 hizb a week.
 data Saved { weeks_away: Int = 1, pledges: List<Int> = [], is_lowered: Bool = false }
 
-// `by_hand` is an amount that hasn't been logged yet.
-data Model { saved: Saved = Saved {}, earlier: List<Saved> = [], by_hand: Int? = none }
+// `earlier` has the text that the page had stored with each state. `by_hand` isn't logged yet.
+data Model { saved: Saved = Saved {}, earlier: List<(Saved, Text?)> = [], by_hand: Int? = none }
+
+fn Model.remember(edit self, tab: BrowserTab) {
+  @earlier.push((@saved, tab.stored(:unsent, "lodge")))
+}
 
 fn Model.unasked(self) -> Int {
   if @saved.is_lowered { 0 } else { max(0, 3 * @saved.weeks_away - @saved.pledges.sum()) }
@@ -75,8 +118,8 @@ fn Model.follow(edit self, tab: BrowserTab, step: Step) {
       }
     }
     :log => if @proposed() > 0 {
+      @remember(tab)
       tab.click("Log 1 pledge")
-      @earlier.push(@saved)
       hizb = @proposed()
       if hizb < @unasked() { @saved.is_lowered = true }
       @saved.pledges.push(hizb)
@@ -88,22 +131,23 @@ fn Model.follow(edit self, tab: BrowserTab, step: Step) {
     }
     :reset => if @saved.is_lowered or @by_hand is not none {
       tab.click("Reset the amounts")
-      if @saved.is_lowered { @earlier.push(@saved) }
+      if @saved.is_lowered { @remember(tab) }
       (@saved.is_lowered, @by_hand) = (false, none)
     }
-    :undo => if @earlier.pop() is some(saved) {
-      tab.click("Undo the last change")
+    :undo => if @earlier.pop() is some((saved, stored)) {
+      // A date is saved part by part as it's typed, so it can take several clicks to get past one.
+      while tab.stored(:unsent, "lodge") != stored { tab.click("Undo the last change") }
       @saved = saved
     }
     :move => {
-      @earlier.push(@saved)
+      @remember(tab)
       (@saved.weeks_away, @saved.is_lowered) = (3 - @saved.weeks_away, false)
       move_to_march(tab, 1 + 7 * @saved.weeks_away)
     }
     :finish => if @saved.pledges.size == 1 {
+      @remember(tab)
       tab.click("Pledges")
       tab.click(css(`[aria-label^="Recited: Awa"]`))
-      @earlier.push(@saved)
       @saved.pledges.clear()
       @follow(tab, :leave)
     }

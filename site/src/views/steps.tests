@@ -52,3 +52,14 @@ pub fn move_to_march(tab: BrowserTab, day: Int) {
   tab.type("Next gathering", "2027-03-{day.zero_pad(2)}")
   tab.focus("More for Awa")
 }
+
+pub fn choose(tab: BrowserTab, item: Str) {
+  tab.click("More")
+  tab.click(item)
+}
+
+pub fn restore(tab: BrowserTab, contents: [u8]) {
+  choose(tab, "Back up or restore…")
+  tab.add_file("backup.json", "application/json", contents)
+  tab.type(css("input[type=file]"), "backup.json")
+}
