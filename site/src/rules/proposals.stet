@@ -100,7 +100,7 @@ fn unadjusted_share(lodge: Lodge, member: Id, today: Date) -> Size {
 
 // Whether a proposal is for less than the page would have proposed by itself. Its member may have
 // been removed in another tab.
-fn lowers_share(lodge: Lodge, proposal: Proposal, today: Date) -> Bool {
+pub fn lowers_share(lodge: Lodge, proposal: Proposal, today: Date) -> Bool {
   lodge.record.members.has(proposal.member)
     and proposal.passage.size < unadjusted_share(lodge, proposal.member, today)
 }

@@ -50,6 +50,9 @@ view GatheringScreen() at "/gathering" in Frame {
           if @has_lowered or not @adjusted.is_empty() {
             <button class="ghost" on.click={reset_amounts()}>"Reset the amounts"</button>
           }
+          if @count == 0 and @plan.any(it => proposals.lowers_share(state.lodge, it, state.today)) {
+            <button on.click={log_pledges()}>"Keep the amounts"</button>
+          }
           <button class="primary" disabled={@count == 0} on.click={log_pledges()}>
             if @count == 0 {
               "Nothing to log"
@@ -77,10 +80,12 @@ view GatheringScreen() at "/gathering" in Frame {
 
 fn accept(plan: [Proposal], count: Int) {
   today = copy state.today
-  state.change(
-    "Logged {count.with_noun("pledge", "pledges")}.",
-    it => proposals.accept(edit it, plan, today),
-  )
+  done = match count {
+    0 => "The amounts were kept."
+    else => "Logged {count.with_noun("pledge", "pledges")}."
+  }
+
+  state.change(done, it => proposals.accept(edit it, plan, today))
 }
 
 view ProposalRow(proposal: Proposal, on.adjust: Size) {

@@ -27,6 +27,18 @@ test "a lowered share doesn't come back, but can be raised by hand" {
   expect offers(tab)[1] == "Hizb 4 (1st quarter)"
 }
 
+test "a lowered share can be kept though it leaves no pledge to log" {
+  tab = open_with(awa_at(4), "/gathering")
+  for name in ["Awa", "Binta", "Cheikh"] {
+    expect not tab.is_visible("Keep the amounts")
+    for _ in 0..3 { tab.click("Less for {name}") }
+  }
+
+  tab.click("Keep the amounts")
+  tab.reload()
+  expect tab.is_disabled("Nothing to log") and not tab.is_visible("Keep the amounts")
+}
+
 test "moving the gathering ends it, even if it's moved back" {
   tab = lower_and_log()
   move_to_march(tab, 15)
@@ -117,12 +129,12 @@ fn Model.follow(edit self, tab: BrowserTab, step: Step) {
         @by_hand = hizb
       }
     }
-    :log => if @proposed() > 0 {
+    :log => if @proposed() > 0 or @unasked() > 0 {
       @remember(tab)
-      tab.click("Log 1 pledge")
       hizb = @proposed()
+      tab.click(if hizb > 0 { "Log 1 pledge" } else { "Keep the amounts" })
       if hizb < @unasked() { @saved.is_lowered = true }
-      @saved.pledges.push(hizb)
+      if hizb > 0 { @saved.pledges.push(hizb) }
       @by_hand = none
     }
     :set_and_log(hizb) => {
