@@ -43,6 +43,11 @@ test "years of readings can be opened and added to" {
   expect tab.is_visible("200 readings complete") and progress(tab) == "2 of 60 hizb recited"
   tab.click("Log")
   expect tab.count(css("tbody tr")) == 25
+  tab.click("Gathering")
+  tab.click("Less for Binta")
+  tab.click("Log 3 pledges")
+  tab.reload()
+  expect tab.is_disabled("Nothing to log")
 }
 
 test "no run of clicks and typing breaks the page" {

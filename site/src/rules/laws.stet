@@ -1,8 +1,10 @@
 // The brief's rules, each stated from end to end. Nothing calls these functions: `stet prove` shows
 // that each returns true for every record.
 import time { Date }
+import ./lodge { Lodge }
 import ./pace
 import ./passage { Passage, Quarter }
+import ./proposals { Proposal }
 import ./readings { assemble }
 import ./record { Id, Record }
 import ./sheet { lay_out }
@@ -126,4 +128,24 @@ pub fn whole_weeks_give_their_worth(
 spec fn rounded_down(quarters: Int) -> Int {
   unit = if quarters >= 8 { 4 } else if quarters >= 2 { 2 } else { 1 }
   quarters / unit * unit
+}
+
+// A member who's logged for less than their share is proposed no more, up to the gathering's day.
+pub fn a_lowered_share_stays_off(
+  lodge: Lodge,
+  plan: [Proposal],
+  index: Size,
+  today: Date,
+  later: Date,
+) -> Bool {
+  require index < plan.size and lodge.record.members.has(plan[index].member)
+  claim result
+
+  (member, gathering) = (plan[index].member, lodge.next_gathering(today))
+  if later > gathering { return true }
+  if plan[index].passage.size >= pace.share(lodge.record, member, today, gathering) { return true }
+  var after = copy lodge
+  proposals.accept(edit after, plan, today) catch _ { return true }
+  proposals.propose(after, assemble(after.record), Map(), later)
+    .all(proposal => proposal.member != member or proposal.passage.is_empty())
 }

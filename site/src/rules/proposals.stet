@@ -109,6 +109,7 @@ pub fn lowers_share(lodge: Lodge, proposal: Proposal, today: Date) -> Bool {
 pub fn accept(edit lodge: Lodge, proposals: [Proposal], today: Date) {
   claim identical(lodge.record.recitations, old lodge.record.recitations)
   claim identical(lodge.record.members, old lodge.record.members)
+  claim lodge.gathering == (old lodge).next_gathering(today)
   claim every member: Id {
     lodge.is_lowered(member, today)
       == ((old lodge).is_lowered(member, today)
