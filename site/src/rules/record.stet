@@ -55,6 +55,12 @@ pub type Record {
   claim every id, recitation in @recitations {
     id < @next_id and @members.has(recitation.member) and fits(recitation.passage, @numbering)
   }
+  // These two also bind any method that's added later. Nothing else counts as reciting, and nothing
+  // else takes a recitation away or rewrites it.
+  claim every method except [recite, finish, strike] { identical(@recitations, old @recitations) }
+  claim every method except [strike] {
+    every id, recitation in old @recitations { @recitations.get(id) == recitation }
+  }
 
 pub Record is Json
 
@@ -67,6 +73,16 @@ fn fits(passage: Passage, numbering: Numbering) -> Bool {
 // How many times a quarter has been recited. The rules about readings are stated in terms of this.
 pub spec fn Record.times_recited(self, quarter: Quarter) -> Int {
   @recitations.values().count(recitation => recitation.passage.has(quarter))
+}
+
+// Whether the log has gained one entry since `before`, which is this one.
+spec fn Record.has_gained(self, before: Record, member: Id, passage: Passage, day: Date) -> Bool {
+  @recitations.size == before.recitations.size + 1
+    and not before.recitations.has(before.next_id)
+    and @recitations.get(before.next_id) is some(entry)
+    and entry.member == member
+    and entry.passage == passage
+    and entry.day == day
 }
 
 pub fn Record.name_of(self, member: Id) -> Text {
@@ -129,6 +145,7 @@ pub fn Record.pledge(edit self, member: Id, passage: Passage, due: Date, today: 
   claim succeeds == (@members.has(member) and fits(passage, @numbering) and due >= today)
   claim if succeeds { @pledges.get(result) == Pledge { member, passage, due } }
   claim every id, pledge in old @pledges { @pledges.get(id) == pledge }
+  claim if fails { identical(self, old self) } else { @pledges.size == old @pledges.size + 1 }
 
   if not @members.has(member) { fail Refusal.no_such_member }
   if not fits(passage, @numbering) { fail Refusal.no_passage }
@@ -143,6 +160,23 @@ pub fn Record.pledge(edit self, member: Id, passage: Passage, due: Date, today: 
 pub fn Record.hand_on(edit self, id: Id, to: Id, due: Date, today: Date) -> Id {
   claim identical(@recitations, old @recitations)
   claim if fails { identical(self, old self) }
+  claim succeeds
+    == ((old @pledges).get(id) is some(pledge)
+      and not pledge.is_handed_on
+      and pledge.member != to
+      and @members.has(to)
+      and due >= today)
+  claim if succeeds and (old @pledges).get(id) is some(pledge) {
+    @pledges.get(id) == Pledge { ..pledge, is_handed_on: true }
+      and @pledges.get(result) == Pledge { member: to, passage: pledge.passage, due }
+      and not (old @pledges).has(result)
+  }
+
+  claim if succeeds {
+    every other: Id {
+      other == id or other == result or @pledges.get(other) == (old @pledges).get(other)
+    }
+  }
 
   first = copy (@pledges.get(id) else fail Refusal.no_such_entry)
   if first.is_handed_on { fail Refusal.already_handed_on }
@@ -160,7 +194,12 @@ pub fn Record.awaited_from(self, member: Id) -> Passage {
 
 // Lets a member off a pledge.
 pub fn Record.release(edit self, id: Id) {
-  claim identical(@recitations, old @recitations)
+  claim identical(self, Record { ..old self, pledges: @pledges })
+  claim succeeds == (old @pledges).has(id)
+  claim not @pledges.has(id)
+  claim every other: Id {
+    other == id or @pledges.get(other) == (old @pledges).get(other)
+  }
 
   _ = @pledges.swap_remove(id) else fail Refusal.no_such_entry
 }
@@ -170,7 +209,14 @@ pub fn Record.finish(edit self, id: Id, today: Date) {
   claim succeeds == (old @pledges).has(id)
   claim if fails { identical(self, old self) }
   claim not @pledges.has(id)
-  claim every other, pledge in old @pledges { other == id or @pledges.get(other) == pledge }
+  claim every other: Id {
+    other == id or @pledges.get(other) == (old @pledges).get(other)
+  }
+
+  claim if (old @pledges).get(id) is some(pledge) {
+    @has_gained(old self, pledge.member, pledge.passage, today)
+  }
+
   claim if (old @pledges).get(id) is some(pledge) {
     every quarter: Quarter {
       @times_recited(quarter) == old @times_recited(quarter) + Int(pledge.passage.has(quarter))
@@ -201,6 +247,10 @@ pub fn Record.has_logged(self, member: Id, passage: Passage, day: Date) -> Bool 
 pub fn Record.recite(edit self, member: Id, passage: Passage, day: Date, today: Date) -> Id {
   claim succeeds == (@members.has(member) and fits(passage, @numbering) and day <= today)
   claim if fails { identical(self, old self) }
+  claim if succeeds {
+    result == old @next_id and @has_gained(old self, member, passage, day)
+  }
+
   claim if succeeds {
     every quarter: Quarter {
       @times_recited(quarter) == old @times_recited(quarter) + Int(passage.has(quarter))
@@ -248,8 +298,14 @@ pub fn Record.pledges_by_due(self) -> List<Id> {
 pub fn Record.strike(edit self, id: Id) {
   claim succeeds == (old @recitations).has(id)
   claim not @recitations.has(id)
-  claim every other, recitation in old @recitations {
-    other == id or @recitations.get(other) == recitation
+  claim every other: Id {
+    other == id or @recitations.get(other) == (old @recitations).get(other)
+  }
+
+  claim if fails { identical(self, old self) }
+  claim every other, pledge in old @pledges { @pledges.get(other) == pledge }
+  claim if (old @recitations).get(id) is some(recitation) {
+    @pledges.values() == old @pledges.values() + recitation.kept
   }
 
   struck = @recitations.swap_remove(id) else fail Refusal.no_such_entry
