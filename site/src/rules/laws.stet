@@ -6,7 +6,7 @@ import ./pace
 import ./passage { Passage, Quarter }
 import ./proposals { Proposal }
 import ./readings { assemble }
-import ./record { Id, Record }
+import ./record { Id, Promise, Record }
 import ./sheet { lay_out }
 
 // A reading is complete when every quarter has been recited for it, and only then.
@@ -102,6 +102,31 @@ pub fn handing_on_loses_nothing(
     every quarter in record.pledges[id].passage {
       after.times_recited(quarter) == record.times_recited(quarter) + 2
     }
+  )
+}
+
+// Striking out a recitation puts the log and the pledges back as they were before it, whether it
+// was typed in the form or finished from a pledge. A pledge may come back in several parts.
+pub fn striking_puts_back(
+  record: Record,
+  member: Id,
+  passage: Passage,
+  pledge: Id?,
+  day: Date,
+  promise: Promise,
+) -> ProofOnly<Bool> {
+  claim succeeds and result
+
+  var after = copy record
+  match pledge {
+    some(id) => after.finish(id, day) catch _ { return proof_only(true) }
+    none => _ = after.recite(member, passage, day, day) catch _ { return proof_only(true) }
+  }
+
+  after.strike(record.next_id)
+  proof_only(
+    (every id: Id { after.recitations.get(id) == record.recitations.get(id) })
+      and after.times_promised(promise) == record.times_promised(promise)
   )
 }
 

@@ -23,6 +23,17 @@ pub data Recitation { member: Id, passage: Passage, day: Date, kept: List<Pledge
 
 pub fn Pledge.is_late(self, today: Date) -> Bool { not @is_handed_on and @due < today }
 
+// One quarter of a pledge, with all of that pledge's terms. The rules count these, since a pledge
+// that's recited in parts is split up.
+pub data Promise { member: Id, quarter: Quarter, due: Date, is_handed_on: Bool }
+
+pub spec fn Pledge.makes(self, promise: Promise) -> Bool {
+  @member == promise.member
+    and @due == promise.due
+    and @is_handed_on == promise.is_handed_on
+    and @passage.has(promise.quarter)
+}
+
 pub table Refusal    | message: Str {
   no_name            | "Enter a name."
   name_taken         | "Another member has that name. Add something to tell them apart."
@@ -73,6 +84,19 @@ fn fits(passage: Passage, numbering: Numbering) -> Bool {
 // How many times a quarter has been recited. The rules about readings are stated in terms of this.
 pub spec fn Record.times_recited(self, quarter: Quarter) -> Int {
   @recitations.values().count(recitation => recitation.passage.has(quarter))
+}
+
+pub spec fn Record.times_promised(self, promise: Promise) -> Int {
+  @pledges.values().count(pledge => pledge.makes(promise))
+}
+
+// How many of a member's pledges have a quarter, whether or not they've been handed on.
+pub spec fn Record.times_pledged(self, member: Id, quarter: Quarter) -> Int {
+  @pledges.values().count(pledge => pledge.member == member and pledge.passage.has(quarter))
+}
+
+spec fn Record.has_pledged(self, member: Id, quarter: Quarter) -> Bool {
+  any _, pledge in @pledges { pledge.member == member and pledge.passage.has(quarter) }
 }
 
 // Whether the log has gained one entry since `before`, which is this one.
@@ -259,6 +283,16 @@ pub fn Record.recite(edit self, member: Id, passage: Passage, day: Date, today: 
 
   claim every id, pledge in old @pledges { pledge.member == member or @pledges.get(id) == pledge }
 
+  // Each of its quarters comes off one of their pledges, if they have one, and no other does.
+  claim if succeeds {
+    every who: Id {
+      every quarter: Quarter {
+        @times_pledged(who, quarter)
+          == max(0, old @times_pledged(who, quarter) - Int(who == member and passage.has(quarter)))
+      }
+    }
+  }
+
   if not @members.has(member) { fail Refusal.no_such_member }
   if not fits(passage, @numbering) { fail Refusal.no_passage }
   if day > today { fail Refusal.day_to_come }
@@ -275,8 +309,60 @@ fn Record.settle(edit self, member: Id, passage: Passage) -> List<Pledge> {
   claim every id, pledge in old @pledges { pledge.member == member or @pledges.get(id) == pledge }
   claim every pledge in result { pledge.member == member and fits(pledge.passage, @numbering) }
 
+  // What comes off the pledges is just what's returned.
+  claim every promise: Promise {
+    old @times_promised(promise)
+      == @times_promised(promise) + result.count(pledge => pledge.makes(promise))
+  }
+
+  claim every who: Id {
+    every quarter: Quarter {
+      old @times_pledged(who, quarter)
+        == @times_pledged(who, quarter)
+          + if who == member { result.count(pledge => pledge.passage.has(quarter)) } else { 0 }
+    }
+  }
+
+  // That's each quarter of the passage that they had pledged, once, and no other.
+  claim every quarter: Quarter {
+    result.count(pledge => pledge.passage.has(quarter))
+      == Int(passage.has(quarter) and (old self).has_pledged(member, quarter))
+  }
+
   var unmatched = copy passage, kept = List<Pledge>()
-  for id in @pledges_by_due() {
+  order = @pledges_by_due()
+  for turn, id in order {
+    invariant every promise: Promise {
+      old @times_promised(promise)
+        == @times_promised(promise) + kept.count(pledge => pledge.makes(promise))
+    }
+
+    invariant every quarter: Quarter {
+      kept.count(pledge => pledge.passage.has(quarter))
+        == Int(passage.has(quarter) and not unmatched.has(quarter))
+    }
+
+    invariant every who: Id {
+      every quarter: Quarter {
+        old @times_pledged(who, quarter)
+          == @times_pledged(who, quarter)
+            + if who == member { kept.count(pledge => pledge.passage.has(quarter)) } else { 0 }
+      }
+    }
+
+    invariant every quarter in unmatched { passage.has(quarter) }
+    invariant every quarter in passage {
+      unmatched.has(quarter) or (old self).has_pledged(member, quarter)
+    }
+
+    // The pledges to come are as they were, and those that are done with lack what's unmatched.
+    invariant every later in order[turn..] { @pledges.get(later) == (old @pledges).get(later) }
+    invariant every earlier in order[..turn] {
+      if (old @pledges).get(earlier) is some(pledge) and pledge.member == member {
+        every quarter in unmatched { not pledge.passage.has(quarter) }
+      }
+    }
+
     pledge = copy (@pledges.get(id) else continue)
     if pledge.member != member { continue }
     (done, rest) = (shared(pledge.passage, unmatched), without(pledge.passage, unmatched))
@@ -291,6 +377,11 @@ fn Record.settle(edit self, member: Id, passage: Passage) -> List<Pledge> {
 
 // The pledges' ids, from the one that's due first. Those that were handed on come last.
 pub fn Record.pledges_by_due(self) -> List<Id> {
+  claim every id: Id { result.has(id) == @pledges.has(id) }
+  claim every i in 0..result.size {
+    every j in 0..i { result[i] != result[j] }
+  }
+
   @pledges.keys().sorted_by(id => (@pledges[id].is_handed_on, @pledges[id].due.day_number(), id))
 }
 
