@@ -105,6 +105,105 @@ pub fn handing_on_loses_nothing(
   )
 }
 
+// However many times it's handed on, each member who has held it can finish it, and each counts.
+pub fn everyone_who_held_it_can_finish(
+  record: Record,
+  id: Id,
+  takers: [Id],
+  day: Date,
+  quarter: Quarter,
+) -> ProofOnly<Bool> {
+  require record.pledges.has(id) and not record.pledges[id].is_handed_on
+  require every i, taker in takers {
+    record.members.has(taker)
+      and taker != if i == 0 { record.pledges[id].member } else { takers[i - 1] }
+  }
+
+  claim succeeds and result
+
+  passage = record.pledges[id].passage
+  var after = copy record, held: List<Id> = [id]
+  for i, taker in takers {
+    invariant held.size == i + 1
+      and identical(after.recitations, record.recitations)
+      and identical(after.members, record.members)
+    invariant every j in 0..held.size {
+      after.pledges.has(held[j]) and after.pledges[held[j]].passage == passage
+    }
+
+    invariant every j in 0..held.size {
+      every k in 0..j { held[k] != held[j] }
+    }
+
+    invariant not after.pledges[held[i]].is_handed_on
+      and after.pledges[held[i]].member
+        == if i == 0 { record.pledges[id].member } else { takers[i - 1] }
+
+    held.push(after.hand_on(held[i], taker, day, day))
+  }
+
+  for i, pledge in held {
+    invariant every j in i..held.size {
+      after.pledges.has(held[j]) and after.pledges[held[j]].passage == passage
+    }
+
+    invariant after.times_recited(quarter)
+      == record.times_recited(quarter) + if passage.has(quarter) { i } else { 0 }
+
+    after.finish(pledge, day)
+  }
+
+  proof_only(
+    after.times_recited(quarter)
+      == record.times_recited(quarter) + if passage.has(quarter) { takers.size + 1 } else { 0 }
+  )
+}
+
+// What may happen to a pledge, short of releasing it. A passage that's typed may be any part of it.
+pub type Step = hand_on(id: Id, to: Id) | finish(id: Id) | recite(member: Id, passage: Passage)
+
+// In any run of steps, a member is credited with just what's reported for them, and all that they
+// held or were handed is in the end either recited or still pledged.
+pub fn no_run_of_steps_loses_anything(
+  record: Record,
+  steps: [(Step, Date)],
+  member: Id,
+  quarter: Quarter,
+) -> ProofOnly<Bool> {
+  claim result
+
+  var after = copy record, reported = 0, handed = 0
+  for (step, day) in steps {
+    invariant after.times_recited_by(member, quarter)
+      == record.times_recited_by(member, quarter) + reported
+    invariant reported + after.times_pledged(member, quarter)
+      >= record.times_pledged(member, quarter) + handed
+
+    match step {
+      :hand_on(id, to) => {
+        pledge = copy (after.pledges.get(id) else continue)
+        _ = after.hand_on(id, to, day, day) catch _ { continue }
+        if to == member and pledge.passage.has(quarter) { handed += 1 }
+      }
+      :finish(id) => {
+        pledge = copy (after.pledges.get(id) else continue)
+        after.finish(id, day) catch _ { continue }
+        if pledge.member == member and pledge.passage.has(quarter) { reported += 1 }
+      }
+      :recite(who, passage) => {
+        _ = after.recite(who, passage, day, day) catch _ { continue }
+        if who == member and passage.has(quarter) { reported += 1 }
+      }
+    }
+  }
+
+  proof_only(
+    after.times_recited_by(member, quarter) == record.times_recited_by(member, quarter) + reported
+      and reported + after.times_pledged(member, quarter)
+        >= record.times_pledged(member, quarter) + handed
+  )
+}
+
 // Striking out a recitation puts the log and the pledges back as they were before it, whether it
 // was typed in the form or finished from a pledge. A pledge may come back in several parts.
 pub fn striking_puts_back(

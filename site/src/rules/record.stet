@@ -86,6 +86,10 @@ pub spec fn Record.times_recited(self, quarter: Quarter) -> Int {
   @recitations.values().count(recitation => recitation.passage.has(quarter))
 }
 
+pub spec fn Record.times_recited_by(self, member: Id, quarter: Quarter) -> Int {
+  @recitations.values().count(it => it.member == member and it.passage.has(quarter))
+}
+
 pub spec fn Record.times_promised(self, promise: Promise) -> Int {
   @pledges.values().count(pledge => pledge.makes(promise))
 }

@@ -1,7 +1,7 @@
 import test_tabs { BrowserTab, css, open_tab, role }
 import ../rules/record { Member, Record }
 import ../rules/samples { awa, binta, cheikh, pledge, three_members }
-import ./steps { gaps, open_with, problem, progress, today }
+import ./steps { gaps, log_recitation, open_with, problem, progress, today }
 
 with test_tabs
 
@@ -52,6 +52,33 @@ test "if both members finish a portion that was handed on, both count" {
   expect progress(tab) == "1 of 60 hizb recited"
   tab.click("Reading 2")
   expect gaps(tab) == ["Open: Hizb 1–4, 6–60"]
+}
+
+test "a portion that's handed on twice counts for all three, typed in or in parts" {
+  tab = open_with(two_pledges(), "/pledges")
+  for (from, to) in [("Awa", "Cheikh"), ("Cheikh", "Binta")] {
+    tab.click("Hand on: {from}, Hizb 5")
+    tab.type("Member", to)
+    tab.press("enter")
+    tab.click("Hand it on")
+  }
+
+  tab.click("Readings")
+  for (name, portions) in [("Awa", "5a"), ("Binta", "5b"), ("Cheikh", "5"), ("Binta", "5a")] {
+    log_recitation(tab, name, portions)
+  }
+
+  tab.click("Pledges")
+  tab.click("Recited: Awa, Hizb 5 (2nd half)")
+  expect tab.texts(css("tbody td:nth-child(2)")) == ["Hizb 9 (1st half)"]
+  tab.click("Log")
+  expect tab.texts(css("tbody tr")) == [
+    "Mar 1, 2027 Awa Hizb 5 (2nd half) Reading 3",
+    "Mar 1, 2027 Binta Hizb 5 (1st half) Reading 3",
+    "Mar 1, 2027 Cheikh Hizb 5 Reading 2",
+    "Mar 1, 2027 Binta Hizb 5 (2nd half) Reading 1",
+    "Mar 1, 2027 Awa Hizb 5 (1st half) Reading 1",
+  ]
 }
 
 test "only members who have room are suggested, and it can't go back to the same one" {
