@@ -248,6 +248,35 @@ pub fn whole_weeks_give_their_worth(
   proof_only(room == rounded_down(min(max(spare, 0), record.numbering.quarters())))
 }
 
+// And that is what the Gathering screen proposes, unless it's a scrap on top of a pledge.
+pub fn whole_weeks_are_proposed(
+  lodge: Lodge,
+  member: Id,
+  today: Date,
+  weeks: Int,
+) -> ProofOnly<Bool> {
+  require lodge.record.members.has(member) and not lodge.record.members[member].is_resting
+  require not lodge.is_lowered(member, today)
+  require weeks >= 1 and time.days_between(today, lodge.next_gathering(today)) == weeks * 7
+  claim result
+
+  record = lodge.record
+  usual = pace.usual_pace(record, member)
+  plan = proposals.propose(lodge, assemble(record), Map(), today)
+  spec awaited = record.pledges.values()
+    .sum(it => if it.member == member and not it.is_handed_on { it.passage.size } else { 0 })
+  spec spare = min(max(usual * weeks - awaited, 0), record.numbering.quarters())
+  spec amount = if awaited > 0 and spare < 4 { 0 } else { rounded_down(spare) }
+  prove pace.carried(record, member) == awaited
+  prove awaited >= 0
+  prove pace.room(record, member, today, lodge.next_gathering(today)) == rounded_down(spare)
+  prove pace.share(record, member, today, lodge.next_gathering(today)) == amount
+  proof_only(
+    plan.any(it => it.member == member)
+      and plan.all(it => it.member != member or it.passage.size == amount)
+  )
+}
+
 // Whole portions from two up, halves below that, and a lone quarter as it is.
 spec fn rounded_down(quarters: Int) -> Int {
   unit = if quarters >= 8 { 4 } else if quarters >= 2 { 2 } else { 1 }

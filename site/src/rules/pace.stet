@@ -16,6 +16,8 @@ pub table newcomer_pace(numbering: Numbering) -> Int {
 
 // A member's quarters a week: what they've asked for, or else what the log shows.
 pub fn usual_pace(record: Record, member: Id) -> Int {
+  claim if record.members[member].pace is some(asked) { result == asked }
+
   if record.members[member].pace is some(asked) { return asked }
   logged_pace(record, member) else newcomer_pace(record.numbering)
 }
@@ -100,7 +102,11 @@ pub fn room(record: Record, member: Id, today: Date, due: Date) -> Size {
 // How much to propose to a member. Someone who already has a pledge isn't troubled with scraps, so
 // once the proposals have been logged, there are no more.
 pub fn share(record: Record, member: Id, today: Date, due: Date) -> Size {
-  claim result <= room(record, member, today, due)
+  spec whole = room(record, member, today, due)
+  claim result <= whole
+
+  // All of that room is used, if it's a portion or more or they have no pledge.
+  claim result == if whole >= 4 or carried(record, member) == 0 { whole } else { 0 }
 
   free = room(record, member, today, due)
   if free < 4 and carried(record, member) > 0 { 0 } else { free }

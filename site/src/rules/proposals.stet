@@ -66,6 +66,18 @@ pub fn propose(
   today: Date,
 ) -> List<Proposal> {
   claim result.size == lodge.record.members.size
+  claim every member, _ in lodge.record.members { result.any(it => it.member == member) }
+
+  // Each has just the amount that the secretary set, or else their share.
+  claim every proposal in result {
+    spec amount = match adjusted.get(proposal.member) {
+      some(by_hand) => by_hand
+      none if lodge.is_lowered(proposal.member, today) => 0
+      none => pace.share(lodge.record, proposal.member, today, lodge.next_gathering(today))
+    }
+
+    proposal.passage.size == min(amount, readings.numbering.quarters())
+  }
 
   // Unless the secretary asks for it, nobody is proposed more than they have room for.
   claim every proposal in result {
@@ -129,6 +141,8 @@ pub fn accept(edit lodge: Lodge, proposals: [Proposal], today: Date) {
 // The order in which members are given their portions. It goes by name, and starts one further on
 // each week, so that the opening of the Quran doesn't always fall to the same person.
 fn turns(record: Record, gathering: Date) -> List<Id> {
+  claim is_permutation(result, record.members.keys())
+
   members = record.members_by_name()
   if members.is_empty() { return [] }
   first = Int(gathering.day_number()).floor_div(7).floor_mod(members.size)

@@ -119,6 +119,8 @@ pub fn Record.name_of(self, member: Id) -> Text {
 
 // Members are only ever listed by name, so that no list ranks them.
 pub fn Record.members_by_name(self) -> List<Id> {
+  claim is_permutation(result, @members.keys())
+
   @members.keys().sorted_by(id => text_search.fold(@members[id].name))
 }
 
