@@ -1,6 +1,7 @@
 // Chooses the passages that are most needed, and shares them out before a gathering.
 import time { Date }
 import ./lodge { Lodge }
+import ./need { goes_by_turns, is_most_needed, leaves_no_gap_behind, open_after }
 import ./pace
 import ./passage { Passage, Quarter, passage_where }
 import ./readings { Readings }
@@ -15,6 +16,7 @@ pub data Proposal { key member: Id, passage: Passage, readings: List<Int> = [] }
 pub fn most_needed(first_open: [Int], amount: Size) -> Passage {
   require first_open.size <= 240
   claim result.size == min(amount, first_open.size)
+  claim every chosen in result { chosen < first_open.size }
 
   // Nothing is offered for a later reading while an earlier one has a gap that nobody has taken.
   claim every chosen in result {
@@ -46,11 +48,35 @@ pub fn share_out(readings: Readings, shares: [Share]) -> List<Proposal> {
       and result[i].passage.size == min(share.quarters, readings.numbering.quarters())
   }
 
+  spec gaps = readings.first_open()
+  claim every i in 0..result.size { is_most_needed(result[i].passage, gaps, result[..i]) }
+  claim leaves_no_gap_behind(gaps, result)
+
   var first_open = readings.first_open(), proposals = List<Proposal>()
   for share in shares {
+    invariant first_open.size == gaps.size
+    invariant every quarter in 0..gaps.size {
+      first_open[quarter] == open_after(gaps, proposals, quarter)
+    }
+
+    invariant every i in 0..proposals.size {
+      is_most_needed(proposals[i].passage, gaps, proposals[..i])
+    }
+
+    invariant leaves_no_gap_behind(gaps, proposals)
+
     passage = most_needed(first_open, share.quarters)
     filled = Set.of(passage.map(quarter => first_open[quarter])).keys().sorted()
-    for quarter in passage { first_open[quarter] += 1 }
+    spec before = first_open
+    for done, quarter in passage {
+      invariant first_open.size == before.size
+      invariant every it in 0..before.size {
+        first_open[it] == before[it] + Int(passage[..done].has(it))
+      }
+
+      first_open[quarter] += 1
+    }
+
     proposals.push(Proposal { member: share.member, passage, readings: filled })
   }
 
@@ -93,6 +119,11 @@ pub fn propose(
     }
   }
 
+  // Each has the most needed passage that's left by those whose turn comes before theirs.
+  spec order = turns(lodge.record, lodge.next_gathering(today))
+  claim goes_by_turns(order, readings.first_open(), result)
+  claim leaves_no_gap_behind(readings.first_open(), result)
+
   record = lodge.record
   gathering = lodge.next_gathering(today)
   shares = turns(record, gathering).map(member => Share {
@@ -101,8 +132,11 @@ pub fn propose(
   })
 
   names = record.members_by_name()
-  share_out(readings, shares)
-    .sorted_by(proposal => names.find(proposal.member) else panic("it's a member's"))
+  var plan = share_out(readings, shares)
+  spec in_turn = plan
+  plan.sort_by(proposal => names.find(proposal.member) else panic("it's a member's"))
+  proof need.listing_changes_nothing(order, readings.first_open(), in_turn, plan)
+  plan
 }
 
 fn unadjusted_share(lodge: Lodge, member: Id, today: Date) -> Size {
@@ -142,6 +176,9 @@ pub fn accept(edit lodge: Lodge, proposals: [Proposal], today: Date) {
 // each week, so that the opening of the Quran doesn't always fall to the same person.
 fn turns(record: Record, gathering: Date) -> List<Id> {
   claim is_permutation(result, record.members.keys())
+  claim every i in 0..result.size {
+    every j in 0..i { result[i] != result[j] }
+  }
 
   members = record.members_by_name()
   if members.is_empty() { return [] }
