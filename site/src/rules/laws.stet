@@ -43,6 +43,16 @@ pub fn first_open_is_first(record: Record, reading: Size, quarter: Quarter) -> B
   (readings.standing(reading, quarter) == :open) == (reading >= readings.first_open()[quarter])
 }
 
+// A gap is taken by each recitation and each pledge that's awaited, and by nothing else. So a late
+// pledge keeps its place, and one that's been handed on doesn't hold a second.
+pub fn gaps_follow_the_record(record: Record, quarter: Quarter) -> ProofOnly<Bool> {
+  require quarter < record.numbering.quarters()
+  claim result
+
+  first_open = assemble(record).first_open()
+  proof_only(first_open[quarter] == record.times_recited(quarter) + record.times_awaited(quarter))
+}
+
 // Each quarter of a recitation is in one reading, so it's neither lost nor counted twice.
 pub fn counts_toward_one_reading(record: Record, id: Id, quarter: Quarter, reading: Size) -> Bool {
   require record.recitations.has(id) and record.recitations[id].passage.has(quarter)
@@ -281,6 +291,34 @@ pub fn whole_weeks_are_proposed(
 spec fn rounded_down(quarters: Int) -> Int {
   unit = if quarters >= 8 { 4 } else if quarters >= 2 { 2 } else { 1 }
   quarters / unit * unit
+}
+
+// The proposals can always be logged, and then each quarter is awaited once more for each of them
+// that has it, so nobody else is offered that gap.
+pub fn logging_takes_up_the_gaps(
+  lodge: Lodge,
+  adjusted: Map<Id, Size>,
+  today: Date,
+  quarter: Quarter,
+) -> ProofOnly<Bool> {
+  require quarter < lodge.record.numbering.quarters()
+  claim succeeds and result
+
+  before = assemble(lodge.record)
+  plan = proposals.propose(lodge, before, adjusted, today)
+  prove every it in plan {
+    it.passage.is_empty() or lodge.record.may_log(it.member, it.passage)
+  }
+
+  var after = copy lodge
+  proposals.accept(edit after, plan, today)
+  (was, now) = (before.first_open(), assemble(after.record).first_open())
+  prove after.record.numbering == lodge.record.numbering
+  prove after.record.times_awaited(quarter)
+    == lodge.record.times_awaited(quarter) + plan.count(it => it.passage.has(quarter))
+  prove was[quarter] == lodge.record.times_recited(quarter) + lodge.record.times_awaited(quarter)
+  prove now[quarter] == after.record.times_recited(quarter) + after.record.times_awaited(quarter)
+  proof_only(now[quarter] == was[quarter] + plan.count(it => it.passage.has(quarter)))
 }
 
 // A member who's logged for less than their share is proposed no more, up to the gathering's day.

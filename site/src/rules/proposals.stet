@@ -5,7 +5,7 @@ import ./need { goes_by_turns, is_most_needed, leaves_no_gap_behind, open_after 
 import ./pace
 import ./passage { Passage, Quarter, passage_where }
 import ./readings { Readings }
-import ./record { Id, Record }
+import ./record { Id, Pledge, Record }
 
 pub data Share { member: Id, quarters: Size }
 
@@ -93,6 +93,10 @@ pub fn propose(
 ) -> List<Proposal> {
   claim result.size == lodge.record.members.size
   claim every member, _ in lodge.record.members { result.any(it => it.member == member) }
+  claim every proposal in result {
+    lodge.record.members.has(proposal.member)
+      and every quarter in proposal.passage { quarter < readings.numbering.quarters() }
+  }
 
   // Each has just the amount that the secretary set, or else their share.
   claim every proposal in result {
@@ -151,6 +155,12 @@ pub fn lowers_share(lodge: Lodge, proposal: Proposal, today: Date) -> Bool {
     and proposal.passage.size < unadjusted_share(lodge, proposal.member, today)
 }
 
+spec fn as_pledges(proposals: [Proposal], due: Date) -> [Pledge] {
+  proposals
+    .filter(it => not it.passage.is_empty())
+    .map(it => Pledge { member: it.member, passage: it.passage, due })
+}
+
 // Logs proposals as pledges, which fixes the gathering's date, and notes whose shares were lowered.
 pub fn accept(edit lodge: Lodge, proposals: [Proposal], today: Date) {
   claim identical(lodge.record.recitations, old lodge.record.recitations)
@@ -162,11 +172,25 @@ pub fn accept(edit lodge: Lodge, proposals: [Proposal], today: Date) {
         or proposals.any(it => it.member == member and lowers_share(old lodge, it, today)))
   }
 
+  // The pledges that were there stay, and the new ones are just those that were proposed.
+  spec due = (old lodge).next_gathering(today)
+  claim every id, pledge in old lodge.record.pledges { lodge.record.pledges.get(id) == pledge }
+  claim if succeeds {
+    lodge.record.pledges.values() == old lodge.record.pledges.values() + as_pledges(proposals, due)
+  }
+
+  claim succeeds == proposals.all(
+    it => it.passage.is_empty() or (old lodge).record.may_log(it.member, it.passage)
+  )
+
   lowered = proposals.filter(it => lowers_share(lodge, it, today)).map(it => it.member)
   gathering = lodge.next_gathering(today)
   lodge.set_gathering(gathering)
   lodge.lowered.extend(lowered)
-  for proposal in proposals {
+  for done, proposal in proposals {
+    invariant lodge.record.pledges.values()
+      == old lodge.record.pledges.values() + as_pledges(proposals[..done], gathering)
+
     if proposal.passage.is_empty() { continue }
     _ = lodge.record.pledge(proposal.member, proposal.passage, gathering, today)
   }

@@ -24,16 +24,57 @@ pub fn assemble(record: Record) -> Readings {
     result.recited[quarter].size == record.times_recited(quarter)
   }
 
+  claim every quarter in 0..record.numbering.quarters() {
+    result.pledged[quarter].size == record.times_awaited(quarter)
+  }
+
   count = record.numbering.quarters()
-  awaited = record.pledges_by_due().filter(id => not record.pledges[id].is_handed_on)
+  by_due = record.pledges_by_due()
+  awaited = by_due.filter(id => not record.pledges[id].is_handed_on)
+  prove every quarter in 0..count {
+    awaited.count(id => record.pledges[id].passage.has(quarter)) == record.times_awaited(quarter)
+  } by {
+    counts_every_pledge(record, by_due, quarter)
+  }
+
   Readings {
     numbering: record.numbering,
     recited: List.filled_by(count, quarter => recitations_of(record, quarter)),
-    pledged: List.filled_by(
-      count,
-      quarter => awaited.filter(id => record.pledges[id].passage.has(quarter)),
-    ),
+    pledged: List.filled_by(count, quarter => pledges_of(record, awaited, quarter)),
   }
+}
+
+fn pledges_of(record: Record, awaited: [Id], quarter: Quarter) -> List<Id> {
+  proved require every id in awaited { record.pledges.has(id) }
+  claim result.size == awaited.count(id => record.pledges[id].passage.has(quarter))
+
+  awaited.filter(id => record.pledges[id].passage.has(quarter))
+}
+
+proof fn counts_every_pledge(record: Record, ids: [Id], quarter: Quarter) {
+  require is_permutation(ids, record.pledges.keys())
+  claim ids
+      .filter(id => not record.pledges[id].is_handed_on)
+      .count(id => record.pledges[id].passage.has(quarter))
+    == record.times_awaited(quarter)
+
+  prove every id in ids { record.pledges.has(id) }
+
+  counts_by_id(record, ids, quarter)
+  prove identical(record.pledges.keys().map(id => record.pledges[id]), record.pledges.values())
+  permutation_map(ids, record.pledges.keys(), id => record.pledges[id])
+}
+
+proof fn counts_by_id(record: Record, ids: [Id], quarter: Quarter) {
+  require every id in ids { record.pledges.has(id) }
+  claim ids
+      .filter(id => not record.pledges[id].is_handed_on)
+      .count(id => record.pledges[id].passage.has(quarter))
+    == ids
+      .map(id => record.pledges[id])
+      .count(it => not it.is_handed_on and it.passage.has(quarter))
+
+  if ids.size > 0 { counts_by_id(record, ids[..ids.size - 1], quarter) }
 }
 
 // The recitations that have a quarter, in the order that they were recited.

@@ -78,7 +78,14 @@ pub Record is Json
 pub fn Record.new(numbering: Numbering) -> Record { Record { numbering } }
 
 fn fits(passage: Passage, numbering: Numbering) -> Bool {
+  claim result
+    == (passage.size > 0 and every quarter in passage { quarter < numbering.portions * 4 })
+
   not passage.is_empty() and passage.all(quarter => quarter < numbering.quarters())
+}
+
+pub spec fn Record.may_log(self, member: Id, passage: Passage) -> Bool {
+  @members.has(member) and fits(passage, @numbering)
 }
 
 // How many times a quarter has been recited. The rules about readings are stated in terms of this.
@@ -88,6 +95,10 @@ pub spec fn Record.times_recited(self, quarter: Quarter) -> Int {
 
 pub spec fn Record.times_recited_by(self, member: Id, quarter: Quarter) -> Int {
   @recitations.values().count(it => it.member == member and it.passage.has(quarter))
+}
+
+pub spec fn Record.times_awaited(self, quarter: Quarter) -> Int {
+  @pledges.values().count(pledge => not pledge.is_handed_on and pledge.passage.has(quarter))
 }
 
 pub spec fn Record.times_promised(self, promise: Promise) -> Int {
@@ -175,7 +186,11 @@ pub fn Record.pledge(edit self, member: Id, passage: Passage, due: Date, today: 
   claim succeeds == (@members.has(member) and fits(passage, @numbering) and due >= today)
   claim if succeeds { @pledges.get(result) == Pledge { member, passage, due } }
   claim every id, pledge in old @pledges { @pledges.get(id) == pledge }
-  claim if fails { identical(self, old self) } else { @pledges.size == old @pledges.size + 1 }
+  claim if fails {
+    identical(self, old self)
+  } else {
+    @pledges.values() == old @pledges.values() + [Pledge { member, passage, due }]
+  }
 
   if not @members.has(member) { fail Refusal.no_such_member }
   if not fits(passage, @numbering) { fail Refusal.no_passage }
@@ -383,7 +398,7 @@ fn Record.settle(edit self, member: Id, passage: Passage) -> List<Pledge> {
 
 // The pledges' ids, from the one that's due first. Those that were handed on come last.
 pub fn Record.pledges_by_due(self) -> List<Id> {
-  claim every id: Id { result.has(id) == @pledges.has(id) }
+  claim is_permutation(result, @pledges.keys())
   claim every i in 0..result.size {
     every j in 0..i { result[i] != result[j] }
   }
