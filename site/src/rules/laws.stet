@@ -271,16 +271,12 @@ pub fn whole_weeks_are_proposed(
   claim result
 
   record = lodge.record
-  usual = pace.usual_pace(record, member)
+  (usual, carried) = (pace.usual_pace(record, member), pace.carried(record, member))
+  share = pace.share(record, member, today, lodge.next_gathering(today))
   plan = proposals.propose(lodge, assemble(record), Map(), today)
-  spec awaited = record.pledges.values()
-    .sum(it => if it.member == member and not it.is_handed_on { it.passage.size } else { 0 })
-  spec spare = min(max(usual * weeks - awaited, 0), record.numbering.quarters())
-  spec amount = if awaited > 0 and spare < 4 { 0 } else { rounded_down(spare) }
-  prove pace.carried(record, member) == awaited
-  prove awaited >= 0
-  prove pace.room(record, member, today, lodge.next_gathering(today)) == rounded_down(spare)
-  prove pace.share(record, member, today, lodge.next_gathering(today)) == amount
+  spec spare = min(max(usual * weeks - carried, 0), record.numbering.quarters())
+  spec amount = if carried > 0 and spare < 4 { 0 } else { rounded_down(spare) }
+  prove share == amount
   proof_only(
     plan.any(it => it.member == member)
       and plan.all(it => it.member != member or it.passage.size == amount)
@@ -339,4 +335,40 @@ pub fn a_lowered_share_stays_off(
   proposals.accept(edit after, plan, today) catch _ { return true }
   proposals.propose(after, assemble(after.record), Map(), later)
     .all(proposal => proposal.member != member or proposal.passage.is_empty())
+}
+
+// Nobody is ranked. Whatever the members have recited or pledged, they're listed in the same order,
+// and take their turns at the gaps in the same order.
+pub fn no_order_depends_on_the_log(one: Record, other: Record, gathering: Date) -> Bool {
+  proved require identical(one.members, other.members)
+  claim result
+
+  one.members_by_name() == other.members_by_name()
+    and proposals.turns(one, gathering) == proposals.turns(other, gathering)
+}
+
+// The turns go round by name, and a week later, whoever was second is first.
+pub fn the_first_turn_moves_on(record: Record, gathering: Date, next: Date) -> Bool {
+  require record.members.size > 0 and time.days_between(gathering, next) == 7
+  claim result
+
+  order = proposals.turns(record, gathering)
+  proposals.turns(record, next) == order[1..] + order[..1]
+}
+
+// Nobody is measured against anyone else. A member's share goes by their own entries alone.
+pub fn a_share_ignores_the_others(
+  one: Record,
+  other: Record,
+  member: Id,
+  today: Date,
+  due: Date,
+) -> Bool {
+  proved require one.numbering == other.numbering and one.members.has(member)
+  proved require one.members.get(member) == other.members.get(member)
+  proved require identical(one.recited_by(member), other.recited_by(member))
+  proved require pace.carried(one, member) == pace.carried(other, member)
+  claim result
+
+  pace.share(one, member, today, due) == pace.share(other, member, today, due)
 }

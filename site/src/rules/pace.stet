@@ -25,7 +25,7 @@ pub fn usual_pace(record: Record, member: Id) -> Int {
 // The pace as it stood at a member's latest recitation. Ending there, and not today, means that
 // someone who's been away comes back to the pace that they left with.
 pub fn logged_pace(record: Record, member: Id) -> Int? {
-  amounts = try daily_amounts(record, member)
+  amounts = try daily_amounts(entries_of(record, member))
   days_running = amounts.find(0) else amounts.size
   if days_running >= 7 { return amounts[..7].sum() }
 
@@ -33,8 +33,13 @@ pub fn logged_pace(record: Record, member: Id) -> Int? {
   List.filled_by(days_running, ago => weekly_average(amounts[ago..ago + days_averaged])).max()
 }
 
-// What a member recited on each day, going back from their latest recitation.
-fn daily_amounts(record: Record, member: Id) -> List<Int>? {
+// The day and the size of each of a member's recitations, which is all that their pace goes by.
+fn entries_of(record: Record, member: Id) -> List<(Int, Int)> {
+  claim identical(
+    result[..],
+    record.recited_by(member).map(it => (Int(it.day.day_number()), Int(it.passage.size))),
+  )
+
   var theirs = List<(Int, Int)>()
   for _, recitation in record.recitations {
     if recitation.member == member {
@@ -42,6 +47,11 @@ fn daily_amounts(record: Record, member: Id) -> List<Int>? {
     }
   }
 
+  theirs
+}
+
+// What a member recited on each day, going back from their latest recitation.
+fn daily_amounts(theirs: [(Int, Int)]) -> List<Int>? {
   latest = try theirs.map(((day, _)) => day).max()
   var amounts = List.filled(days_remembered, 0)
   for (day, size) in theirs {
@@ -68,6 +78,9 @@ fn nearest_week(days: Int) -> Int { (days + 3) / 7 }
 
 // What the lodge is still waiting for from a member.
 pub fn carried(record: Record, member: Id) -> Int {
+  claim result == record.pledges.values()
+    .sum(it => if it.member == member and not it.is_handed_on { it.passage.size } else { 0 })
+
   record.pledges.values()
     .filter(it => it.member == member and not it.is_handed_on)
     .sum(it => it.passage.size)

@@ -92,6 +92,7 @@ pub fn propose(
   today: Date,
 ) -> List<Proposal> {
   claim result.size == lodge.record.members.size
+  claim result.map(it => it.member) == lodge.record.members_by_name()
   claim every member, _ in lodge.record.members { result.any(it => it.member == member) }
   claim every proposal in result {
     lodge.record.members.has(proposal.member)
@@ -140,7 +141,28 @@ pub fn propose(
   spec in_turn = plan
   plan.sort_by(proposal => names.find(proposal.member) else panic("it's a member's"))
   proof need.listing_changes_nothing(order, readings.first_open(), in_turn, plan)
+  prove identical(in_turn.map(it => it.member), order)
+  proof permutation_map(plan, in_turn, it => it.member)
+  proof sorted_by_place(plan.map(it => it.member), names)
   plan
+}
+
+// Sorting members by their places in a list of them gives that list.
+proof fn sorted_by_place(sorted: [Id], names: [Id]) {
+  require is_permutation(sorted, names)
+  require every i in 0..names.size {
+    every j in 0..i { names[i] != names[j] }
+  }
+
+  require every i in 1..sorted.size {
+    (names.find(sorted[i - 1]) else 0) <= (names.find(sorted[i]) else 0)
+  }
+
+  claim sorted == names
+
+  prove every i in 0..names.size { names.find(names[i]) == i }
+
+  permutation_sorted(sorted, names, (a, b) => (names.find(a) else 0) < (names.find(b) else 0))
 }
 
 fn unadjusted_share(lodge: Lodge, member: Id, today: Date) -> Size {
@@ -198,7 +220,7 @@ pub fn accept(edit lodge: Lodge, proposals: [Proposal], today: Date) {
 
 // The order in which members are given their portions. It goes by name, and starts one further on
 // each week, so that the opening of the Quran doesn't always fall to the same person.
-fn turns(record: Record, gathering: Date) -> List<Id> {
+pub fn turns(record: Record, gathering: Date) -> List<Id> {
   claim is_permutation(result, record.members.keys())
   claim every i in 0..result.size {
     every j in 0..i { result[i] != result[j] }

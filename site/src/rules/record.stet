@@ -97,6 +97,10 @@ pub spec fn Record.times_recited_by(self, member: Id, quarter: Quarter) -> Int {
   @recitations.values().count(it => it.member == member and it.passage.has(quarter))
 }
 
+pub spec fn Record.recited_by(self, member: Id) -> [Recitation] {
+  @recitations.values().filter(it => it.member == member)
+}
+
 pub spec fn Record.times_awaited(self, quarter: Quarter) -> Int {
   @pledges.values().count(pledge => not pledge.is_handed_on and pledge.passage.has(quarter))
 }
@@ -129,10 +133,19 @@ pub fn Record.name_of(self, member: Id) -> Text {
 }
 
 // Members are only ever listed by name, so that no list ranks them.
-pub fn Record.members_by_name(self) -> List<Id> {
-  claim is_permutation(result, @members.keys())
+pub fn Record.members_by_name(self) -> List<Id> { by_name(@members) }
 
-  @members.keys().sorted_by(id => text_search.fold(@members[id].name))
+fn by_name(members: Map<Id, Member>) -> List<Id> {
+  claim is_permutation(result, members.keys())
+  claim every i in 0..result.size {
+    every j in 0..i { result[i] != result[j] }
+  }
+
+  claim every i in 1..result.size {
+    text_search.fold(members[result[i - 1]].name) <= text_search.fold(members[result[i]].name)
+  }
+
+  members.keys().sorted_by(id => text_search.fold(members[id].name))
 }
 
 pub fn Record.member_named(self, name: Str) -> Id? {
