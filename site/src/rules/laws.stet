@@ -72,6 +72,52 @@ pub fn recited_means_logged(record: Record, reading: Size, quarter: Quarter) -> 
   record.recitations.get(id) is some(recitation) and recitation.passage.has(quarter)
 }
 
+// A repeat is carried forward: of two recitations of a quarter, the one that's dated earlier counts
+// toward the earlier reading, whichever was logged first.
+pub fn repeats_go_by_date(record: Record, first: Id, repeat: Id, quarter: Quarter) -> Bool {
+  require record.recitations.has(first) and record.recitations[first].passage.has(quarter)
+  require record.recitations.has(repeat) and record.recitations[repeat].passage.has(quarter)
+  require record.recitations[first].day < record.recitations[repeat].day
+  claim result
+
+  readings = assemble(record)
+  earlier = readings.reading_of(first, quarter) else return false
+  later = readings.reading_of(repeat, quarter) else return false
+  earlier < later
+}
+
+// The gaps that are listed as open are those that nobody has recited or is awaited for.
+pub fn open_means_nobody_has_it(
+  record: Record,
+  reading: Size,
+  quarter: Quarter,
+  today: Date,
+) -> ProofOnly<Bool> {
+  require quarter < record.numbering.quarters()
+  claim result
+
+  open = lay_out(record, assemble(record), reading, today).passage(:open)
+  proof_only(
+    open.has(quarter) == (reading >= record.times_recited(quarter) + record.times_awaited(quarter))
+  )
+}
+
+// A quarter is marked as pledged only for a pledge of it that's awaited, under that member's name.
+// It's marked as late from the day after that's due.
+pub fn pledged_means_awaited(record: Record, reading: Size, quarter: Quarter, today: Date) -> Bool {
+  require quarter < record.numbering.quarters()
+  claim result
+
+  readings = assemble(record)
+  mark = lay_out(record, readings, reading, today).marks[quarter]
+  :pledged(id) = readings.standing(reading, quarter) else return mark.state is :recited | :open
+  pledge = record.pledges.get(id) else return false
+  not pledge.is_handed_on
+    and pledge.passage.has(quarter)
+    and mark.name == record.members[pledge.member].name
+    and mark.state == if today > pledge.due { :late } else { :pledged }
+}
+
 // A pledge completes no reading, and closes no gap.
 pub fn a_pledge_is_not_done(
   record: Record,

@@ -47,6 +47,7 @@ pub fn assemble(record: Record) -> Readings {
 fn pledges_of(record: Record, awaited: [Id], quarter: Quarter) -> List<Id> {
   proved require every id in awaited { record.pledges.has(id) }
   claim result.size == awaited.count(id => record.pledges[id].passage.has(quarter))
+  claim every id in result { awaited.has(id) and record.pledges[id].passage.has(quarter) }
 
   awaited.filter(id => record.pledges[id].passage.has(quarter))
 }
@@ -87,6 +88,12 @@ fn recitations_of(record: Record, quarter: Quarter) -> List<Id> {
   claim every id in result { record.recitations.has(id) }
   claim every i in 0..result.size {
     every j in 0..i { result[i] != result[j] }
+  }
+
+  claim every i in 0..result.size {
+    every j in 0..i {
+      record.recitations[result[j]].day <= record.recitations[result[i]].day
+    }
   }
 
   var ids = List<Id>()
@@ -136,6 +143,10 @@ pub fn Readings.reading_of(self, id: Id, quarter: Quarter) -> Size? { @recited[q
 // The readings that a recitation counts toward. There's more than one if only some of its quarters
 // were repeats.
 pub fn Readings.counted_in(self, id: Id, passage: Passage) -> List<Size> {
+  claim every reading: Size {
+    result.has(reading) == any quarter in passage { @reading_of(id, quarter) == reading }
+  }
+
   var found = List<Size>()
   for quarter in passage {
     reading = @reading_of(id, quarter) else continue
