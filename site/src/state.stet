@@ -64,8 +64,14 @@ pub fn undo_last_change() {
 }
 
 fn step_back() {
+  // A tab that the browser had frozen may have missed another's save. Hearing of it clears the
+  // history.
+  @store.read_again()
   var earlier = copy @lodge
-  if not @history.undo(edit earlier) { return }
+  if not @history.undo(edit earlier) {
+    return toasts.show("Another tab has changed the record, so nothing was undone.")
+  }
+
   @store.set(earlier)
   toasts.show("The last change was undone.", duration: 3s)
 }

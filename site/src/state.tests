@@ -1,0 +1,59 @@
+import json
+import test_tabs { BrowserTab, css }
+import ./rules/samples { binta, recite, three_members }
+import ./views/steps { gaps, log_recitation, open_with, today }
+
+with test_tabs
+
+fn saved_in(tab: BrowserTab) -> Lodge {
+  json.try_decode<Lodge>(tab.stored(:unsent, "lodge") else "") else panic("a lodge was saved")
+}
+
+// A tab that the browser has frozen doesn't hear of what another tab saves.
+fn save_unheard(tab: BrowserTab, newer: Lodge) {
+  tab.store(:unsent, "lodge", json.encode(newer), is_heard: false)
+}
+
+fn binta_recites_unheard(tab: BrowserTab) {
+  var newer = saved_in(tab)
+  recite(edit newer.record, binta, "2", today)
+  save_unheard(tab, newer)
+}
+
+test "Undo doesn't erase an entry that this tab hadn't heard of" {
+  tab = open_with(three_members())
+  log_recitation(tab, "Awa", "1")
+  binta_recites_unheard(tab)
+  tab.click(each("Undo", "Undo the last change"))
+  expect saved_in(tab).record.recitations.size == 2 and gaps(tab) == ["Open: Hizb 3–60"]
+  expect tab.is_visible("Another tab has changed the record, so nothing was undone.")
+}
+
+test "nor does a later change, or undoing that" {
+  tab = open_with(three_members())
+  log_recitation(tab, "Awa", "1")
+  binta_recites_unheard(tab)
+  log_recitation(tab, "Cheikh", "3")
+  expect gaps(tab) == ["Open: Hizb 4–60"]
+  tab.click("Undo the last change")
+  expect gaps(tab) == ["Open: Hizb 3–60"] and tab.is_disabled("Undo the last change")
+}
+
+test "if the browser can't save, Undo still takes back just the last change" {
+  tab = open_with(three_members())
+  tab.set_storage_full(true)
+  log_recitation(tab, "Awa", "1")
+  log_recitation(tab, "Binta", "2")
+  tab.click("Undo the last change")
+  expect gaps(tab) == ["Open: Hizb 2–60"]
+}
+
+test "if one proposal is refused, none of them is logged" {
+  tab = open_with(three_members(), "/gathering")
+  var newer = saved_in(tab)
+  newer.record.remove_member(binta)
+  save_unheard(tab, newer)
+  tab.click("Log 3 pledges")
+  expect tab.is_visible("Choose a member from the list.") and saved_in(tab) == newer
+  expect tab.texts(css(".offer > :first-child")).all(offer => offer.starts_with("Hizb"))
+}
