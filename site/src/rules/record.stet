@@ -66,12 +66,16 @@ pub type Record {
   claim every id, recitation in @recitations {
     id < @next_id and @members.has(recitation.member) and fits(recitation.passage, @numbering)
   }
-  // These two also bind any method that's added later. Nothing else counts as reciting, and nothing
-  // else takes a recitation away or rewrites it.
+  // These also bind any method that's added later. Nothing else counts as reciting, takes a
+  // recitation away or rewrites it, or changes the pledges or the numbering.
   claim every method except [recite, finish, strike] { identical(@recitations, old @recitations) }
   claim every method except [strike] {
     every id, recitation in old @recitations { @recitations.get(id) == recitation }
   }
+  claim every method except [pledge, hand_on, release, recite, settle, finish, strike] {
+    identical(@pledges, old @pledges)
+  }
+  claim every method { @numbering == old @numbering }
 
 pub Record is Json
 
