@@ -82,6 +82,7 @@ pub proof fn listing_changes_nothing(
   }
 }
 
+// What earlier proposals leave doesn't depend on their order.
 proof fn same_need(
   passage: Passage,
   first_open: [Int],
@@ -91,12 +92,9 @@ proof fn same_need(
   require first_open.size <= 240
   require is_permutation(reordered, earlier), is_most_needed(passage, first_open, earlier)
   claim is_most_needed(passage, first_open, reordered)
-
-  prove every quarter in 0..first_open.size {
-    open_after(first_open, reordered, quarter) == open_after(first_open, earlier, quarter)
-  }
 }
 
+// Picking out the proposals of those whose turn comes sooner finds the ones that were made sooner.
 proof fn earlier_turns(order: [Id], in_turn: [Proposal], listed: [Proposal], turn: Int) {
   require is_permutation(listed, in_turn), 0 <= turn < in_turn.size == order.size
   require every i in 0..order.size { in_turn[i].member == order[i] }
@@ -109,11 +107,6 @@ proof fn earlier_turns(order: [Id], in_turn: [Proposal], listed: [Proposal], tur
     in_turn[..turn],
   )
 
-  prove every i in 0..order.size { order.find(order[i]) == i }
-
-  filter_all(in_turn[..turn], it => comes_before(order, it.member, order[turn]))
   filter_none(in_turn[turn..], it => comes_before(order, it.member, order[turn]))
   filter_join(in_turn[..turn], in_turn[turn..], it => comes_before(order, it.member, order[turn]))
-  prove identical(in_turn[..turn] + in_turn[turn..], in_turn)
-  permutation_filter(listed, in_turn, it => comes_before(order, it.member, order[turn]))
 }

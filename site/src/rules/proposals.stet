@@ -144,6 +144,10 @@ pub fn propose(
   prove identical(in_turn.map(it => it.member), order)
   proof permutation_map(plan, in_turn, it => it.member)
   proof sorted_by_place(plan.map(it => it.member), names)
+
+  // So every member has a proposal.
+  prove every i in 0..names.size { plan[i].member == names[i] }
+  prove every member, _ in record.members { names.has(member) }
   plan
 }
 
@@ -159,8 +163,6 @@ proof fn sorted_by_place(sorted: [Id], names: [Id]) {
   }
 
   claim sorted == names
-
-  prove every i in 0..names.size { names.find(names[i]) == i }
 
   permutation_sorted(sorted, names, (a, b) => (names.find(a) else 0) < (names.find(b) else 0))
 }

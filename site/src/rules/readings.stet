@@ -44,6 +44,7 @@ pub fn assemble(record: Record) -> Readings {
   }
 }
 
+// Those of the awaited pledges that have a quarter.
 fn pledges_of(record: Record, awaited: [Id], quarter: Quarter) -> List<Id> {
   proved require every id in awaited { record.pledges.has(id) }
   claim result.size == awaited.count(id => record.pledges[id].passage.has(quarter))
@@ -52,6 +53,7 @@ fn pledges_of(record: Record, awaited: [Id], quarter: Quarter) -> List<Id> {
   awaited.filter(id => record.pledges[id].passage.has(quarter))
 }
 
+// Going through the pledges by their ids, in any order, counts each of them once.
 proof fn counts_every_pledge(record: Record, ids: [Id], quarter: Quarter) {
   require is_permutation(ids, record.pledges.keys())
   claim ids
@@ -59,11 +61,8 @@ proof fn counts_every_pledge(record: Record, ids: [Id], quarter: Quarter) {
       .count(id => record.pledges[id].passage.has(quarter))
     == record.times_awaited(quarter)
 
-  prove every id in ids { record.pledges.has(id) }
-
   counts_by_id(record, ids, quarter)
   prove identical(record.pledges.keys().map(id => record.pledges[id]), record.pledges.values())
-  permutation_map(ids, record.pledges.keys(), id => record.pledges[id])
 }
 
 proof fn counts_by_id(record: Record, ids: [Id], quarter: Quarter) {
