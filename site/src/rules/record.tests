@@ -32,6 +32,10 @@ test "a saved record reads back, unless it breaks a rule" {
   saved = json.encode(record)
   expect json.try_decode<Record>(saved) == record
   expect json.try_decode<Record>(saved.replace("[4,5]", "[4,4]")) is none
+  expect json.try_decode<Record>(saved.replace("[4,5]", "[4,240]")) is none
+  expect json.try_decode<Record>(saved.replace("[4,5]", "[4,120]").replace("hizb", "juz")) is none
+  expect json.try_decode<Record>(saved.replace("[4,5]", "[4,119]").replace("hizb", "juz"))
+    is not none
   expect json.try_decode<Record>(saved.replace(`"member":2`, `"member":9`)) is none
 }
 
