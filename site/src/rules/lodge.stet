@@ -17,6 +17,7 @@ pub Lodge is Json
 // Until the next gathering has a date, it's taken to be a week away.
 pub fn Lodge.next_gathering(self, today: Date) -> Date {
   claim result >= today
+  claim if @gathering is some(chosen) and chosen >= today { result == chosen }
 
   if @gathering is some(day) and day >= today { return day }
   today.plus_days(7) else today
