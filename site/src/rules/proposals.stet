@@ -140,6 +140,13 @@ pub fn propose(
   var plan = share_out(readings, shares)
   spec in_turn = plan
   plan.sort_by(proposal => names.find(proposal.member) else panic("it's a member's"))
+
+  // They're now in the order of `names`.
+  prove every it in plan { names.has(it.member) }
+  prove every i in 1..plan.size {
+    (names.find(plan[i - 1].member) else 0) <= (names.find(plan[i].member) else 0)
+  }
+
   proof need.listing_changes_nothing(order, readings.first_open(), in_turn, plan)
   prove identical(in_turn.map(it => it.member), order)
   proof permutation_map(plan, in_turn, it => it.member)
