@@ -1,5 +1,5 @@
 import json
-import test_tabs { BrowserTab, css }
+import test_tabs { BrowserTab, css, open_tab }
 import ./rules/samples { binta, recite, three_members }
 import ./views/steps { gaps, log_recitation, open_with, today }
 
@@ -46,6 +46,17 @@ test "if the browser can't save, Undo still takes back just the last change" {
   log_recitation(tab, "Binta", "2")
   tab.click("Undo the last change")
   expect gaps(tab) == ["Open: Hizb 2–60"]
+}
+
+test "Undo in a tab that couldn't save doesn't erase what another tab has saved since" {
+  tab = open_with(three_members())
+  other = open_tab("/")
+  tab.set_storage_full(true)
+  log_recitation(tab, "Awa", "1")
+  tab.set_storage_full(false)
+  log_recitation(other, "Binta", "2")
+  tab.click("Undo the last change")
+  expect gaps(other) == ["Open: Hizb 1, 3–60"] and saved_in(tab).record.recitations.size == 1
 }
 
 test "if one proposal is refused, none of them is logged" {
