@@ -1,6 +1,6 @@
 import json
 import test_tabs { BrowserTab, css, open_tab }
-import ./rules/samples { binta, recite, three_members }
+import ./rules/samples { awa, binta, recite, three_members }
 import ./views/steps { gaps, log_recitation, open_with, today }
 
 with test_tabs
@@ -67,4 +67,26 @@ test "if one proposal is refused, none of them is logged" {
   tab.click("Log 3 pledges")
   expect tab.is_visible("Choose a member from the list.") and saved_in(tab) == newer
   expect tab.texts(css(".offer > :first-child")).all(offer => offer.starts_with("Hizb"))
+}
+
+// What happens in one of two tabs. `log_unsaved` is while the browser's storage is full.
+type Step = log | log_unsaved | undo | reload
+type Steps = List<(Bool, Step)> where it.size <= 8
+
+test "whatever is done in one tab, what the other has saved stays as it is" (steps: Steps) {
+  set_time_limit(3m)
+  tabs = [open_with(three_members()), open_tab("/")]
+  for turn, (is_first, step) in steps {
+    // One tab only logs for Awa, and the other for Binta.
+    (tab, name, other) = if is_first { (tabs[0], "Awa", binta) } else { (tabs[1], "Binta", awa) }
+    theirs = saved_in(tab).record.recitations.filter((_, it) => it.member == other)
+    tab.set_storage_full(step == :log_unsaved)
+    match step {
+      :log | :log_unsaved => log_recitation(tab, name, "{turn + 1}")
+      :undo => if tab.is_enabled("Undo the last change") { tab.click("Undo the last change") }
+      :reload => tab.reload()
+    }
+
+    expect saved_in(tab).record.recitations.filter((_, it) => it.member == other) == theirs
+  }
 }
