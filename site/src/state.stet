@@ -72,7 +72,9 @@ fn step_back() {
     return toasts.show("Another tab has changed the record, so nothing was undone.")
   }
 
-  @store.set(earlier)
+  // `set` would write over another tab's work, if this one had stopped hearing of it after a failed
+  // save. `change` never does.
+  @store.change(it => it = copy earlier)
   toasts.show("The last change was undone.", duration: 3s)
 }
 

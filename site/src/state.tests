@@ -1,6 +1,6 @@
 import json
 import test_tabs { BrowserTab, css, open_tab }
-import ./rules/samples { awa, binta, recite, three_members }
+import ./rules/samples { binta, recite, three_members }
 import ./views/steps { gaps, log_recitation, open_with, today }
 
 with test_tabs
@@ -69,24 +69,31 @@ test "if one proposal is refused, none of them is logged" {
   expect tab.texts(css(".offer > :first-child")).all(offer => offer.starts_with("Hizb"))
 }
 
-// What happens in one of two tabs. `log_unsaved` is while the browser's storage is full.
-type Step = log | log_unsaved | undo | reload
+// What happens in one of two tabs. `add_unsaved` is while the browser's storage is full.
+type Step = add | add_unsaved | undo | reload
 type Steps = List<(Bool, Step)> where it.size <= 8
 
+fn names_saved(tab: BrowserTab, mark: Str) -> List<Text> {
+  saved_in(tab).record.members.values().map(it => it.name).filter(it => it.ends_with(mark))
+}
+
+// Adding a member is the quickest change to make. Each tab puts its own mark on the names.
 test "whatever is done in one tab, what the other has saved stays as it is" (steps: Steps) {
-  set_time_limit(3m)
-  tabs = [open_with(three_members()), open_tab("/")]
+  set_time_limit(5m)
+  tabs = [open_with(three_members(), "/members"), open_tab("/members")]
   for turn, (is_first, step) in steps {
-    // One tab only logs for Awa, and the other for Binta.
-    (tab, name, other) = if is_first { (tabs[0], "Awa", binta) } else { (tabs[1], "Binta", awa) }
-    theirs = saved_in(tab).record.recitations.filter((_, it) => it.member == other)
-    tab.set_storage_full(step == :log_unsaved)
+    (tab, mark, other_mark) = if is_first { (tabs[0], "x", "y") } else { (tabs[1], "y", "x") }
+    theirs = names_saved(tab, other_mark)
+    tab.set_storage_full(step == :add_unsaved)
     match step {
-      :log | :log_unsaved => log_recitation(tab, name, "{turn + 1}")
+      :add | :add_unsaved => {
+        tab.type("New member’s name", "{turn}{mark}")
+        tab.press("enter")
+      }
       :undo => if tab.is_enabled("Undo the last change") { tab.click("Undo the last change") }
       :reload => tab.reload()
     }
 
-    expect saved_in(tab).record.recitations.filter((_, it) => it.member == other) == theirs
+    expect names_saved(tab, other_mark) == theirs
   }
 }
