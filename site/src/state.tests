@@ -1,18 +1,8 @@
-import json
 import test_tabs { BrowserTab, css, open_tab }
 import ./rules/samples { binta, recite, three_members }
-import ./views/steps { gaps, log_recitation, open_with, today }
+import ./views/steps { gaps, log_recitation, open_with, save_unheard, saved_in, today }
 
 with test_tabs
-
-fn saved_in(tab: BrowserTab) -> Lodge {
-  json.try_decode<Lodge>(tab.stored(:unsent, "lodge") else "") else panic("a lodge was saved")
-}
-
-// A tab that the browser has frozen doesn't hear of what another tab saves.
-fn save_unheard(tab: BrowserTab, newer: Lodge) {
-  tab.store(:unsent, "lodge", json.encode(newer), is_heard: false)
-}
 
 fn binta_recites_unheard(tab: BrowserTab) {
   var newer = saved_in(tab)

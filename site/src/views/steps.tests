@@ -16,6 +16,15 @@ pub fn open_with(record: Record, address: Str = "/") -> BrowserTab {
   tab
 }
 
+pub fn saved_in(tab: BrowserTab) -> Lodge {
+  json.try_decode<Lodge>(tab.stored(:unsent, "lodge") else "") else panic("a lodge was saved")
+}
+
+// A tab that the browser has frozen doesn't hear of what another tab saves.
+pub fn save_unheard(tab: BrowserTab, newer: Lodge) {
+  tab.store(:unsent, "lodge", json.encode(newer), is_heard: false)
+}
+
 pub fn fill_in(tab: BrowserTab, name: Str, portions: Str) {
   tab.type("Member", name)
   tab.press("escape")
