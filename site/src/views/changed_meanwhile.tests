@@ -1,10 +1,12 @@
 // What the secretary decides goes by the record that they saw, which another tab may have changed.
+import json
 import test_tabs { css, open_tab }
 import ../rules/lodge { Lodge }
 import ../rules/proposals
 import ../rules/readings { assemble }
 import ../rules/samples { awa, january, recite, three_members }
-import ./steps { log_recitation, open_with, save_unheard, saved_in, today }
+import ./deeds { Deed, ready_lodge }
+import ./steps { log_recitation, open_lodge, open_with, save_unheard, saved_in, today }
 
 with test_tabs
 
@@ -61,4 +63,23 @@ test "renaming a member doesn't end the rest that another tab has just given the
   tab.click("Save")
   member = saved_in(tab).record.members[awa]
   expect member.name == "Awa Diop" and member.is_resting
+}
+
+test "a change is saved just when the secretary has seen the record that it's made to" {
+  set_time_limit(3m)
+  (deed, is_heard) = (each(Deed.all), each(true, false))
+  tab = open_lodge(ready_lodge(), deed.address)
+  last_click = deed.prepare(tab)
+  var newer = ready_lodge()
+  recite(edit newer.record, awa, "9", today - 20)
+  tab.store(:unsent, "lodge", json.encode(newer), is_heard: is_heard)
+  tab.click(last_click)
+
+  // A screen shows what it hears of, but a question was put before that. An entry that's typed in
+  // full means the same in any record.
+  goes_ahead = (is_heard and not deed.is_asked) or deed is :log_recitation | :log_pledge
+  expect (saved_in(tab) != newer) == goes_ahead
+  if not goes_ahead {
+    expect tab.has_text(css("body"), "The record has changed meanwhile")
+  }
 }

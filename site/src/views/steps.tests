@@ -9,9 +9,13 @@ import ../rules/samples { hizb }
 pub const today = 60
 
 pub fn open_with(record: Record, address: Str = "/") -> BrowserTab {
+  open_lodge(Lodge { name: "Test lodge", record }, address)
+}
+
+pub fn open_lodge(saved: Lodge, address: Str) -> BrowserTab {
   tab = open_blank_tab()
   tab.visit("/")
-  tab.store(:unsent, "lodge", json.encode(Lodge { name: "Test lodge", record }))
+  tab.store(:unsent, "lodge", json.encode(saved))
   tab.visit(address)
   tab
 }
