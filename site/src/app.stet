@@ -15,9 +15,13 @@ import ./views/reading_screen
 
 // On every screen, including any that's added later, a recitation is only struck out after a yes.
 claim before Record.strike(_, _) { dialog.confirm returned true }
+claim before Record.strike(_, _) { state.confirm returned true }
 
 // Nor is the record replaced without one, unless it's only the example.
 claim before state.replace_lodge(_, _) { lodge_menu.may_replace returned true }
+
+// Every question is asked in the way that notices if the record changes before it's answered.
+claim never uses dialog.confirm except [state.confirm]
 
 // Nothing is saved but by a change that can be undone, or by undoing one.
 claim never uses Storage.set except [state.change, state.step_back]

@@ -3,6 +3,7 @@ import locale
 import storage
 import time { Date }
 import extra/undo
+import widgets/dialog
 import widgets/toasts
 import ./rules/example { example }
 import ./rules/lodge { Lodge }
@@ -29,23 +30,45 @@ pub live is_unreadable = @store.is_unreadable
 pub live has_save_failed = @store.has_failed
 pub live can_undo = @history.can_undo()
 
-// Saves a change as one step, and says what was done. If it's refused, nothing changes.
+// Saves a change as one step, and says what was done. If it's refused, nothing changes. It was
+// chosen from the record that's shown, so it's refused if another tab has saved a different one.
 pub fn change(done: Str, make_change: pure fn(edit Lodge) fails Refusal) {
-  completed = @readings.completed()
-  before = @store.change(saved => {
-    unchanged = copy saved
+  (shown, completed) = (copy @lodge, @readings.completed())
+  catch_up()
+  @store.change(saved => {
+    if saved != shown { fail Refusal.changed_meanwhile }
     make_change(edit saved)
-    unchanged
   })
 
-  @history.record(before)
+  @history.record(shown)
   @just_completed = if @readings.completed() > completed { @readings.completed() - 1 } else { none }
   offer_undo(done)
 }
 
 pub fn replace_lodge(done: Str, replacement: Lodge) {
-  change(done, it => it = copy replacement) catch refusal { report(refusal) }
+  change(done, it => it = copy replacement)
   dismiss_completion()
+}
+
+// Takes in any save that this tab has missed, as one that the browser had frozen may. That clears
+// the history.
+pub fn catch_up() { @store.read_again() }
+
+// Asks before a change. A yes is about the record as it was, so it doesn't count if that changes
+// while the question is open. An entry's id may belong to another by then.
+pub fn confirm(title: Str, detail: Str, accept: Str, is_destructive: Bool = false) -> Bool {
+  asked_about = copy @lodge
+  if not await dialog.confirm(
+    title,
+    detail: detail,
+    accept: accept,
+    is_destructive: is_destructive,
+  ) {
+    return false
+  }
+
+  if @lodge != asked_about { report(:changed_meanwhile) }
+  @lodge == asked_about
 }
 
 // Tells of a refusal that has no form to be shown in.
@@ -64,9 +87,7 @@ pub fn undo_last_change() {
 }
 
 fn step_back() {
-  // A tab that the browser had frozen may have missed another's save. Hearing of it clears the
-  // history.
-  @store.read_again()
+  catch_up()
   var earlier = copy @lodge
   if not @history.undo(edit earlier) {
     return toasts.show("Another tab has changed the record, so nothing was undone.")

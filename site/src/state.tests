@@ -49,13 +49,13 @@ test "Undo in a tab that couldn't save doesn't erase what another tab has saved 
   expect gaps(other) == ["Open: Hizb 1, 3–60"] and saved_in(tab).record.recitations.size == 1
 }
 
-test "if one proposal is refused, none of them is logged" {
+test "if a member has gone meanwhile, none of the proposals is logged" {
   tab = open_with(three_members(), "/gathering")
   var newer = saved_in(tab)
   newer.record.remove_member(binta)
   save_unheard(tab, newer)
   tab.click("Log 3 pledges")
-  expect tab.is_visible("Choose a member from the list.") and saved_in(tab) == newer
+  expect tab.is_visible(Refusal.changed_meanwhile.message) and saved_in(tab) == newer
   expect tab.texts(css(".offer > :first-child")).all(offer => offer.starts_with("Hizb"))
 }
 

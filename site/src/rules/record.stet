@@ -45,6 +45,7 @@ pub table Refusal    | message: Str {
   no_such_entry      | "That entry is no longer in the record."
   same_member        | "Choose someone other than the member who has it now."
   already_handed_on  | "That pledge has already been handed on."
+  changed_meanwhile  | "The record has changed meanwhile, so nothing was done. Check it and try again."
 }
 
 pub type Record {

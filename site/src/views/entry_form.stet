@@ -1,7 +1,6 @@
 // The form in which the secretary logs what a member has recited or pledged.
 import locale
 import time { Date }
-import widgets/dialog
 import ../rules/notation { describe, shorthand }
 import ../rules/pace
 import ../rules/passage { Passage }
@@ -34,6 +33,8 @@ pub view EntryForm(edit typed: Text, children: view(), on.logged) {
   action submit() {
     skip if running
 
+    // What's typed means the same in a newer record, but there it may be a repeat.
+    state.catch_up()
     who = copy (@member else return refuse(Refusal.no_such_member.message))
     what = notation.parse(@typed, state.numbering) catch mistake {
       return refuse(mistake.explain(state.numbering))
@@ -121,10 +122,10 @@ pub fn chosen(typed: Str) -> Passage {
 }
 
 fn confirm_repeat(member: Id, day: Date) -> Bool {
-  await dialog.confirm(
+  await state.confirm(
     "Was this recited twice?",
-    detail: "{state.record.name_of(member)} already has some of it logged for {locale.date(day)}. Logging it again counts it toward another reading.",
-    accept: "Log it again",
+    "{state.record.name_of(member)} already has some of it logged for {locale.date(day)}. Logging it again counts it toward another reading.",
+    "Log it again",
   )
 }
 

@@ -66,10 +66,10 @@ pub view Notices() {
 // Nothing but the example is replaced without a question.
 fn may_replace(replacement: Str) -> Bool {
   if state.lodge.is_example { return true }
-  await dialog.confirm(
+  await state.confirm(
     "Replace the record of {state.lodge.name}?",
-    detail: "It will be replaced by {replacement}. Download a backup first if you may need it again.",
-    accept: "Replace it",
+    "It will be replaced by {replacement}. Download a backup first if you may need it again.",
+    "Replace it",
     is_destructive: true,
   )
 }
@@ -83,7 +83,10 @@ view StartDialog() {
 
     fresh = Lodge { name: unicode.trim(@name), record: Record(@numbering) }
     if not await may_replace("an empty one") { return }
-    state.replace_lodge("A new record was started.", fresh)
+    state.replace_lodge("A new record was started.", fresh) catch refusal {
+      return state.report(refusal)
+    }
+
     router.push("/members")
     @asking = none
   }
@@ -117,7 +120,7 @@ view RenameDialog() {
   fn rename() {
     chosen: Text = unicode.trim(@name)
     state.change("The lodge was renamed.", it => it.name = copy chosen) catch refusal {
-      state.report(refusal)
+      return state.report(refusal)
     }
 
     @asking = none
@@ -148,7 +151,10 @@ view BackupDialog() {
     }
 
     if not await may_replace("the backup of {backup.name}") { return }
-    state.replace_lodge("The backup was restored.", backup)
+    state.replace_lodge("The backup was restored.", backup) catch refusal {
+      return state.report(refusal)
+    }
+
     @asking = none
   }
 

@@ -4,7 +4,6 @@ import icons { Icon }
 import locale
 import time { Date }
 import extra/data_table
-import widgets/dialog
 import ../rules/notation { describe, name_readings }
 import ../rules/record { Id }
 import ../state
@@ -75,10 +74,10 @@ fn counted_in(id: Id) -> Text {
 action ask_to_strike(row: Row) {
   skip if running
 
-  if not await dialog.confirm(
+  if not await state.confirm(
     "Strike out {row.member}’s {row.passage}?",
-    detail: consequence(row.id),
-    accept: "Strike it out",
+    consequence(row.id),
+    "Strike it out",
     is_destructive: true,
   ) {
     return

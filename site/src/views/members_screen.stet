@@ -29,7 +29,8 @@ view MembersScreen() at "/members" in Frame {
     }
   </ul>
   if @editing is some(id) and state.record.members.get(id) is some(member) {
-    <MemberDialog key={id} id={id} member={member} on.close={@editing = none}/>
+    // It starts over if another tab changes them, or else Save would put the old details back.
+    <MemberDialog key={(id, member)} id={id} member={member} on.close={@editing = none}/>
   }
 }
 
