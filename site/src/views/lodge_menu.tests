@@ -37,6 +37,14 @@ test "a real record is replaced only after a question, and that can be undone" {
   expect progress(tab) == "1 of 60 hizb recited"
 }
 
+test "what a secretary has entered in the example isn't replaced unasked" {
+  tab = open_tab("/members")
+  tab.type("New member’s name", "Daouda")
+  tab.click("Add")
+  restore(tab, json.encode(Lodge { name: "Other", record: Record(:juz) }))
+  expect tab.is_visible("Replace the record of Dahira Nourou?") and tab.is_visible("Daouda")
+}
+
 test "a backup takes the record to another device" {
   var record = three_members()
   recite(edit record, awa, "1-60", today)
@@ -69,6 +77,16 @@ test "a saved record that can't be read is offered for download" {
   tab.store(:unsent, "lodge", "\{cut short")
   tab.reload()
   tab.click("Download it")
+  expect tab.downloads()[0].text() == "\{cut short"
+}
+
+test "it can still be downloaded after a click in the example has saved over it" {
+  tab = open_tab("/pledges")
+  tab.store(:unsent, "lodge", "\{cut short")
+  tab.reload()
+  tab.click("Recited: Fatou Sow, Hizb 24–25")
+  choose(tab, "Back up or restore…")
+  tab.click("Download the unreadable record")
   expect tab.downloads()[0].text() == "\{cut short"
 }
 
