@@ -1,6 +1,9 @@
 import test_tabs { BrowserTab, css, open_tab, role }
 import ../rules/samples { awa, binta, pledge, recite, three_members }
-import ./steps { amounts, choose, gaps, log_recitation, open_with, progress, restore, today }
+import ./deeds { Deed, ready_lodge }
+import ./steps {
+  amounts, choose, gaps, log_recitation, open_lodge, open_with, progress, restore, today,
+}
 
 with test_tabs
 
@@ -43,6 +46,16 @@ test "what a secretary has entered in the example isn't replaced unasked" {
   tab.click("Add")
   restore(tab, json.encode(Lodge { name: "Other", record: Record(:juz) }))
   expect tab.is_visible("Replace the record of Dahira Nourou?") and tab.is_visible("Daouda")
+}
+
+test "after any change, even to the example, the record is only replaced after a question" {
+  set_time_limit(3m)
+  (deed, replacing) = (each(Deed.all), each(Deed.start, Deed.restore))
+  tab = open_lodge(Lodge { ..ready_lodge(), is_example: true }, deed.address)
+  tab.click(deed.prepare(tab))
+  saved = tab.stored(:unsent, "lodge")
+  yes = replacing.prepare(tab)
+  expect tab.stored(:unsent, "lodge") == saved and tab.is_visible(yes)
 }
 
 test "a backup takes the record to another device" {
