@@ -17,7 +17,7 @@ import ./views/reading_screen
 claim before Record.strike(_, _) { dialog.confirm returned true }
 claim before Record.strike(_, _) { state.confirm returned true }
 
-// Nor is the record replaced without one, unless it's only the example.
+// Nor is the record replaced without one, unless it's the example, untouched.
 claim before state.replace_lodge(_, _) { lodge_menu.may_replace returned true }
 
 // Every question is asked in the way that notices if the record changes before it's answered.

@@ -26,6 +26,7 @@ pub live record = @lodge.record
 pub live numbering = @record.numbering
 pub live readings = assemble(@record)
 pub live next_gathering = @lodge.next_gathering(@today)
+pub live is_untouched = @store.found is none
 pub live is_unreadable = @store.is_unreadable
 pub live has_save_failed = @store.has_failed
 pub live can_undo = @history.can_undo()
@@ -105,7 +106,10 @@ fn forget_history() {
   @history.clear()
 }
 
-pub fn saved_text() -> Text { Storage.get(:unsent, "lodge") else "" }
+// A saved record that couldn't be read. The slot sets it aside at the next save.
+pub fn unreadable_text() -> Text? {
+  Storage.get(:unsent, if @is_unreadable { "lodge" } else { "lodge.unread" })
+}
 
 pub fn dismiss_completion() { @just_completed = none }
 

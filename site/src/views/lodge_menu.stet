@@ -48,9 +48,7 @@ pub view Notices() {
       <span>
         "The record that’s saved here can’t be read, so an example is shown. Keep a copy of it before you go on."
       </span>
-      <button on.click={Files.download(File([state.saved_text()], "unreadable-record.json"))}>
-        "Download it"
-      </button>
+      <button on.click={download_unreadable()}>"Download it"</button>
     </div>
   } else if state.lodge.is_example {
     <div class="notice example">
@@ -63,9 +61,9 @@ pub view Notices() {
   }
 }
 
-// Nothing but the example is replaced without a question.
+// Only an example that nobody has changed is replaced without a question.
 fn may_replace(replacement: Str) -> Bool {
-  if state.lodge.is_example { return true }
+  if state.is_untouched { return true }
   await state.confirm(
     "Replace the record of {state.lodge.name}?",
     "It will be replaced by {replacement}. Download a backup first if you may need it again.",
@@ -140,6 +138,7 @@ view RenameDialog() {
 
 view BackupDialog() {
   var problem: Text? = none
+  var has_unreadable = state.unreadable_text() is not none
 
   action restore(file: File) {
     skip if running
@@ -177,6 +176,10 @@ view BackupDialog() {
         </uploads.FileButton>
         <button class="ghost end" on.click={@asking = none}>"Close"</button>
       </div>
+      if @has_unreadable {
+        <p>"This browser also has a record that couldn’t be read."</p>
+        <button on.click={download_unreadable()}>"Download the unreadable record"</button>
+      }
       if @problem is some(message) { <p class="alert danger" role="alert">{message}</p> }
     </div>
   </dialog.Dialog>
@@ -184,4 +187,8 @@ view BackupDialog() {
 
 fn download_backup() {
   Files.download(File([json.encode(state.lodge)], "recitation-record-{state.today}.json"))
+}
+
+fn download_unreadable() {
+  Files.download(File([state.unreadable_text() else return], "unreadable-record.json"))
 }

@@ -68,6 +68,7 @@ test "a backup takes the record to another device" {
   tab.type("Name of the lodge", "Dahira Kaolack")
   tab.click("Rename")
   choose(tab, "Back up or restore…")
+  expect not tab.is_visible("Download the unreadable record")
   tab.click("Download a backup")
   backup = tab.downloads()[0]
   expect backup.name == "recitation-record-2027-03-01.json"
