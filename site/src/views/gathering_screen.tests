@@ -63,6 +63,13 @@ test "a gathering can't be set in the past" {
   expect tab.value("Next gathering") == "2027-03-08"
 }
 
+test "a date that's refused doesn't leave the gathering on one that it passed through" {
+  tab = open_with(nearly_complete(), "/gathering")
+  tab.type("Next gathering", "2026-04-05")
+  tab.focus("More for Awa")
+  expect tab.value("Next gathering") == "2027-03-08"
+}
+
 test "nothing is proposed to a member who's resting or busy, and a late pledge is pointed out" {
   var record = nearly_complete()
   record.change_member(awa, Member { name: "Awa", is_resting: true })

@@ -47,6 +47,15 @@ test "moving the gathering ends it, even if it's moved back" {
   expect amounts(tab) == [1, 1, 0]
 }
 
+test "typing the same date again doesn't end it" {
+  tab = open_with(awa_at(12), "/gathering")
+  move_to_march(tab, 15)
+  tab.click("Less for Awa")
+  tab.click("Log 3 pledges")
+  move_to_march(tab, 15)
+  expect amounts(tab) == [0, 0, 0]
+}
+
 test "undoing the logging ends it" {
   tab = lower_and_log()
   tab.click("Undo")
