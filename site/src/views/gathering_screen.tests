@@ -1,7 +1,11 @@
 import test_tabs { BrowserTab, css, wait }
+import ../rules/lodge { Lodge }
 import ../rules/record { Member, Record }
 import ../rules/samples { awa, awa_at, binta, cheikh, january, pledge, recite, three_members }
-import ./steps { amounts, gaps, move_to_march, offers, open_with, progress, today }
+import ./deeds { ready_lodge }
+import ./steps {
+  amounts, gaps, move_to_march, offers, open_lodge, open_with, progress, saved_in, today,
+}
 
 with test_tabs
 
@@ -68,6 +72,24 @@ test "a date that's refused doesn't leave the gathering on one that it passed th
   tab.type("Next gathering", "2026-04-05")
   tab.focus("More for Awa")
   expect tab.value("Next gathering") == "2027-03-08"
+}
+
+// From early in 2026 to early in 2028, as `january` counts.
+type Day = Int where -300 <= it <= 400
+
+test "typing a date is one change, to just that date, or else none" (first: Day, typed: Day?) {
+  set_time_limit(5m)
+  before = Lodge { ..ready_lodge(), gathering: january(max(first, today)) }
+  day = january(typed else max(first, today))
+  tab = open_lodge(before, "/gathering")
+  tab.type("Next gathering", "{day}")
+  tab.focus("Copy the message")
+  if day >= january(today) and day != before.gathering {
+    expect saved_in(tab) == Lodge { ..before, gathering: day, lowered: Set() }
+    tab.click("Undo the last change")
+  }
+
+  expect saved_in(tab) == before and tab.is_disabled("Undo the last change")
 }
 
 test "nothing is proposed to a member who's resting or busy, and a late pledge is pointed out" {
