@@ -32,7 +32,9 @@ li {
   print-color-adjust: exact;
 }
 
-.outlook input { color: var(--foreground); background: var(--card); }
+.date { display: grid; grid-template-columns: minmax(0, 1fr) auto; gap: 0.5rem; }
+.date button { align-self: end; }
+.outlook input, .outlook button { color: var(--foreground); background: var(--card); }
 .outlook a { color: var(--late-on-night); }
 .outlook p { margin: 0; }
 .forecast { display: grid; gap: 0.4rem; }
@@ -52,5 +54,5 @@ li {
 }
 
 @media print {
-  .stepper, .heading button { display: none; }
+  .stepper, .heading button, .date button { display: none; }
 }

@@ -128,7 +128,7 @@ view ProposalRow(proposal: Proposal, on.adjust: Size) {
   </li>
 }
 
-// The field has a var of its own, since a date that's half typed is often in the past.
+// A date passes through others as it's typed or picked, so it's only saved once it's finished.
 view GatheringDate() {
   var day: Date? = state.next_gathering
 
@@ -138,15 +138,15 @@ view GatheringDate() {
     @day = state.next_gathering
   }
 
-  <label>
-    "Next gathering"
-    <input
-      type="date"
-      value={edit @day}
-      on.change={set_gathering(@day)}
-      on.blur={@day = state.next_gathering}
-    />
-  </label>
+  fn leave() {
+    if @day != state.next_gathering { set_gathering(@day) }
+    @day = state.next_gathering
+  }
+
+  <form class="date" on.submit={set_gathering(@day)}>
+    <label>"Next gathering" <input type="date" value={edit @day} on.blur={leave()}/></label>
+    <button>"Set the date"</button>
+  </form>
   if @day is some(typed) and typed < state.today {
     <p role="alert">{Refusal.day_gone_by.message}</p>
   }
@@ -154,7 +154,7 @@ view GatheringDate() {
 
 fn set_gathering(typed: Date?) {
   day = typed else return
-  if day < state.today { return }
+  if day < state.today or day == state.lodge.gathering { return }
   state.change(
     "The gathering is on {locale.date(day, :long)}.",
     it => it.set_gathering(day),

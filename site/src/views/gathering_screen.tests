@@ -47,7 +47,10 @@ test "the secretary adjusts a share, and logs them all as pledges and no more" {
 test "a later gathering makes the shares larger, and they run on into the next reading" {
   tab = open_with(nearly_complete(), "/gathering")
   tab.type("Next gathering", "2027-03-14")
-  tab.press("tab")
+
+  // The first press only reaches the field's own calendar button.
+  for _ in 0..2 { tab.press("tab") }
+  expect tab.is_focused("Set the date")
   tab.reload()
   expect tab.value("Next gathering") == "2027-03-14"
 
@@ -72,6 +75,24 @@ test "a date that's refused doesn't leave the gathering on one that it passed th
   tab.type("Next gathering", "2026-04-05")
   tab.focus("More for Awa")
   expect tab.value("Next gathering") == "2027-03-08"
+}
+
+test "a date is set by Enter or its button, even if it's the one that the page had assumed" {
+  (day, is_by_key) = (each(8, 15), each(true, false))
+  tab = open_with(nearly_complete(), "/gathering")
+  tab.type("Next gathering", "2027-03-{day.zero_pad(2)}")
+  if is_by_key { tab.press("enter") } else { tab.click("Set the date") }
+  expect saved_in(tab).gathering == january(today + day - 1)
+  tab.click("Undo the last change")
+  expect saved_in(tab).gathering is none
+}
+
+test "pledges that are logged straight after typing a date are for that date" {
+  tab = open_with(nearly_complete(), "/gathering")
+  tab.type("Next gathering", "2027-03-15")
+  tab.click("Log 3 pledges")
+  expect saved_in(tab).record.pledges.values().map(it => (it.due, it.passage.size))
+    == [4, 24, 8].map(size => (january(today + 14), size))
 }
 
 // From early in 2026 to early in 2028, as `january` counts.

@@ -110,12 +110,10 @@ type Steps = List<Step> where it.size <= 12
 // What the page should have saved of Awa, who takes 3 hizb a week.
 data Saved { weeks_away: Int = 1, pledges: List<Int> = [], is_lowered: Bool = false }
 
-// `earlier` has the text that the page had stored with each state. `by_hand` isn't logged yet.
-data Model { saved: Saved = Saved {}, earlier: List<(Saved, Text?)> = [], by_hand: Int? = none }
+// `earlier` has what Undo goes back to. `by_hand` isn't logged yet.
+data Model { saved: Saved = Saved {}, earlier: List<Saved> = [], by_hand: Int? = none }
 
-fn Model.remember(edit self, tab: BrowserTab) {
-  @earlier.push((@saved, tab.stored(:unsent, "lodge")))
-}
+fn Model.remember(edit self) { @earlier.push(@saved) }
 
 fn Model.unasked(self) -> Int {
   if @saved.is_lowered { 0 } else { max(0, 3 * @saved.weeks_away - @saved.pledges.sum()) }
@@ -139,7 +137,7 @@ fn Model.follow(edit self, tab: BrowserTab, step: Step) {
       }
     }
     :log => if @proposed() > 0 or @unasked() > 0 {
-      @remember(tab)
+      @remember()
       hizb = @proposed()
       tab.click(if hizb > 0 { "Log 1 pledge" } else { "Keep the amounts" })
       if hizb < @unasked() { @saved.is_lowered = true }
@@ -152,21 +150,20 @@ fn Model.follow(edit self, tab: BrowserTab, step: Step) {
     }
     :reset => if @saved.is_lowered or @by_hand is not none {
       tab.click("Reset the amounts")
-      if @saved.is_lowered { @remember(tab) }
+      if @saved.is_lowered { @remember() }
       (@saved.is_lowered, @by_hand) = (false, none)
     }
-    :undo => if @earlier.pop() is some((saved, stored)) {
-      // A date is saved part by part as it's typed, so it can take several clicks to get past one.
-      while tab.stored(:unsent, "lodge") != stored { tab.click("Undo the last change") }
+    :undo => if @earlier.pop() is some(saved) {
+      tab.click("Undo the last change")
       @saved = saved
     }
     :move => {
-      @remember(tab)
+      @remember()
       (@saved.weeks_away, @saved.is_lowered) = (3 - @saved.weeks_away, false)
       move_to_march(tab, 1 + 7 * @saved.weeks_away)
     }
     :finish => if @saved.pledges.size == 1 {
-      @remember(tab)
+      @remember()
       tab.click("Pledges")
       tab.click(css(`[aria-label^="Recited: Awa"]`))
       @saved.pledges.clear()
