@@ -28,6 +28,11 @@ test "nothing is guessed" {
   expect parse(typed, :hizb) fails Mistake.unreadable(typed)
 }
 
+test "a stray dash doesn't reach across a comma" {
+  expect parse("3-, 15", :hizb) fails Mistake.unreadable("3-")
+  expect parse("3; -15", :hizb) fails Mistake.unreadable("-15")
+}
+
 test "a passage is written in as few pieces as it can be" {
   passage = parse("3, 4, 5, 7q1, 7q2, 7q3, 8, 10q2, 10q3, 12b", :hizb)
   expect shorthand(passage) == "3-5, 7a, 7q3, 8, 10q2, 10q3, 12b"
