@@ -1,4 +1,4 @@
-import ./passage { Quarter, portions }
+import ./passage { Quarter, joined, portions }
 
 test "whole portions, halves and quarters are read by their numbers" {
   expect parse("1", :hizb) == [0, 1, 2, 3]
@@ -31,6 +31,23 @@ test "nothing is guessed" {
 test "a stray dash doesn't reach across a comma" {
   expect parse("3-, 15", :hizb) fails Mistake.unreadable("3-")
   expect parse("3; -15", :hizb) fails Mistake.unreadable("-15")
+}
+
+fn passage_or_none(typed: Str) -> Passage? {
+  parse(typed, :hizb) catch _ { return none }
+}
+
+test "a list has just what its items have, and is refused if any of them is" {
+  keys: List<Text> = ["", "3", "9", "a", "-", " "]
+  items = keys.flat_map(a => keys.flat_map(b => keys.map(c => "{a}{b}{c}")))
+  (first, comma) = (each(items), each(",", ";"))
+  for second in items {
+    whole = passage_or_none("{first}{comma}{second}")
+    match (passage_or_none(first), passage_or_none(second)) {
+      (some(one), some(other)) => expect whole == joined(one, other)
+      else => expect whole is none
+    }
+  }
 }
 
 test "a passage is written in as few pieces as it can be" {
