@@ -23,10 +23,11 @@ pub fn parse(typed: Str, numbering: Numbering) -> Passage {
   })
 }
 
-// Leaves one word for each range, however it was spaced or punctuated.
+// Leaves one word for each range, however it was spaced or punctuated. The commas go last, so that
+// a dash can't join what they keep apart.
 fn respelled(typed: Str) -> Text {
-  spaced = typed.lower_ascii().replace("–", "-").replace(",", " ").replace(";", " ")
-  spaced.words().list().join(" ").replace(" -", "-").replace("- ", "-")
+  spaced = typed.lower_ascii().replace("–", "-").words().list().join(" ")
+  spaced.replace(" -", "-").replace("- ", "-").replace(",", " ").replace(";", " ")
 }
 
 fn parse_range(word: Str, numbering: Numbering) -> Span {
