@@ -150,6 +150,16 @@ test "a tab that's left open overnight moves on to the new day" {
   expect tab.value("Recited on") == "2027-03-02"
 }
 
+test "a day that's been typed isn't replaced at midnight" {
+  tab = open_with(three_members())
+  fill_in(tab, "Awa", "1")
+  tab.type("Recited on", "2027-02-20")
+  wait(16h)
+  tab.click("Log the recitation")
+  tab.click("Log")
+  expect tab.texts(css("tbody tr")) == ["Feb 20, 2027 Awa Hizb 1 Reading 1"]
+}
+
 test "the same passage on another day is logged without a question" {
   var record = three_members()
   recite(edit record, awa, "1", today - 1)

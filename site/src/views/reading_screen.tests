@@ -51,6 +51,13 @@ test "tiles, quarters and typing all choose the same passage" {
   expect tab.texts(css(".tile[aria-pressed=mixed] .numeral")) == ["4"]
 }
 
+test "a tile doesn't wipe out a list that has a mistake in it" {
+  tab = open_with(three_members())
+  tab.type("Hizb numbers", "3, 7-9, 12-")
+  tab.click("Hizb 14")
+  expect tab.value("Hizb numbers") == "3, 7-9, 12-, 14"
+}
+
 test "the last quarter completes a reading, and the next begins with what was carried" {
   var record = three_members()
   recite(edit record, cheikh, "1-60q3", today - 5)
