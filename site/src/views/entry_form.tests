@@ -1,6 +1,6 @@
-import test_tabs { css, open_tab, role, wait }
+import test_tabs { BrowserTab, css, open_tab, role, wait }
 import ../rules/samples { awa, binta, pledge, recite, three_members }
-import ./steps { fill_in, gaps, log_recitation, open_with, problem, progress, today }
+import ./steps { fill_in, gaps, log_recitation, move_to_march, open_with, problem, progress, today }
 
 with test_tabs
 
@@ -176,4 +176,41 @@ test "someone else's pledge holds back a second pledge, but not a recitation" {
   expect tab.texts(css(".placing li")) == ["Hizb 3 counts toward reading 1."]
   tab.click("Pledged")
   expect tab.texts(css(".placing li")) == ["Hizb 3 will be awaited for reading 2."]
+}
+
+// What can happen while an entry is half made.
+type Meanwhile = midnight | gathering_moves | other_entry | other_reading | other_kind | tile
+
+fn Meanwhile.happen(self, tab: BrowserTab, kind: Str) {
+  match self {
+    :midnight => wait(16h)
+    :gathering_moves => move_to_march(open_tab("/gathering"), 15)
+    :other_entry => log_recitation(open_tab("/"), "Binta", "30")
+    :other_reading => tab.click("Reading 1")
+    :other_kind => for label in ["Recited", "Pledged", kind] { tab.click(label) }
+    :tile => tab.click("Hizb 40")
+  }
+}
+
+test "whatever happens meanwhile, the form keeps all that's been typed" {
+  set_time_limit(3m)
+  (kind, field, day) =
+    each(("Recited", "Recited on", "2027-02-20"), ("Pledged", "Due by", "2027-03-20"))
+  (numbers, meanwhile) = (each("3, 7-9", "3, 7-", "3, 61", "9-7"), each(Meanwhile.all))
+  tab = open_with(three_members())
+  tab.click(kind)
+  tab.type(field, day)
+  fill_in(tab, "Awa", numbers)
+  meanwhile.happen(tab, kind)
+  expect tab.value("Member") == "Awa" and tab.value(field) == day
+  expect tab.value("Hizb numbers") == if meanwhile == :tile { "{numbers}, 40" } else { numbers }
+}
+
+test "a due day that hasn't been typed follows the gathering" {
+  tab = open_with(three_members())
+  tab.click("Pledged")
+  for day in [15, 22] {
+    move_to_march(open_tab("/gathering"), day)
+    expect tab.value("Due by") == "2027-03-{day}"
+  }
 }
