@@ -14,14 +14,19 @@ pub view EntryForm(edit typed: Text, children: view(), on.logged) {
   var name = ""
   var recited_on: Date? = state.today
   var due: Date? = state.next_gathering
+  var assumed = (state.today, state.next_gathering)
   var problem: Text? = none
   live member = state.record.member_named(@name)
   live passage = chosen(@typed)
 
+  // A date that was typed stays while there's an entry in the form.
   task follow_the_date {
     restart on state.today, state.next_gathering
 
-    (@recited_on, @due) = (state.today, state.next_gathering)
+    is_empty = @name.is_blank() and @typed.is_blank()
+    if is_empty or @recited_on == @assumed.0 { @recited_on = state.today }
+    if is_empty or @due == @assumed.1 { @due = state.next_gathering }
+    @assumed = (state.today, state.next_gathering)
   }
 
   task withdraw_the_problem {

@@ -160,6 +160,14 @@ test "a day that's been typed isn't replaced at midnight" {
   expect tab.texts(css("tbody tr")) == ["Feb 20, 2027 Awa Hizb 1 Reading 1"]
 }
 
+test "a day that was typed for yesterday's last entry isn't kept for today's first" {
+  tab = open_with(three_members())
+  tab.type("Recited on", "2027-02-20")
+  log_recitation(tab, "Awa", "1")
+  wait(16h)
+  expect tab.value("Recited on") == "2027-03-02"
+}
+
 test "the same passage on another day is logged without a question" {
   var record = three_members()
   recite(edit record, awa, "1", today - 1)
@@ -209,6 +217,7 @@ test "whatever happens meanwhile, the form keeps all that's been typed" {
 test "a due day that hasn't been typed follows the gathering" {
   tab = open_with(three_members())
   tab.click("Pledged")
+  fill_in(tab, "Awa", "1")
   for day in [15, 22] {
     move_to_march(open_tab("/gathering"), day)
     expect tab.value("Due by") == "2027-03-{day}"

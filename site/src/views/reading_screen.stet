@@ -18,7 +18,14 @@ view ReadingScreen(reading: Int? = none) at "/" in Frame {
   live shown = shown_reading(reading)
   live sheet = lay_out(state.record, state.readings, @shown, state.today)
 
-  fn toggle(part: Passage) { @typed = shorthand(toggled(@chosen, part)) }
+  // A list that has a mistake in it is added to, so that it can still be put right.
+  fn toggle(part: Passage) {
+    @typed = {
+      shorthand(toggled(notation.parse(@typed, state.numbering), part))
+    } catch _ {
+      "{@typed}, {shorthand(part)}"
+    }
+  }
 
   fn pick_tile(number: Int) {
     toggle(portion(number))
