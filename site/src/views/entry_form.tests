@@ -186,6 +186,19 @@ test "someone else's pledge holds back a second pledge, but not a recitation" {
   expect tab.texts(css(".placing li")) == ["Hizb 3 will be awaited for reading 2."]
 }
 
+test "the form names the reading that an earlier day puts an entry in" {
+  var record = three_members()
+  recite(edit record, binta, "5", today)
+  pledge(edit record, binta, "6", today + 30)
+  tab = open_with(record)
+  fill_in(tab, "Awa", "5")
+  tab.type("Recited on", "2027-02-20")
+  expect tab.texts(css(".placing li")) == ["Hizb 5 counts toward reading 1."]
+  tab.click("Pledged")
+  fill_in(tab, "Awa", "6")
+  expect tab.texts(css(".placing li")) == ["Hizb 6 will be awaited for reading 1."]
+}
+
 // What can happen while an entry is half made.
 type Meanwhile = midnight | gathering_moves | other_entry | other_reading | other_kind | tile
 

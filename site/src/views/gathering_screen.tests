@@ -62,6 +62,17 @@ test "a later gathering makes the shares larger, and they run on into the next r
   expect gaps(tab) == ["Open: Hizb 5–60", "Pledged: Hizb 1–4"]
 }
 
+test "each proposal names the reading that its pledge then stands in" {
+  var record = awa_at(240)
+  record.change_member(binta, Member { name: "Binta", pace: 240 })
+  record.change_member(cheikh, Member { name: "Cheikh", is_resting: true })
+  tab = open_with(record, "/gathering")
+  expect tab.texts(css(".offer small")) == ["Reading 1", "Reading 2"]
+  tab.click("Log 2 pledges")
+  tab.click("Readings")
+  expect tab.texts(css(".tile:first-child .who")) == ["Awa"]
+}
+
 test "a gathering can't be set in the past" {
   tab = open_with(nearly_complete(), "/gathering")
   tab.type("Next gathering", "2027-02-01")
