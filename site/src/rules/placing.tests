@@ -2,7 +2,7 @@
 import ./lodge { Lodge }
 import ./passage { Passage, passage_where }
 import ./proposals
-import ./readings { assemble }
+import ./readings { Standing, assemble, placing }
 import ./record { Id, Record }
 import ./samples { awa, binta, cheikh, january, three_members }
 
@@ -31,23 +31,20 @@ fn record_of(entries: Entries) -> Record {
 // Each reading that has some of an entry, and the part that it has.
 fn found_in(record: Record, id: Id) -> List<(Int, Passage)> {
   readings = assemble(record)
-  List
-    .filled_by(
-      readings.begun(),
-      reading => (
-        reading,
-        passage_where(
-          it => readings.standing(reading, it) == :recited(id)
-            or readings.standing(reading, it) == :pledged(id)
-        ),
-      ),
-    )
-    .filter(((_, part)) => not part.is_empty())
+  var found = List<(Int, Passage)>()
+  for reading in 0..readings.begun() {
+    part =
+      passage_where(it => [Standing.recited(id), :pledged(id)].has(readings.standing(reading, it)))
+    if not part.is_empty() { found.push((reading, part)) }
+  }
+
+  found
 }
 
 test "an entry goes where the form said that it would" (earlier: Entries, entry: Entry) {
   var record = record_of(earlier)
-  said = assemble(record).placing(entry.passage(), entry.is_pledge)
+  said =
+    placing(assemble(record).places(record, january(entry.day), entry.is_pledge), entry.passage())
   id = entry.log(edit record)
   expect found_in(record, id) == said
 }
@@ -68,7 +65,7 @@ test "a proposal's pledge stands in the readings that were named beside it" (
     ((id, size)) => (id, Size(size)),
   )
   plan = proposals.propose(lodge, assemble(lodge.record), adjusted, january(1))
-  said = Map.of(plan, it => (it.member, it.readings))
+  said = proposals.readings_for(lodge.record, assemble(lodge.record), plan, january(gathering))
   first_new = copy lodge.record.next_id
   proposals.accept(edit lodge, plan, january(1))
   for id, pledge in lodge.record.pledges {

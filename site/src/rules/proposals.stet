@@ -4,13 +4,12 @@ import ./lodge { Lodge }
 import ./need { goes_by_turns, is_most_needed, leaves_no_gap_behind, open_after }
 import ./pace
 import ./passage { Passage, Quarter, passage_where }
-import ./readings { Readings }
+import ./readings { Readings, placing }
 import ./record { Id, Pledge, Record }
 
 pub data Share { member: Id, quarters: Size }
 
-// `readings` has the readings whose gaps the passage would fill.
-pub data Proposal { key member: Id, passage: Passage, readings: List<Int> = [] }
+pub data Proposal { key member: Id, passage: Passage }
 
 // Chooses `amount` quarters, given the first reading in which each quarter is open.
 pub fn most_needed(first_open: [Int], amount: Size) -> Passage {
@@ -66,7 +65,6 @@ pub fn share_out(readings: Readings, shares: [Share]) -> List<Proposal> {
     invariant leaves_no_gap_behind(gaps, proposals)
 
     passage = most_needed(first_open, share.quarters)
-    filled = Set.of(passage.map(quarter => first_open[quarter])).keys().sorted()
     spec before = first_open
     for done, quarter in passage {
       invariant first_open.size == before.size
@@ -77,7 +75,7 @@ pub fn share_out(readings: Readings, shares: [Share]) -> List<Proposal> {
       first_open[quarter] += 1
     }
 
-    proposals.push(Proposal { member: share.member, passage, readings: filled })
+    proposals.push(Proposal { member: share.member, passage })
   }
 
   proposals
@@ -225,6 +223,17 @@ pub fn accept(edit lodge: Lodge, proposals: [Proposal], today: Date) {
     if proposal.passage.is_empty() { continue }
     _ = lodge.record.pledge(proposal.member, proposal.passage, gathering, today)
   }
+}
+
+// The readings that each member's proposal would stand in, once they were all logged for `due`.
+pub fn readings_for(record: Record, readings: Readings, proposals: [Proposal], due: Date) -> Map<Id, List<Int>> {
+  var places = readings.places(record, due, true), found = Map<Id, List<Int>>()
+  for proposal in proposals {
+    found[proposal.member] = placing(places, proposal.passage).map(((reading, _)) => reading)
+    tally(edit places, proposal.passage)
+  }
+
+  found
 }
 
 // The order in which members are given their portions. It goes by name, and starts one further on

@@ -125,12 +125,20 @@ pub fn Readings.first_open(self) -> List<Int> {
   List.filled_by(@recited.size, quarter => Int(@recited[quarter].size) + @pledged[quarter].size)
 }
 
-// Splits a passage by the reading whose gap each quarter would fill, if it were recited or pledged
-// now.
-pub fn Readings.placing(self, passage: Passage, is_pledge: Bool) -> List<(Int, Passage)> {
-  next = if is_pledge { @first_open() } else { @recited.map(ids => Int(ids.size)) }
-  readings = Set.of(passage.map(quarter => next[quarter])).keys().sorted()
-  readings.map(reading => (reading, passage.filter(quarter => next[quarter] == reading)))
+// For each quarter, the reading that it would be in if it were recited on `day`, or pledged for it.
+// A new entry goes ahead of those that are dated later.
+pub fn Readings.places(self, record: Record, day: Date, is_pledge: Bool) -> List<Int> {
+  List.filled_by(@recited.size, quarter => if is_pledge {
+    Int(@recited[quarter].size) + @pledged[quarter].count(id => record.pledges[id].due <= day)
+  } else {
+    Int(@recited[quarter].count(id => record.recitations[id].day <= day))
+  })
+}
+
+// Splits a passage by the reading that `places` has for each quarter.
+pub fn placing(places: [Int], passage: Passage) -> List<(Int, Passage)> {
+  readings = Set.of(passage.map(quarter => places[quarter])).keys().sorted()
+  readings.map(reading => (reading, passage.filter(quarter => places[quarter] == reading)))
 }
 
 // How many readings have something recited or pledged.

@@ -5,6 +5,7 @@ import ../rules/notation { describe, shorthand }
 import ../rules/pace
 import ../rules/passage { Passage }
 import ../rules/proposals
+import ../rules/readings { placing }
 import ../rules/record { Id, Refusal }
 import ../state
 import ./member_field { MemberField }
@@ -18,6 +19,7 @@ pub view EntryForm(edit typed: Text, children: view(), on.logged) {
   var problem: Text? = none
   live member = state.record.member_named(@name)
   live passage = chosen(@typed)
+  live day = if @is_pledge { @due } else { @recited_on }
 
   // A date that was typed stays while there's an entry in the form.
   task follow_the_date {
@@ -45,7 +47,7 @@ pub view EntryForm(edit typed: Text, children: view(), on.logged) {
       return refuse(mistake.explain(state.numbering))
     }
 
-    when = copy ((if @is_pledge { @due } else { @recited_on }) else return refuse("Enter a date."))
+    when = copy (@day else return refuse("Enter a date."))
     if not @is_pledge and state.record.has_logged(who, what, when) {
       if not await confirm_repeat(who, when) { return }
     }
@@ -113,7 +115,9 @@ pub view EntryForm(edit typed: Text, children: view(), on.logged) {
     } else {
       <label>"Recited on" <input type="date" value={edit @recited_on}/></label>
     }
-    <Placing passage={@passage} is_pledge={@is_pledge}/>
+    if @day is some(day) {
+      <Placing passage={@passage} day={day} is_pledge={@is_pledge}/>
+    }
     if @problem is some(message) { <p class="alert danger" role="alert">{message}</p> }
     <button class="primary">
       if @is_pledge { "Log the pledge" } else { "Log the recitation" }
@@ -184,15 +188,17 @@ view OwnPledges(member: Id, on.take: Passage) {
 }
 
 // Says which reading each part of the passage would go to.
-view Placing(passage: Passage, is_pledge: Bool) {
+view Placing(passage: Passage, day: Date, is_pledge: Bool) {
+  live places = state.readings.places(state.record, day, is_pledge)
+
   if passage.is_empty() { return }
   <ul class="placing" aria-label="Where it goes">
-    for (reading, part) in state.readings.placing(passage, is_pledge) key reading {
+    for (reading, part) in placing(@places, passage) key reading {
       <li>
         <b>{describe(part, state.numbering)}</b>
         if is_pledge {
           " will be awaited for reading {reading + 1}."
-        } else if reading == state.readings.completed() {
+        } else if reading <= state.readings.completed() {
           " counts toward reading {reading + 1}."
         } else {
           " is carried into reading {reading + 1}."

@@ -15,6 +15,7 @@ import ./message_card { MessageCard }
 view GatheringScreen() at "/gathering" in Frame {
   var adjusted = Map<Id, Size>()
   live plan = proposals.propose(state.lodge, state.readings, @adjusted, state.today)
+  live readings = proposals.readings_for(state.record, state.readings, @plan, state.next_gathering)
   live count = @plan.count(proposal => not proposal.passage.is_empty())
   live has_lowered = state.record.members.any((id, _) => state.lodge.is_lowered(id, state.today))
 
@@ -63,7 +64,11 @@ view GatheringScreen() at "/gathering" in Frame {
         </div>
         <ul aria-label="Proposals">
           for proposal in @plan {
-            <ProposalRow proposal={proposal} on.adjust={@adjusted[proposal.member] = value}/>
+            <ProposalRow
+              proposal={proposal}
+              readings={@readings[proposal.member]}
+              on.adjust={@adjusted[proposal.member] = value}
+            />
           }
         </ul>
       }
@@ -88,7 +93,7 @@ fn accept(plan: [Proposal], count: Int) {
   state.change(done, it => proposals.accept(edit it, plan, today))
 }
 
-view ProposalRow(proposal: Proposal, on.adjust: Size) {
+view ProposalRow(proposal: Proposal, readings: List<Int>, on.adjust: Size) {
   member = state.record.members.get(proposal.member) else return
   size = proposal.passage.size
 
@@ -98,7 +103,7 @@ view ProposalRow(proposal: Proposal, on.adjust: Size) {
     <span class="offer">
       if size > 0 {
         <b>{describe(proposal.passage, state.numbering)}</b>
-        <small class="muted">{name_readings(proposal.readings)}</small>
+        <small class="muted">{name_readings(readings)}</small>
       } else if member.is_resting {
         <span class="muted">"Resting"</span>
       } else if pace.carried(state.record, proposal.member) > 0 {
