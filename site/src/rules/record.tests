@@ -9,6 +9,14 @@ test "two members can't share a name, however it's typed" {
   expect record.name_of(awa) == "AWA"
 }
 
+test "nor can two names that only differ in what doesn't show" {
+  var record = three_members()
+  _ = record.add_member(Member { name: "Awa N’Diaye" })
+  name = each("Awa  N’Diaye", "Awa N'Diaye", "\u{200e}Awa N’Diaye")
+  expect record.add_member(Member { name }) fails Refusal.name_taken
+  expect record.add_member(Member { name: "\u{200b}" }) fails Refusal.no_name
+}
+
 test "a member can be removed only while the log doesn't name them" {
   var record = three_members()
   id = recite(edit record, awa, "1", 1)
