@@ -17,6 +17,41 @@ test "nor can two names that only differ in what doesn't show" {
   expect record.add_member(Member { name: "\u{200b}" }) fails Refusal.no_name
 }
 
+// A way to type a name differently without its looking so. `unseen` goes after each letter.
+table Slip  | space: Str   | apostrophe: Str | unseen: Str {
+  careful   | " "          | "’"             | ""
+  doubled   | "  "         | "’"             | ""
+  no_break  | "\u{a0}"     | "’"             | ""
+  straight  | " "          | "'"             | ""
+  modifier  | " "          | "ʼ"             | ""
+  direction | " "          | "’"             | "\u{200e}"
+  joiner    | " \u{200d} " | "'"             | "\u{200b}"
+}
+
+fn Slip.spell(self, name: Str) -> Text {
+  var typed = ""
+  for letter in name.chars {
+    match letter {
+      ' ' => typed.add(@space)
+      '’' => typed.add(@apostrophe)
+      else => typed.add("{letter}{@unseen}")
+    }
+  }
+
+  typed
+}
+
+test "a name finds its member however either was typed, and finds nobody else" {
+  names: List<Text> = ["Awa N’Diaye", "Awa Ndiaye", "Aïda Ba", "Aida Ba", "Aidaba"]
+  (entered, typed) = (each(Slip.all), each(Slip.all))
+  var record = Record(:hizb)
+  ids = names.map(name => record.add_member(Member { name: entered.spell(name) }))
+  for i, name in names {
+    expect record.member_named(typed.spell(name)) == ids[i]
+    expect record.add_member(Member { name: typed.spell(name) }) fails Refusal.name_taken
+  }
+}
+
 test "a member can be removed only while the log doesn't name them" {
   var record = three_members()
   id = recite(edit record, awa, "1", 1)
