@@ -154,18 +154,24 @@ fn by_name(members: Map<Id, Member>) -> List<Id> {
 }
 
 pub fn Record.member_named(self, name: Str) -> Id? {
-  wanted = unicode.name_key(name)
-  for id, member in @members {
-    if unicode.name_key(member.name) == wanted { return id }
-  }
+  (wanted, exact) = (likeness(name), unicode.name_key(name))
+  alike = @members.keys().filter(id => likeness(@members[id].name) == wanted)
 
-  none
+  // An older record may have two members whose names look the same.
+  alike.first_where(id => unicode.name_key(@members[id].name) == exact) else try alike.first()
+}
+
+// This is the same for names that differ only in case, spacing, the shape of an apostrophe or marks
+// that don't show. Accents still count.
+fn likeness(name: Str) -> Text {
+  shown = unicode.split_where(name, unicode.is_default_ignorable).join("")
+  unicode.name_key(unicode.words(shown).join(" ").replace("’", "'").replace("ʼ", "'"))
 }
 
 // Returns the member with their name trimmed, unless it's blank or someone else has it.
 fn Record.checked(self, id: Id, member: Member) -> Member {
   name = unicode.trim(member.name)
-  if name.is_empty() { fail Refusal.no_name }
+  if likeness(name).is_empty() { fail Refusal.no_name }
   if (@member_named(name) else id) != id { fail Refusal.name_taken }
   Member { ..member, name }
 }

@@ -52,6 +52,16 @@ test "a name finds its member however either was typed, and finds nobody else" {
   }
 }
 
+test "two such members in an older record can each still be chosen and changed" {
+  saved = json.encode(three_members()).replace("Awa", "Mor Ba").replace("Binta", "Mor  Ba")
+  var record = json.try_decode<Record>(saved) else panic("it's still read")
+  for id in [awa, binta] {
+    name = record.name_of(id)
+    expect record.member_named(name) == id
+    record.change_member(id, Member { name, is_resting: true })
+  }
+}
+
 test "a member can be removed only while the log doesn't name them" {
   var record = three_members()
   id = recite(edit record, awa, "1", 1)

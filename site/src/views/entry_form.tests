@@ -112,6 +112,8 @@ test "a name is completed from the list, or added to it" {
   tab.type("Member", "bin")
   tab.press("enter")
   expect tab.value("Member") == "Binta"
+  tab.type("Member", "A\u{200e}wa")
+  expect tab.texts(role(:option)) == ["Awa"]
   tab.type("Member", "Daouda ")
   tab.click("Add “Daouda” as a new member")
   tab.type("Hizb numbers", "9")
