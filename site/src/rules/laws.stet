@@ -20,6 +20,16 @@ pub fn complete_means_all_recited(record: Record, reading: Size) -> ProofOnly<Bo
   )
 }
 
+// The rosette is drawn as complete, and a day of completion is given, for just those readings.
+pub fn shown_complete_means_complete(record: Record, reading: Size, today: Date) -> Bool {
+  claim result
+
+  readings = assemble(record)
+  is_complete = reading < readings.completed()
+  lay_out(record, readings, reading, today).is_complete() == is_complete
+    and (readings.completed_on(reading, record) is not none) == is_complete
+}
+
 // The sheet that's drawn marks a quarter as recited when it has been, and never for a pledge.
 pub fn marks_are_true(
   record: Record,
@@ -70,6 +80,23 @@ pub fn recited_means_logged(record: Record, reading: Size, quarter: Quarter) -> 
 
   :recited(id) = assemble(record).standing(reading, quarter) else return true
   record.recitations.get(id) is some(recitation) and recitation.passage.has(quarter)
+}
+
+// Nobody is credited with another's recitation. Its mark has its own member's name, and its day.
+pub fn credit_goes_to_the_reciter(
+  record: Record,
+  reading: Size,
+  quarter: Quarter,
+  today: Date,
+) -> Bool {
+  require quarter < record.numbering.quarters()
+  claim result
+
+  readings = assemble(record)
+  :recited(id) = readings.standing(reading, quarter) else return true
+  recitation = record.recitations.get(id) else return false
+  mark = lay_out(record, readings, reading, today).marks[quarter]
+  mark.name == record.members[recitation.member].name and mark.day == recitation.day
 }
 
 // A repeat is carried forward: of two recitations of a quarter, the one that's dated earlier counts

@@ -226,7 +226,12 @@ pub fn accept(edit lodge: Lodge, proposals: [Proposal], today: Date) {
 }
 
 // The readings that each member's proposal would stand in, once they were all logged for `due`.
-pub fn readings_for(record: Record, readings: Readings, proposals: [Proposal], due: Date) -> Map<Id, List<Int>> {
+pub fn readings_for(
+  record: Record,
+  readings: Readings,
+  proposals: [Proposal],
+  due: Date,
+) -> Map<Id, List<Int>> {
   var places = readings.places(record, due, true), found = Map<Id, List<Int>>()
   for proposal in proposals {
     found[proposal.member] = placing(places, proposal.passage).map(((reading, _)) => reading)

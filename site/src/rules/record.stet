@@ -138,7 +138,13 @@ pub fn Record.name_of(self, member: Id) -> Text {
 }
 
 // Members are only ever listed by name, so that no list ranks them.
-pub fn Record.members_by_name(self) -> List<Id> { by_name(@members) }
+pub fn Record.members_by_name(self) -> List<Id> {
+  claim every i in 1..result.size {
+    text_search.fold(@members[result[i - 1]].name) <= text_search.fold(@members[result[i]].name)
+  }
+
+  by_name(@members)
+}
 
 fn by_name(members: Map<Id, Member>) -> List<Id> {
   claim is_permutation(result, members.keys())
@@ -178,6 +184,7 @@ fn Record.checked(self, id: Id, member: Member) -> Member {
 
 pub fn Record.add_member(edit self, member: Member) -> Id {
   claim identical(@recitations, old @recitations)
+  claim every other, it in old @members { @members.get(other) == it }
 
   id = copy @next_id
   @members[id] = @checked(id, member)
@@ -187,6 +194,9 @@ pub fn Record.add_member(edit self, member: Member) -> Id {
 
 pub fn Record.change_member(edit self, id: Id, member: Member) {
   claim identical(self, Record { ..old self, members: @members })
+  claim every other: Id {
+    other == id or @members.get(other) == (old @members).get(other)
+  }
 
   if not @members.has(id) { fail Refusal.no_such_member }
   @members[id] = @checked(id, member)
@@ -199,6 +209,9 @@ pub fn Record.has_entries(self, member: Id) -> Bool {
 
 pub fn Record.remove_member(edit self, id: Id) {
   claim identical(self, Record { ..old self, members: @members })
+  claim every other: Id {
+    other == id or @members.get(other) == (old @members).get(other)
+  }
 
   if @has_entries(id) { fail Refusal.member_has_entries }
   _ = @members.swap_remove(id) else fail Refusal.no_such_member

@@ -47,8 +47,8 @@ pub view MemberField(edit name: Text) {
 fn choices(typed: Str) -> List<Choice> {
   (record, name) = (state.record, unicode.trim(typed))
   exact = record.member_named(name)
-  var matches =
-    record.members_by_name().filter(id => exact == id or text_search.contains(record.name_of(id), name))
+  var matches = record.members_by_name()
+    .filter(id => exact == id or text_search.contains(record.name_of(id), name))
   matches.sort_by(id => exact != id)
 
   var found = matches.map(id => Choice.member(record.name_of(id)))
