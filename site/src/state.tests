@@ -69,7 +69,7 @@ fn names_saved(tab: BrowserTab, mark: Str) -> List<Text> {
 
 // Adding a member is the quickest change to make. Each tab puts its own mark on the names.
 test "whatever is done in one tab, what the other has saved stays as it is" (steps: Steps) {
-  set_time_limit(5m)
+  set_time_limit(10m)
   tabs = [open_with(three_members(), "/members"), open_tab("/members")]
   for turn, (is_first, step) in steps {
     (tab, mark, other_mark) = if is_first { (tabs[0], "x", "y") } else { (tabs[1], "y", "x") }

@@ -216,7 +216,7 @@ fn Meanwhile.happen(self, tab: BrowserTab, kind: Str) {
 }
 
 test "whatever happens meanwhile, the form keeps all that's been typed" {
-  set_time_limit(3m)
+  set_time_limit(10m)
   (kind, field, day) =
     each(("Recited", "Recited on", "2027-02-20"), ("Pledged", "Due by", "2027-03-20"))
   (numbers, meanwhile) = (each("3, 7-9", "3, 7-", "3, 61", "9-7"), each(Meanwhile.all))

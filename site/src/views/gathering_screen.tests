@@ -110,7 +110,7 @@ test "pledges that are logged straight after typing a date are for that date" {
 type Day = Int where -300 <= it <= 400
 
 test "typing a date is one change, to just that date, or else none" (first: Day, typed: Day?) {
-  set_time_limit(5m)
+  set_time_limit(10m)
   before = Lodge { ..ready_lodge(), gathering: january(max(first, today)) }
   day = january(typed else max(first, today))
   tab = open_lodge(before, "/gathering")

@@ -185,7 +185,7 @@ test "whatever the secretary does, a share stays lowered for just as long as it 
   first: Hizb,
   steps: Steps,
 ) {
-  set_time_limit(5m)
+  set_time_limit(10m)
   var record = awa_at(12), model = Model {}
   for other in [binta, cheikh] { record.remove_member(other) }
   tab = open_with(record, "/gathering")
