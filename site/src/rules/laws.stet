@@ -356,6 +356,28 @@ pub fn whole_weeks_are_proposed(
   )
 }
 
+// Sharing out late costs nobody their share. A member who has neither pledged nor recited in the
+// gathering's week is proposed a week's worth, on any of the seven days before it.
+pub fn a_free_week_is_proposed_whole(lodge: Lodge, member: Id, today: Date) -> ProofOnly<Bool> {
+  require lodge.record.members.has(member) and not lodge.record.members[member].is_resting
+  require not lodge.is_lowered(member, today) and pace.carried(lodge.record, member) == 0
+  require 1 <= time.days_between(today, lodge.next_gathering(today)) <= 7
+  require every _, it in lodge.record.recitations {
+    it.member != member or time.days_between(it.day, lodge.next_gathering(today)) >= 7
+  }
+
+  claim result
+
+  record = lodge.record
+  usual = pace.usual_pace(record, member)
+  plan = proposals.propose(lodge, assemble(record), Map(), today)
+  spec amount = rounded_down(min(max(usual, 0), record.numbering.quarters()))
+  proof_only(
+    plan.any(it => it.member == member)
+      and plan.all(it => it.member != member or it.passage.size == amount)
+  )
+}
+
 // Whole portions from two up, halves below that, and a lone quarter as it is.
 spec fn rounded_down(quarters: Int) -> Int {
   unit = if quarters >= 8 { 4 } else if quarters >= 2 { 2 } else { 1 }

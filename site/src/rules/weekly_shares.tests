@@ -1,8 +1,9 @@
 // The shares that are proposed when the gathering is less than a week away.
 import ./lodge { Lodge }
+import ./passage { passage_where }
 import ./proposals { Proposal, accept, propose }
 import ./readings { assemble }
-import ./record { Id, Record }
+import ./record { Id, Pace, Record }
 import ./samples { awa, awa_at, binta, cheikh, january, pledge, recite, three_members }
 
 // March 1 and March 4, as `january` counts.
@@ -61,4 +62,26 @@ test "what's been recited in the week comes off, unless it was due before then" 
   expect hizb_after_two(none, false, thursday) == 5
   expect hizb_after_two(none, true, thursday) == 4
   expect hizb_after_two(none, false, monday) == 1
+}
+
+type DaysAhead = Int where 1 <= it <= 7
+type Weeks = List<DaysAhead> where it.size <= 12
+type WeeksOfHabit = Int where 1 <= it <= 9
+
+test "a steady weekly habit keeps its share, however far ahead each week's is proposed" (
+  quarters: Pace,
+  habit: WeeksOfHabit,
+  weeks: Weeks,
+) {
+  var record = three_members()
+  for weeks_ago in 1..=habit {
+    day = january(thursday - 7 * weeks_ago)
+    _ = record.recite(awa, passage_where(quarter => quarter < quarters), day, day)
+  }
+
+  usual = quarters_for(awa, plan_on(thursday - 7, lodge_of(record, thursday)))
+  expect quarters - 4 < usual <= quarters
+  for week, days_ahead in weeks {
+    expect quarters_for(awa, gather(edit record, thursday + 7 * week, days_ahead)) == usual
+  }
 }
