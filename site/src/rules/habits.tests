@@ -83,7 +83,7 @@ test "a daily or weekly habit is proposed a week's worth for a week away" (
     if ago % gap == 0 { recite(edit record, portions * 4, -ago) }
   }
 
-  expect share(record, awa, january(0), january(7)) == portions * 4 * times_a_week
+  expect share(record, awa, january(0), january(7), january(7)) == portions * 4 * times_a_week
 }
 
 test "it makes no difference how many entries a day's reciting is logged in" (past: Past) {

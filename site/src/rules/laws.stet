@@ -345,7 +345,8 @@ pub fn whole_weeks_are_proposed(
 
   record = lodge.record
   (usual, carried) = (pace.usual_pace(record, member), pace.carried(record, member))
-  share = pace.share(record, member, today, lodge.next_gathering(today))
+  gathering = lodge.next_gathering(today)
+  share = pace.share(record, member, today, gathering, gathering)
   plan = proposals.propose(lodge, assemble(record), Map(), today)
   spec spare = min(max(usual * weeks - carried, 0), record.numbering.quarters())
   spec amount = if carried > 0 and spare < 4 { 0 } else { rounded_down(spare) }
@@ -354,6 +355,46 @@ pub fn whole_weeks_are_proposed(
     plan.any(it => it.member == member)
       and plan.all(it => it.member != member or it.passage.size == amount)
   )
+}
+
+// For a gathering that's 1 to 6 days away, a share has the larger of two rooms: the days that are
+// left, and what's left of its week. Any other due day goes by the days alone.
+pub fn a_near_gathering_goes_by_its_week(
+  record: Record,
+  member: Id,
+  today: Date,
+  due: Date,
+  gathering: Date,
+) -> ProofOnly<Bool> {
+  require record.members.has(member)
+  claim result
+
+  (usual, carried) = (pace.usual_pace(record, member), pace.carried(record, member))
+  away = time.days_between(today, gathering)
+  room = pace.room_for_share(record, member, today, due, gathering)
+  if due != gathering or away < 1 or away > 6 or record.members[member].is_resting {
+    return proof_only(room == pace.room(record, member, today, due))
+  }
+
+  spec recited = record.recited_by(member).sum(it => pace.used_of_week(it, gathering))
+  spec spare = max(usual * (away + 1) / 7 - carried, usual - carried - recited)
+  proof_only(room == rounded_down(min(max(spare, 0), record.numbering.quarters())))
+}
+
+// Nobody is overloaded by that. Within a week, a share never takes what they carry past their pace.
+pub fn a_week_is_never_overfilled(
+  record: Record,
+  member: Id,
+  today: Date,
+  due: Date,
+  gathering: Date,
+) -> ProofOnly<Bool> {
+  require record.members.has(member) and 0 <= time.days_between(today, due) <= 7
+  claim result
+
+  (usual, carried) = (pace.usual_pace(record, member), pace.carried(record, member))
+  share = pace.share(record, member, today, due, gathering)
+  proof_only(share == 0 or share + carried <= usual)
 }
 
 // Sharing out late costs nobody their share. A member who has neither pledged nor recited in the
@@ -369,9 +410,12 @@ pub fn a_free_week_is_proposed_whole(lodge: Lodge, member: Id, today: Date) -> P
   claim result
 
   record = lodge.record
-  usual = pace.usual_pace(record, member)
+  (usual, gathering) = (pace.usual_pace(record, member), lodge.next_gathering(today))
+  share = pace.share(record, member, today, gathering, gathering)
   plan = proposals.propose(lodge, assemble(record), Map(), today)
   spec amount = rounded_down(min(max(usual, 0), record.numbering.quarters()))
+  prove record.recited_by(member).sum(it => pace.used_of_week(it, gathering)) == 0
+  prove share == amount
   proof_only(
     plan.any(it => it.member == member)
       and plan.all(it => it.member != member or it.passage.size == amount)
@@ -425,7 +469,8 @@ pub fn a_lowered_share_stays_off(
 
   (member, gathering) = (plan[index].member, lodge.next_gathering(today))
   if later > gathering { return true }
-  if plan[index].passage.size >= pace.share(lodge.record, member, today, gathering) { return true }
+  share = pace.share(lodge.record, member, today, gathering, gathering)
+  if plan[index].passage.size >= share { return true }
   var after = copy lodge
   proposals.accept(edit after, plan, today) catch _ { return true }
   proposals.propose(after, assemble(after.record), Map(), later)
@@ -458,6 +503,7 @@ pub fn a_share_ignores_the_others(
   member: Id,
   today: Date,
   due: Date,
+  gathering: Date,
 ) -> Bool {
   proved require one.numbering == other.numbering and one.members.has(member)
   proved require one.members.get(member) == other.members.get(member)
@@ -465,5 +511,5 @@ pub fn a_share_ignores_the_others(
   proved require pace.carried(one, member) == pace.carried(other, member)
   claim result
 
-  pace.share(one, member, today, due) == pace.share(other, member, today, due)
+  pace.share(one, member, today, due, gathering) == pace.share(other, member, today, due, gathering)
 }

@@ -1,7 +1,7 @@
 // How much a member usually recites, and so how much more they have room for. It's all in quarters.
 import time { Date }
 import ./passage { Numbering }
-import ./record { Id, Record }
+import ./record { Id, Recitation, Record }
 
 const days_remembered = 8 * 7
 
@@ -112,16 +112,58 @@ pub fn room(record: Record, member: Id, today: Date, due: Date) -> Size {
   tidy(left.clamp(0, record.numbering.quarters()))
 }
 
+// How much of a recitation uses up the gathering's week, which is the seven days that end with it.
+// Catching up on a pledge that was due before that week doesn't.
+pub fn used_of_week(recitation: Recitation, gathering: Date) -> Size {
+  spec before = time.days_between(recitation.day, gathering)
+  claim result <= recitation.passage.size
+  claim if before < 0 or before > 6 { result == 0 }
+  claim if 0 <= before <= 6 {
+    result == recitation.passage.count(quarter => every pledge in recitation.kept {
+      not pledge.passage.has(quarter) or time.days_between(pledge.due, gathering) <= 6
+    })
+  }
+
+  if not (0 <= time.days_between(recitation.day, gathering) < 7) { return 0 }
+  recitation.passage.count(
+    quarter => not recitation.kept.any(
+      pledge => pledge.passage.has(quarter) and time.days_between(pledge.due, gathering) >= 7
+    )
+  )
+}
+
+fn recited_in_week(record: Record, member: Id, gathering: Date) -> Int {
+  claim result == record.recited_by(member).sum(it => used_of_week(it, gathering))
+
+  var total = 0
+  for _, recitation in record.recitations {
+    if recitation.member == member { total += used_of_week(recitation, gathering) }
+  }
+
+  total
+}
+
+// The room that a share may take. Once the gathering's week has begun, someone who recites weekly
+// may still have all of that week's worth to come, however few days are left.
+pub fn room_for_share(record: Record, member: Id, today: Date, due: Date, gathering: Date) -> Size {
+  by_days = room(record, member, today, due)
+  is_by_week = due == gathering and 1 <= time.days_between(today, gathering) <= 6
+  if not is_by_week or record.members[member].is_resting { return by_days }
+  taken = carried(record, member) + recited_in_week(record, member, gathering)
+  left = usual_pace(record, member) - taken
+  max(by_days, tidy(left.clamp(0, record.numbering.quarters())))
+}
+
 // How much to propose to a member. Someone who already has a pledge isn't troubled with scraps, so
 // once the proposals have been logged, there are no more.
-pub fn share(record: Record, member: Id, today: Date, due: Date) -> Size {
-  spec whole = room(record, member, today, due)
+pub fn share(record: Record, member: Id, today: Date, due: Date, gathering: Date) -> Size {
+  spec whole = room_for_share(record, member, today, due, gathering)
   claim result <= whole
 
   // All of that room is used, if it's a portion or more or they have no pledge.
   claim result == if whole >= 4 or carried(record, member) == 0 { whole } else { 0 }
 
-  free = room(record, member, today, due)
+  free = room_for_share(record, member, today, due, gathering)
   if free < 4 and carried(record, member) > 0 { 0 } else { free }
 }
 

@@ -98,11 +98,12 @@ pub fn propose(
   }
 
   // Each has just the amount that the secretary set, or else their share.
+  spec due = lodge.next_gathering(today)
   claim every proposal in result {
     spec amount = match adjusted.get(proposal.member) {
       some(by_hand) => by_hand
       none if lodge.is_lowered(proposal.member, today) => 0
-      none => pace.share(lodge.record, proposal.member, today, lodge.next_gathering(today))
+      none => pace.share(lodge.record, proposal.member, today, due, due)
     }
 
     proposal.passage.size == min(amount, readings.numbering.quarters())
@@ -112,7 +113,7 @@ pub fn propose(
   claim every proposal in result {
     adjusted.has(proposal.member)
       or proposal.passage.size
-        <= pace.room(lodge.record, proposal.member, today, lodge.next_gathering(today))
+        <= pace.room_for_share(lodge.record, proposal.member, today, due, due)
   }
 
   // Nor is anyone whose share was lowered proposed any more.
@@ -174,7 +175,8 @@ proof fn sorted_by_place(sorted: [Id], names: [Id]) {
 
 fn unadjusted_share(lodge: Lodge, member: Id, today: Date) -> Size {
   if lodge.is_lowered(member, today) { return 0 }
-  pace.share(lodge.record, member, today, lodge.next_gathering(today))
+  gathering = lodge.next_gathering(today)
+  pace.share(lodge.record, member, today, gathering, gathering)
 }
 
 // Whether a proposal is for less than the page would have proposed by itself. Its member may have

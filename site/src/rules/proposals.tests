@@ -65,7 +65,10 @@ test "proposals stay within each pace, and logging them leaves no more" (
   today = january(1)
   proposals = propose(lodge, assemble(record), Map(), today)
   expect proposals.map(it => it.member) == record.members_by_name()
-  expect proposals.all(it => it.passage.size * 7 <= paces[it.member - 1] * (days + 1))
+
+  // With nothing recited, that's one day's worth for today, and otherwise the whole week's.
+  days_worth = if days == 0 { 1 } else { 7 }
+  expect proposals.all(it => it.passage.size * 7 <= paces[it.member - 1] * days_worth)
 
   accept(edit lodge, proposals, today)
   expect propose(lodge, assemble(lodge.record), Map(), today).all(it => it.passage.is_empty())

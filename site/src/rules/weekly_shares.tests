@@ -3,7 +3,7 @@ import ./lodge { Lodge }
 import ./passage { passage_where }
 import ./proposals { Proposal, accept, propose }
 import ./readings { assemble }
-import ./record { Id, Pace, Record }
+import ./record { Id, Member, Pace, Record }
 import ./samples { awa, awa_at, binta, cheikh, january, pledge, recite, three_members }
 
 // March 1 and March 4, as `january` counts.
@@ -62,6 +62,26 @@ test "what's been recited in the week comes off, unless it was due before then" 
   expect hizb_after_two(none, false, thursday) == 5
   expect hizb_after_two(none, true, thursday) == 4
   expect hizb_after_two(none, false, monday) == 1
+}
+
+test "only the quarters that were overdue are let off, and only that week's days count" {
+  var record = awa_at(28)
+  pledge(edit record, awa, "1", thursday - 7)
+  pledge(edit record, awa, "2", thursday)
+  recite(edit record, awa, "1-2", monday)
+  recite(edit record, awa, "3", thursday - 6)
+  recite(edit record, awa, "4-6", thursday - 7)
+  recite(edit record, binta, "7-9", monday)
+  expect quarters_for(awa, plan_on(monday, lodge_of(record, thursday))) == 20
+}
+
+test "a later gathering still goes by the days that are left, and resting still means nothing" {
+  var record = awa_at(28)
+  recite(edit record, awa, "1-2", monday)
+  expect [6, 7, 8].map(away => quarters_for(awa, plan_on(monday, lodge_of(record, monday + away))))
+    == [28, 28, 36]
+  record.change_member(awa, Member { name: "Awa", pace: 28, is_resting: true })
+  expect quarters_for(awa, plan_on(monday, lodge_of(record, thursday))) == 0
 }
 
 type DaysAhead = Int where 1 <= it <= 7

@@ -151,7 +151,7 @@ fn save(member: Id, passage: Passage, day: Date, is_pledge: Bool) {
 
 // The most needed passage that a member has room for.
 view Offer(member: Id, due: Date, on.take: Passage) {
-  share = pace.share(state.record, member, state.today, due)
+  share = pace.share(state.record, member, state.today, due, state.next_gathering)
   offer = proposals.most_needed(state.readings.first_open(), share)
 
   if offer.is_empty() {
