@@ -1,0 +1,48 @@
+// Logging the proposals pledges only what the secretary was shown. The gathering is on March 8.
+import test_tabs { BrowserTab, css }
+import ../rules/lodge { Lodge }
+import ../rules/samples { awa, awa_at, january, recite }
+import ./steps { amounts, open_lodge, save_unheard, saved_in, today }
+
+with test_tabs
+
+fn awa_at_seven() -> Lodge {
+  Lodge { name: "Test lodge", record: awa_at(28), gathering: january(today + 7) }
+}
+
+test "a typed date's proposals are shown before they're logged, though it isn't saved yet" {
+  tab = open_lodge(awa_at_seven(), "/gathering")
+  tab.type("Next gathering", "2027-04-05")
+  expect amounts(tab) == [35, 5, 5] and saved_in(tab) == awa_at_seven()
+  tab.click("Log 3 pledges")
+  expect saved_in(tab).record.pledges.values().map(it => (it.due, it.passage.size / 4))
+    == [35, 5, 5].map(hizb => (january(today + 35), hizb))
+}
+
+test "nor does keeping the amounts pledge what a typed date would add" {
+  var lodge = awa_at_seven()
+  for member in lodge.record.members.keys() {
+    if member != awa {
+      _ = lodge.record.pledge(member, [0, 1, 2, 3], january(today), january(today))
+    }
+  }
+
+  tab = open_lodge(lodge, "/gathering")
+  for _ in 0..10 { tab.click("Less for Awa") }
+  expect tab.is_visible("Keep the amounts")
+  tab.type("Next gathering", "2027-04-05")
+  expect amounts(tab) == [0, 4, 4] and not tab.is_visible("Keep the amounts")
+  tab.type("Next gathering", "2027-03-09")
+  tab.click("Keep the amounts")
+  expect saved_in(tab) == Lodge { ..lodge, gathering: january(today + 8), lowered: Set.of([awa]) }
+}
+
+test "a click from the date's field doesn't log the proposals of a record that was never shown" {
+  tab = open_lodge(awa_at_seven(), "/gathering")
+  tab.type("Next gathering", "2027-04-05")
+  var newer = awa_at_seven()
+  recite(edit newer.record, awa, "1-20", today)
+  save_unheard(tab, newer)
+  tab.click("Log 3 pledges")
+  expect saved_in(tab) == newer and tab.has_text(css("body"), "The record has changed meanwhile")
+}
