@@ -4,6 +4,7 @@ import avatar
 import icons { Icon }
 import locale
 import time { Date }
+import ../rules/lodge { Lodge }
 import ../rules/notation { describe, name_readings }
 import ../rules/pace
 import ../rules/proposals { Proposal }
@@ -14,14 +15,18 @@ import ./message_card { MessageCard }
 
 view GatheringScreen() at "/gathering" in Frame {
   var adjusted = Map<Id, Size>()
-  live plan = proposals.propose(state.lodge, state.readings, @adjusted, state.today)
-  live readings = proposals.readings_for(state.record, state.readings, @plan, state.next_gathering)
+  var typed_day: Date? = state.next_gathering
+  live lodge = as_typed(@typed_day)
+  live gathering = @lodge.next_gathering(state.today)
+  live plan = proposals.propose(@lodge, state.readings, @adjusted, state.today)
+  live readings = proposals.readings_for(state.record, state.readings, @plan, @gathering)
   live count = @plan.count(proposal => not proposal.passage.is_empty())
-  live has_lowered = state.record.members.any((id, _) => state.lodge.is_lowered(id, state.today))
+  live has_lowered = state.record.members.any((id, _) => @lodge.is_lowered(id, state.today))
 
   fn log_pledges() {
-    accept(@plan, @count) catch refusal { return state.report(refusal) }
+    accept(@plan, @count, @gathering) catch refusal { return state.report(refusal) }
     @adjusted.clear()
+    @typed_day = state.next_gathering
   }
 
   fn reset_amounts() {
@@ -51,16 +56,16 @@ view GatheringScreen() at "/gathering" in Frame {
           if @has_lowered or not @adjusted.is_empty() {
             <button class="ghost" on.click={reset_amounts()}>"Reset the amounts"</button>
           }
-          if @count == 0 and @plan.any(it => proposals.lowers_share(state.lodge, it, state.today)) {
-            <button on.click={log_pledges()}>"Keep the amounts"</button>
+          if @count == 0 and @plan.any(it => proposals.lowers_share(@lodge, it, state.today)) {
+            <LogButton on.click={log_pledges()}>"Keep the amounts"</LogButton>
           }
-          <button class="primary" disabled={@count == 0} on.click={log_pledges()}>
+          <LogButton class="primary" disabled={@count == 0} on.click={log_pledges()}>
             if @count == 0 {
               "Nothing to log"
             } else {
               "Log {@count.with_noun("pledge", "pledges")}"
             }
-          </button>
+          </LogButton>
         </div>
         <ul aria-label="Proposals">
           for proposal in @plan {
@@ -75,22 +80,40 @@ view GatheringScreen() at "/gathering" in Frame {
     </div>
     <div class="beside">
       <div class="outlook">
-        <GatheringDate/>
-        <Forecast plan={@plan}/>
+        <GatheringDate day={edit @typed_day}/>
+        <Forecast plan={@plan} gathering={@gathering}/>
       </div>
       <MessageCard/>
     </div>
   </div>
 }
 
-fn accept(plan: [Proposal], count: Int) {
+// The lodge as it will be once a date that's being typed is saved, which is what the proposals go
+// by.
+fn as_typed(typed: Date?) -> Lodge {
+  var lodge = copy state.lodge
+  if typed is some(day) and day >= state.today { lodge.set_gathering(day) }
+  lodge
+}
+
+// Pressing it leaves the focus where it is. Leaving the date's field would save the date, and with
+// that take in another tab's changes, so the proposals could change between the press and the
+// click.
+view LogButton(children: view(), ...button) {
+  <button on.mousedown={event.prevent_default()} ...>children()</button>
+}
+
+fn accept(plan: [Proposal], count: Int, gathering: Date) {
   today = copy state.today
   done = match count {
     0 => "The amounts were kept."
     else => "Logged {count.with_noun("pledge", "pledges")}."
   }
 
-  state.change(done, it => proposals.accept(edit it, plan, today))
+  state.change(done, it => {
+    it.set_gathering(gathering)
+    proposals.accept(edit it, plan, today)
+  })
 }
 
 view ProposalRow(proposal: Proposal, readings: List<Int>, on.adjust: Size) {
@@ -134,9 +157,7 @@ view ProposalRow(proposal: Proposal, readings: List<Int>, on.adjust: Size) {
 }
 
 // A date passes through others as it's typed or picked, so it's only saved once it's finished.
-view GatheringDate() {
-  var day: Date? = state.next_gathering
-
+view GatheringDate(edit day: Date?) {
   task follow_the_record {
     restart on state.next_gathering
 
@@ -168,9 +189,9 @@ fn set_gathering(typed: Date?) {
   }
 }
 
-view Forecast(plan: List<Proposal>) {
+view Forecast(plan: List<Proposal>, gathering: Date) {
   now = state.readings.completed()
-  then = proposals.forecast(state.record, plan, state.next_gathering)
+  then = proposals.forecast(state.record, plan, gathering)
   late = state.record.pledges.count((_, pledge) => pledge.is_late(state.today))
 
   <div class="forecast">

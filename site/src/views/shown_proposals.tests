@@ -21,7 +21,16 @@ test "a typed date's proposals are shown before they're logged, though it isn't 
     == [35, 5, 5].map(hizb => (january(today + 35), hizb))
 }
 
-test "nor does keeping the amounts pledge what a typed date would add" {
+test "the forecast and the readings that are named follow a typed date too" {
+  tab = open_lodge(awa_at_seven(), "/gathering")
+  tab.type("Next gathering", "2027-04-19")
+  while_typing = tab.texts(css(".offer, .forecast strong"))
+  expect while_typing.last() == "Reading 1 will be complete."
+  tab.press("enter")
+  expect tab.texts(css(".offer, .forecast strong")) == while_typing
+}
+
+test "keeping the amounts doesn't pledge what a typed date would add" {
   var lodge = awa_at_seven()
   for member in lodge.record.members.keys() {
     if member != awa {
