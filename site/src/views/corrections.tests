@@ -1,0 +1,80 @@
+// Correcting an entry, by logging it again and striking out the first.
+import test_tabs { BrowserTab, css }
+import ../rules/record { Id, Record }
+import ../rules/samples { awa, binta, pledge, recite, three_members }
+import ./steps { open_with, saved_in, today }
+
+with test_tabs
+
+const mistake = "This is for an entry that was made by mistake."
+
+// Awa pledged Hizb 5–6 for March 8, and it's logged for February 27. Then comes a second entry.
+fn logged_again(member: Id, typed: Str) -> Record {
+  var record = three_members()
+  pledge(edit record, awa, "5-6", today + 7)
+  recite(edit record, awa, "5-6", today - 2)
+  recite(edit record, member, typed, today - 1)
+  record
+}
+
+// Strikes out an entry, and returns what the question said would follow.
+fn strike(tab: BrowserTab, entry: Str) -> Text {
+  tab.click("Log")
+  tab.click(css(`tbody tr:last-child [aria-label="Strike out: ` + entry + `"]`))
+  said = tab.texts(css("dialog p")).join("")
+  tab.click("Strike it out")
+  said
+}
+
+fn pledges(tab: BrowserTab) -> List<Text> {
+  tab.click("Pledges")
+  (passages, dues) = (tab.texts(css("tbody td:nth-child(2)")), tab.texts(css(".due")))
+  List.filled_by(dues.size, i => "{passages[i]}, {dues[i]}")
+}
+
+test "a pledge stays finished if its entry was logged again for the right day" {
+  tab = open_with(logged_again(awa, "5-6"))
+  expect strike(tab, "Awa, Hizb 5–6")
+    == "{mistake} What it settled passes to a later entry, so no pledge will reopen."
+  expect tab.texts(css("tbody tr")) == ["Feb 28, 2027 Awa Hizb 5–6 Reading 1"]
+  expect pledges(tab) == []
+}
+
+test "only what the later entry lacks is pledged again, until that's struck out too" {
+  tab = open_with(logged_again(awa, "5"))
+  expect strike(tab, "Awa, Hizb 5–6")
+    == "{mistake} Of what it settled, Hizb 6 will be open again, and the rest passes to a later entry."
+  expect pledges(tab) == ["Hizb 6, Mar 8, 2027"]
+  tab.reload()
+  expect strike(tab, "Awa, Hizb 5") == "{mistake} The pledge that it settled will be open again."
+  expect pledges(tab) == ["Hizb 6, Mar 8, 2027", "Hizb 5, Mar 8, 2027"]
+}
+
+test "another member's entry takes nothing over" {
+  tab = open_with(logged_again(binta, "5"))
+  expect strike(tab, "Awa, Hizb 5–6") == "{mistake} The pledge that it settled will be open again."
+  expect pledges(tab) == ["Hizb 5–6, Mar 8, 2027"]
+}
+
+test "a pledge that's marked as recited is asked about if it's a repeat, as in the form" {
+  var record = three_members()
+  recite(edit record, awa, "5", today)
+  pledge(edit record, awa, "5", today + 7)
+  tab = open_with(record, "/pledges")
+  tab.click("Recited: Awa, Hizb 5")
+  expect tab.is_visible("Was this recited twice?")
+  tab.click("Cancel")
+  expect saved_in(tab).record == record
+
+  tab.click("Recited: Awa, Hizb 5")
+  tab.click("Log it again")
+  expect pledges(tab) == []
+  tab.click("Log")
+  expect tab.texts(css("tbody td:nth-child(4)")) == ["Reading 2", "Reading 1"]
+
+  // Her other entry was logged before this one, so it takes nothing over.
+  tab.click(css(`tbody tr:first-child [aria-label^="Strike out"]`))
+  expect tab.is_visible("{mistake} The pledge that it settled will be open again.")
+  tab.click("Strike it out")
+  expect pledges(tab) == ["Hizb 5, Mar 8, 2027"]
+}
