@@ -312,6 +312,28 @@ pub fn striking_puts_back(
   )
 }
 
+// Logging an entry again, and striking out the first, leaves a member as many pledges of each
+// quarter as if it had been right the first time. So nothing that they've recited is awaited again.
+pub fn a_correction_is_as_if_right(
+  record: Record,
+  member: Id,
+  wrong: (Passage, Date),
+  right: (Passage, Date),
+  today: Date,
+  quarter: Quarter,
+) -> ProofOnly<Bool> {
+  claim succeeds and result
+
+  var after = copy record
+  mistake = after.recite(member, wrong.0, wrong.1, today) catch _ { return proof_only(true) }
+  _ = after.recite(member, right.0, right.1, today) catch _ { return proof_only(true) }
+  after.strike(mistake)
+  proof_only(
+    after.times_pledged(member, quarter)
+      == max(0, record.times_pledged(member, quarter) - Int(right.0.has(quarter)))
+  )
+}
+
 // For a day that's whole weeks away, a member has room for just that many weeks' worth, less what
 // they've pledged.
 pub fn whole_weeks_give_their_worth(

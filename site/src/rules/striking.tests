@@ -1,0 +1,95 @@
+// Draws records, strikes out entries in any order, and moves slips of paper by hand to compare.
+import ./passage { Passage, passage_where }
+import ./record { Id, Pledge, Promise, Record }
+import ./samples { january, three_members }
+
+// There are few of each, so that steps often meet.
+type Who = Int where 1 <= it <= 2
+type Day = Int where 1 <= it <= 3
+type Bits = Int where 1 <= it <= 7
+
+// An entry or a pledge is picked by its place among those that are left.
+type Step = pledge(Who, Bits, Day) | recite(Who, Bits, Day) | hand_on(u8) | finish(u8) | strike(u8)
+
+// One pledged quarter, and the entry that has settled it, if any has.
+type Slip = (Promise, Id?)
+
+fn quarters(bits: Bits) -> Passage { passage_where(it => it < 3 and (bits >> it) & 1 == 1) }
+
+fn pick(ids: [Id], place: u8) -> Id? {
+  if ids.is_empty() { none } else { ids[Int(place) % ids.size] }
+}
+
+fn slips_of(pledges: [Pledge], entry: Id?) -> List<Slip> {
+  pledges.flat_map(
+    it => it.passage.map(
+      quarter => (
+        Promise { member: it.member, quarter, due: it.due, is_handed_on: it.is_handed_on },
+        entry,
+      )
+    )
+  )
+}
+
+fn slips_in(record: Record) -> List<Slip> {
+  slips_of(record.pledges.values(), none)
+    + record.recitations.keys().flat_map(id => slips_of(record.recitations[id].kept, id))
+}
+
+fn is_same(some_slips: [Slip], others: [Slip]) -> Bool {
+  some_slips.size == others.size
+    and some_slips.all(slip => some_slips.count(it => it == slip) == others.count(it => it == slip))
+}
+
+fn strike_and_compare(edit record: Record, struck: Id) {
+  (before, slips) = (copy record, slips_in(record))
+  later = before.recitations.keys().sorted().filter(id => id > struck)
+  expected = slips.map(((promise, entry)) => {
+    if entry != struck { return (promise, entry) }
+    taker = later.first_where(
+      id => before.recitations[id].member == promise.member
+        and before.recitations[id].passage.has(promise.quarter)
+        and not slips.any(((other, holder)) => holder == id and other.quarter == promise.quarter)
+    )
+
+    (promise, taker)
+  })
+
+  record.strike(struck)
+  expect is_same(slips_in(record), expected)
+  expect record.recitations.size == before.recitations.size - 1
+  for id, it in record.recitations {
+    was = before.recitations[id]
+    expect (it.member, it.passage, it.day) == (was.member, was.passage, was.day)
+  }
+}
+
+test "a struck entry's quarters each pass to the first later entry that's free, or are pledged again" (
+  pledges: List<(Who, Bits, Day)>,
+  steps: List<Step>,
+  last_strikes: List<u8>,
+) {
+  var record = three_members()
+  (first_day, last_day) = (january(1), january(3))
+  first_pledges = pledges.map(((member, bits, due)) => Step.pledge(member, bits, due))
+  for step in first_pledges + steps + last_strikes.map(place => Step.strike(place)) {
+    match step {
+      :pledge(member, bits, due) =>
+        _ = record.pledge(member, quarters(bits), january(due), first_day)
+      :recite(member, bits, day) =>
+        _ = record.recite(member, quarters(bits), january(day), last_day)
+      :hand_on(place) => {
+        id = pick(record.pledges.keys(), place) else continue
+        pledge = copy record.pledges[id]
+        if not pledge.is_handed_on {
+          _ = record.hand_on(id, 3 - pledge.member, last_day, first_day)
+        }
+      }
+      :finish(place) => record.finish(pick(record.pledges.keys(), place) else continue, last_day)
+      :strike(place) => {
+        id = pick(record.recitations.keys(), place) else continue
+        strike_and_compare(edit record, id)
+      }
+    }
+  }
+}
