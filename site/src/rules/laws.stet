@@ -305,10 +305,47 @@ pub fn striking_puts_back(
     none => _ = after.recite(member, passage, day, day) catch _ { return proof_only(true) }
   }
 
+  prove after.heir(record.next_id, promise.quarter) is none
+  prove after.times_promised(promise) + after.recitations[record.next_id].times_settled(promise)
+    == record.times_promised(promise)
   after.strike(record.next_id)
+  prove after.times_promised(promise) == record.times_promised(promise)
   proof_only(
     (every id: Id { after.recitations.get(id) == record.recitations.get(id) })
       and after.times_promised(promise) == record.times_promised(promise)
+  )
+}
+
+// Striking out loses no pledge. Each quarter that the entry had settled is pledged again on the
+// same terms, or else is settled by another entry of that member's which has it.
+pub fn striking_loses_no_pledge(record: Record, id: Id, promise: Promise) -> ProofOnly<Bool> {
+  require record.recitations.has(id)
+  claim succeeds and result
+
+  var after = copy record
+  after.strike(id)
+  spec settled = record.recitations[id].times_settled(promise)
+  spec heir = record.heir(id, promise.quarter)
+  prove after.times_promised(promise)
+    == record.times_promised(promise) + if heir is none { settled } else { 0 }
+  prove settled == 0 or promise.member == record.recitations[id].member
+  prove if heir is some(other) {
+    after.recitations.has(other)
+      and after.recitations[other].member == record.recitations[id].member
+      and after.recitations[other].passage.has(promise.quarter)
+      and after.recitations[other].times_settled(promise)
+        == record.recitations[other].times_settled(promise) + settled
+  }
+
+  proof_only(
+    after.times_promised(promise) == record.times_promised(promise) + settled
+      or any other,
+    entry in after.recitations {
+      entry.member == promise.member
+        and entry.passage.has(promise.quarter)
+        and entry.times_settled(promise)
+          == record.recitations[other].times_settled(promise) + settled
+    },
   )
 }
 
@@ -326,8 +363,17 @@ pub fn a_correction_is_as_if_right(
 
   var after = copy record
   mistake = after.recite(member, wrong.0, wrong.1, today) catch _ { return proof_only(true) }
-  _ = after.recite(member, right.0, right.1, today) catch _ { return proof_only(true) }
+  spec between = after
+  correct = after.recite(member, right.0, right.1, today) catch _ { return proof_only(true) }
+  spec logged = after
+  prove logged.recitations.get(mistake) == between.recitations.get(mistake)
+  prove every id, _ in logged.recitations { id <= mistake or id == correct }
+  prove (logged.heir(mistake, quarter) is none)
+    == (not right.0.has(quarter) or between.times_pledged(member, quarter) > 0)
   after.strike(mistake)
+  prove after.times_pledged(member, quarter)
+    == logged.times_pledged(member, quarter)
+      + logged.reopened_by(mistake).count(it => it.passage.has(quarter))
   proof_only(
     after.times_pledged(member, quarter)
       == max(0, record.times_pledged(member, quarter) - Int(right.0.has(quarter)))

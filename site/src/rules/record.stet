@@ -18,7 +18,7 @@ pub data Member { name: Text, pace: Pace? = none, is_resting: Bool = false }
 // but its member may still finish it.
 pub data Pledge { member: Id, passage: Passage, due: Date, is_handed_on: Bool = false }
 
-// `kept` has the parts of pledges that this settled, which come back if it's struck.
+// `kept` has the parts of pledges that this settled, or took over from an entry that was struck.
 pub data Recitation { member: Id, passage: Passage, day: Date, kept: List<Pledge> = [] }
 
 pub fn Pledge.is_late(self, today: Date) -> Bool { not @is_handed_on and @due < today }
@@ -32,6 +32,10 @@ pub spec fn Pledge.makes(self, promise: Promise) -> Bool {
     and @due == promise.due
     and @is_handed_on == promise.is_handed_on
     and @passage.has(promise.quarter)
+}
+
+pub spec fn Recitation.times_settled(self, promise: Promise) -> Int {
+  @kept.count(pledge => pledge.makes(promise))
 }
 
 pub table Refusal    | message: Str {
@@ -351,6 +355,14 @@ pub fn Record.recite(edit self, member: Id, passage: Passage, day: Date, today: 
     }
   }
 
+  // The entry keeps just what came off.
+  claim if succeeds {
+    every quarter: Quarter {
+      @recitations[result].kept.count(pledge => pledge.passage.has(quarter))
+        == old @times_pledged(member, quarter) - @times_pledged(member, quarter)
+    }
+  }
+
   if not @members.has(member) { fail Refusal.no_such_member }
   if not fits(passage, @numbering) { fail Refusal.no_passage }
   if day > today { fail Refusal.day_to_come }
@@ -443,22 +455,180 @@ pub fn Record.pledges_by_due(self) -> List<Id> {
   @pledges.keys().sorted_by(id => (@pledges[id].is_handed_on, @pledges[id].due.day_number(), id))
 }
 
-// Takes out a recitation that was logged by mistake, and reopens the pledges that it had settled.
+// Whether this has a quarter, and has settled no pledge for it.
+fn Recitation.has_spare(self, quarter: Quarter) -> Bool {
+  claim result == (@passage.has(quarter) and @kept.count(it => it.passage.has(quarter)) == 0)
+
+  @passage.has(quarter) and not @kept.any(pledge => pledge.passage.has(quarter))
+}
+
+spec fn Record.could_take_over(self, other: Id, struck: Id, quarter: Quarter) -> Bool {
+  other > struck
+    and @recitations.get(other) is some(entry)
+    and entry.member == @recitations[struck].member
+    and entry.has_spare(quarter)
+}
+
+// The entry that takes over a quarter from one that's struck. Ids are given out in the order of
+// logging, whatever day an entry is for.
+pub fn Record.heir(self, struck: Id, quarter: Quarter) -> Id? {
+  require @recitations.has(struck)
+  claim if result is some(id) { @could_take_over(id, struck, quarter) }
+  claim every other: Id {
+    if @could_take_over(other, struck, quarter) { result is some(id) and id <= other }
+  }
+
+  member = @recitations[struck].member
+  @recitations.keys()
+    .filter(
+      id => id > struck
+        and @recitations[id].member == member
+        and @recitations[id].has_spare(quarter)
+    )
+    .min()
+}
+
+// The heir of each quarter in turn.
+fn Record.heirs(self, struck: Id) -> List<Id?> {
+  require @recitations.has(struck)
+  claim result.size == 240
+  claim every quarter: Quarter { result[quarter] == @heir(struck, quarter) }
+
+  List.filled_by(240, quarter => @heir(struck, quarter))
+}
+
+// The parts of some pledges that go to one heir, or that have none.
+fn parts_for(heir: Id?, heirs: [Id?], pledges: [Pledge]) -> List<Pledge> {
+  require heirs.size == 240
+  claim every part in result {
+    part.passage.size > 0 and any whole in pledges {
+      part.member == whole.member and every quarter in part.passage { whole.passage.has(quarter) }
+    }
+  }
+
+  claim every promise: Promise {
+    result.count(it => it.makes(promise))
+      == if heirs[promise.quarter] == heir { pledges.count(it => it.makes(promise)) } else { 0 }
+  }
+
+  claim every quarter: Quarter {
+    result.count(it => it.passage.has(quarter))
+      == if heirs[quarter] == heir { pledges.count(it => it.passage.has(quarter)) } else { 0 }
+  }
+
+  var parts = List<Pledge>()
+  for pledge in pledges {
+    passage: Passage = pledge.passage.filter(quarter => heirs[quarter] == heir)
+    if not passage.is_empty() { parts.push(Pledge { ..pledge, passage }) }
+  }
+
+  parts
+}
+
+// Gives each heir its parts of the pledges that a struck entry had settled.
+fn pass_on(edit entries: Map<Id, Recitation>, heirs: [Id?], settled: [Pledge]) {
+  require heirs.size == 240
+  proved require every heir in heirs {
+    if heir is some(id) { entries.has(id) }
+  }
+
+  claim every id: Id { entries.has(id) == (old entries).has(id) }
+  claim every id, entry in entries {
+    spec was = (old entries)[id]
+    identical(entry, if heirs.has(some(id)) { Recitation { ..was, kept: entry.kept } } else { was })
+  }
+
+  claim every id, entry in entries {
+    if heirs.has(some(id)) {
+      entry.kept == (old entries)[id].kept + parts_for(id, heirs, settled)
+    }
+  }
+
+  takers = Set.of(heirs.filter_map(it => it)).keys()
+  for done, heir in takers {
+    invariant every id: Id { entries.has(id) == (old entries).has(id) }
+    invariant every id, entry in entries {
+      spec was = (old entries)[id]
+      identical(
+        entry,
+        if takers[..done].has(id) { Recitation { ..was, kept: entry.kept } } else { was },
+      )
+    }
+
+    invariant every id in takers[..done] {
+      entries[id].kept == (old entries)[id].kept + parts_for(id, heirs, settled)
+    }
+
+    entries[heir].kept.append(parts_for(heir, heirs, settled))
+  }
+}
+
+// What would be pledged again if a recitation were struck.
+pub fn Record.reopened_by(self, struck: Id) -> List<Pledge> {
+  require @recitations.has(struck)
+  spec entry = @recitations[struck]
+  claim every pledge in result { pledge.member == entry.member }
+  claim every promise: Promise {
+    result.count(it => it.makes(promise))
+      == if @heir(struck, promise.quarter) is none { entry.times_settled(promise) } else { 0 }
+  }
+
+  claim every quarter: Quarter {
+    result.count(it => it.passage.has(quarter))
+      == if @heir(struck, quarter) is none {
+        entry.kept.count(it => it.passage.has(quarter))
+      } else {
+        0
+      }
+  }
+
+  parts_for(none, @heirs(struck), @recitations[struck].kept)
+}
+
+// Takes out a recitation that was logged by mistake. Each quarter that it had settled passes to its
+// heir, or is pledged again if it has none.
 pub fn Record.strike(edit self, id: Id) {
   claim succeeds == (old @recitations).has(id)
-  claim not @recitations.has(id)
-  claim every other: Id {
-    other == id or @recitations.get(other) == (old @recitations).get(other)
-  }
-
   claim if fails { identical(self, old self) }
-  claim every other, pledge in old @pledges { @pledges.get(other) == pledge }
-  claim if (old @recitations).get(id) is some(recitation) {
-    @pledges.values() == old @pledges.values() + recitation.kept
+  claim every other: Id {
+    @recitations.has(other) == (other != id and (old @recitations).has(other))
   }
 
-  struck = @recitations.swap_remove(id) else fail Refusal.no_such_entry
-  for pledge in struck.kept {
+  claim every other, entry in @recitations {
+    entry == Recitation { ..(old @recitations)[other], kept: entry.kept }
+  }
+
+  claim every other: Id {
+    other >= id or @recitations.get(other) == (old @recitations).get(other)
+  }
+
+  claim every other, pledge in old @pledges { @pledges.get(other) == pledge }
+  claim if succeeds {
+    @pledges.values() == old @pledges.values() + (old self).reopened_by(id)
+  }
+
+  // Every other entry keeps what it had settled, and gains just what it's the heir to.
+  claim if (old @recitations).get(id) is some(struck) {
+    every other, entry in @recitations {
+      every promise: Promise {
+        entry.times_settled(promise)
+          == (old @recitations)[other].times_settled(promise)
+            + if (old self).heir(id, promise.quarter) == other {
+              struck.times_settled(promise)
+            } else {
+              0
+            }
+      }
+    }
+  }
+
+  if not @recitations.has(id) { fail Refusal.no_such_entry }
+  (heirs, reopened) = (@heirs(id), @reopened_by(id))
+  struck = @recitations.swap_remove(id) else panic("it was there")
+  pass_on(edit @recitations, heirs, struck.kept)
+  for done, pledge in reopened {
+    invariant @pledges.values() == old @pledges.values() + reopened[..done]
+
     @pledges[@next_id] = pledge
     @next_id += 1
   }

@@ -1,4 +1,5 @@
 // Correcting an entry, by logging it again and striking out the first.
+import json
 import test_tabs { BrowserTab, css }
 import ../rules/record { Id, Record }
 import ../rules/samples { awa, binta, pledge, recite, three_members }
@@ -77,4 +78,17 @@ test "a pledge that's marked as recited is asked about if it's a repeat, as in t
   expect tab.is_visible("{mistake} The pledge that it settled will be open again.")
   tab.click("Strike it out")
   expect pledges(tab) == ["Hizb 5, Mar 8, 2027"]
+}
+
+test "a yes to that question doesn't count if the record has changed meanwhile" {
+  var record = three_members()
+  recite(edit record, awa, "5a", today)
+  pledge(edit record, awa, "5-6", today + 7)
+  tab = open_with(record, "/pledges")
+  tab.click("Recited: Awa, Hizb 5–6")
+  var newer = saved_in(tab)
+  recite(edit newer.record, awa, "6", today)
+  tab.store(:unsent, "lodge", json.encode(newer), is_heard: each(true, false))
+  tab.click("Log it again")
+  expect saved_in(tab) == newer and tab.has_text(css("body"), "The record has changed meanwhile")
 }

@@ -130,7 +130,7 @@ pub fn chosen(typed: Str) -> Passage {
   notation.parse(typed, state.numbering) catch _ { return [] }
 }
 
-fn confirm_repeat(member: Id, day: Date) -> Bool {
+pub fn confirm_repeat(member: Id, day: Date) -> Bool {
   await state.confirm(
     "Was this recited twice?",
     "{state.record.name_of(member)} already has some of it logged for {locale.date(day)}. Logging it again counts it toward another reading.",

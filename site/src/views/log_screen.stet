@@ -5,7 +5,8 @@ import locale
 import time { Date }
 import extra/data_table
 import ../rules/notation { describe, name_readings }
-import ../rules/record { Id }
+import ../rules/passage { passage_where }
+import ../rules/record { Id, Pledge }
 import ../state
 import ./frame { Frame }
 
@@ -94,13 +95,22 @@ action ask_to_strike(row: Row) {
 fn consequence(id: Id) -> Text {
   recitation = state.record.recitations.get(id) else return ""
   var sentences: List<Text> = ["This is for an entry that was made by mistake."]
-  if not recitation.kept.is_empty() {
-    sentences.push("The pledge that it settled will be open again.")
-  }
-
+  if not recitation.kept.is_empty() { sentences.push(what_reopens(id, recitation.kept)) }
   if state.readings.would_reopen(recitation.passage) {
     sentences.push("Reading {state.readings.completed()} will no longer be complete.")
   }
 
   sentences.join(" ")
+}
+
+fn what_reopens(id: Id, settled: [Pledge]) -> Text {
+  reopened = state.record.reopened_by(id)
+  if reopened == settled { return "The pledge that it settled will be open again." }
+  if reopened.is_empty() {
+    return "What it settled passes to a later entry, so no pledge will reopen."
+  }
+
+  part = passage_where(quarter => reopened.any(pledge => pledge.passage.has(quarter)))
+  words = describe(part, state.numbering)
+  "Of what it settled, {words} will be open again, and the rest passes to a later entry."
 }

@@ -7,6 +7,7 @@ import extra/data_table
 import ../rules/notation { describe }
 import ../rules/record { Id }
 import ../state
+import ./entry_form { confirm_repeat }
 import ./frame { Frame }
 import ./hand_on { HandOnDialog }
 
@@ -93,8 +94,15 @@ view Actions(row: Row, on.hand_on) {
   </div>
 }
 
-fn finish(row: Row) {
+action finish(row: Row) {
+  skip if running
+
   today = copy state.today
+  if state.record.pledges.get(row.id) is some(pledge)
+      and state.record.has_logged(pledge.member, pledge.passage, today) {
+    if not await confirm_repeat(copy pledge.member, today) { return }
+  }
+
   state.change(
     "{row.member} recited {row.passage}.",
     it => it.record.finish(row.id, today),
