@@ -172,7 +172,6 @@ fn Model.follow(edit self, tab: BrowserTab, step: Step) {
     :leave => {
       tab.click("Members")
       tab.click("Gathering")
-      @by_hand = none
     }
     :reload => {
       tab.reload()
