@@ -7,16 +7,27 @@ import widgets/dialog
 import widgets/toasts
 import ./rules/example { example }
 import ./rules/lodge { Lodge }
-import ./rules/record { Refusal }
+import ./rules/record { Id, Refusal }
 import ./rules/readings { assemble }
 
 pub var today = local_today()
 
 // The `:unsent` area is the one that survives a browser's being killed.
 live store =
-  storage.slot("lodge", example(@today), area: :unsent, on.outside_change: forget_history())
+  storage.slot("lodge", example(@today), area: :unsent, on.outside_change: follow_other_tab())
 
-var history = undo.History<Lodge>.new(max_steps: 30)
+// Counts the times that the record was replaced, so that other tabs hear of it. The record itself
+// can't tell them, since a backup may be just like it.
+live replacements =
+  storage.slot("replacements", 0, shows_notice: false, on.outside_change: forget_amounts())
+
+// A change that Undo can take back, and the words that it would name it in.
+data Undoable { before: Lodge, words: Text = "", is_replacement: Bool = false }
+
+var history = undo.History<Undoable>.new(max_steps: 30)
+
+// The amounts that the secretary has set by hand in this tab, and hasn't logged yet.
+pub var adjusted = Map<Id, Size>()
 
 // The reading that the latest change completed, until that's been seen.
 pub var just_completed: Size? = none
@@ -33,7 +44,13 @@ pub live can_undo = @history.can_undo()
 
 // Saves a change as one step, and says what was done. If it's refused, nothing changes. It was
 // chosen from the record that's shown, so it's refused if another tab has saved a different one.
-pub fn change(done: Str, make_change: pure fn(edit Lodge) fails Refusal) {
+// Undo adds `day` to what was said, so that an entry can be made again.
+pub fn change(
+  done: Str,
+  make_change: pure fn(edit Lodge) fails Refusal,
+  day: Date? = none,
+  is_replacement: Bool = false,
+) {
   (shown, completed) = (copy @lodge, @readings.completed())
   catch_up()
   @store.change(saved => {
@@ -41,19 +58,40 @@ pub fn change(done: Str, make_change: pure fn(edit Lodge) fails Refusal) {
     make_change(edit saved)
   })
 
-  @history.record(shown)
+  var words: Text = done
+  if day is some(it) { words.add(" That was for {locale.date(it)}.") }
+  @history.record(Undoable { before: shown, words, is_replacement })
+  if is_replacement { count_replacement() }
   @just_completed = if @readings.completed() > completed { @readings.completed() - 1 } else { none }
   offer_undo(done)
 }
 
 pub fn replace_lodge(done: Str, replacement: Lodge) {
-  change(done, it => it = copy replacement)
+  change(done, it => it = copy replacement, is_replacement: true)
   dismiss_completion()
+}
+
+fn count_replacement() {
+  forget_amounts()
+  @replacements.change(it => it += 1)
+}
+
+pub fn adjust(member: Id, quarters: Size) { @adjusted[member] = quarters }
+
+pub fn forget_amounts() { @adjusted.clear() }
+
+// Once adding a member is undone, the next one gets the same id, and mustn't get their amount too.
+fn forget_former_members() {
+  members = @record.members.keys()
+  @adjusted.retain((member, _) => members.has(member))
 }
 
 // Takes in any save that this tab has missed, as one that the browser had frozen may. That clears
 // the history.
-pub fn catch_up() { @store.read_again() }
+pub fn catch_up() {
+  @store.read_again()
+  @replacements.read_again()
+}
 
 // Asks before a change. A yes is about the record as it was, so it doesn't count if that changes
 // while the question is open. An entry's id may belong to another by then.
@@ -89,21 +127,24 @@ pub fn undo_last_change() {
 
 fn step_back() {
   catch_up()
-  var earlier = copy @lodge
-  if not @history.undo(edit earlier) {
+  var step = Undoable { before: @lodge }
+  if not @history.undo(edit step) {
     return toasts.show("Another tab has changed the record, so nothing was undone.")
   }
 
   // `set` would write over another tab's work, if this one had stopped hearing of it after a failed
   // save. `change` never does.
-  @store.change(it => it = copy earlier)
-  toasts.show("The last change was undone.", duration: 3s)
+  @store.change(it => it = copy step.before)
+  if step.is_replacement { count_replacement() }
+  forget_former_members()
+  toasts.show("Undone: {step.words}", duration: 15s)
 }
 
 // Undoing after another tab has saved would erase that tab's work.
-fn forget_history() {
+fn follow_other_tab() {
   offer_undo.stop()
   @history.clear()
+  forget_former_members()
 }
 
 // A saved record that couldn't be read. The slot sets it aside at the next save.

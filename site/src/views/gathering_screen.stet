@@ -8,29 +8,28 @@ import ../rules/lodge { Lodge }
 import ../rules/notation { describe, name_readings }
 import ../rules/pace
 import ../rules/proposals { Proposal }
-import ../rules/record { Id, Refusal }
+import ../rules/record { Refusal }
 import ../state
 import ./frame { Frame }
 import ./message_card { MessageCard }
 
 view GatheringScreen() at "/gathering" in Frame {
-  var adjusted = Map<Id, Size>()
   var typed_day: Date? = state.next_gathering
   live lodge = as_typed(@typed_day)
   live gathering = @lodge.next_gathering(state.today)
-  live plan = proposals.propose(@lodge, state.readings, @adjusted, state.today)
+  live plan = proposals.propose(@lodge, state.readings, state.adjusted, state.today)
   live readings = proposals.readings_for(state.record, state.readings, @plan, @gathering)
   live count = @plan.count(proposal => not proposal.passage.is_empty())
   live has_lowered = state.record.members.any((id, _) => @lodge.is_lowered(id, state.today))
 
   fn log_pledges() {
     accept(@plan, @count, @gathering) catch refusal { return state.report(refusal) }
-    @adjusted.clear()
+    state.forget_amounts()
     @typed_day = state.next_gathering
   }
 
   fn reset_amounts() {
-    @adjusted.clear()
+    state.forget_amounts()
     if not @has_lowered { return }
     state.change("The amounts were reset.", it => it.lowered.clear()) catch refusal {
       state.report(refusal)
@@ -53,7 +52,7 @@ view GatheringScreen() at "/gathering" in Frame {
       } else {
         <div class="heading">
           <h2>"Proposals"</h2>
-          if @has_lowered or not @adjusted.is_empty() {
+          if @has_lowered or not state.adjusted.is_empty() {
             <button class="ghost" on.click={reset_amounts()}>"Reset the amounts"</button>
           }
           if @count == 0 and @plan.any(it => proposals.lowers_share(@lodge, it, state.today)) {
@@ -72,7 +71,7 @@ view GatheringScreen() at "/gathering" in Frame {
             <ProposalRow
               proposal={proposal}
               readings={@readings[proposal.member]}
-              on.adjust={@adjusted[proposal.member] = value}
+              on.adjust={state.adjust(proposal.member, value)}
             />
           }
         </ul>
@@ -113,7 +112,7 @@ fn accept(plan: [Proposal], count: Int, gathering: Date) {
   state.change(done, it => {
     it.set_gathering(gathering)
     proposals.accept(edit it, plan, today)
-  })
+  }, day: gathering)
 }
 
 view ProposalRow(proposal: Proposal, readings: List<Int>, on.adjust: Size) {

@@ -58,7 +58,7 @@ pub view HandOnDialog(id: Id, pledge: Pledge, on.close) {
 fn hand_on(id: Id, passage: Str, to: Id, due: Date) {
   today = copy state.today
   done = "{passage} was handed on to {state.record.name_of(to)}."
-  state.change(done, it => _ = it.record.hand_on(id, to, due, today))
+  state.change(done, it => _ = it.record.hand_on(id, to, due, today), day: due)
 }
 
 fn members_with_room(pledge: Pledge, due: Date) -> List<Text> {
