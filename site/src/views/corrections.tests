@@ -44,7 +44,7 @@ test "a pledge stays finished if its entry was logged again for the right day" {
 test "only what the later entry lacks is pledged again, until that's struck out too" {
   tab = open_with(logged_again(awa, "5"))
   expect strike(tab, "Awa, Hizb 5–6")
-    == "{mistake} Of what it settled, Hizb 6 will be open again, and the rest passes to a later entry."
+    == "{mistake} The pledge that it settled will be open again for Hizb 6. The rest passes to a later entry."
   expect pledges(tab) == ["Hizb 6, Mar 8, 2027"]
   tab.reload()
   expect strike(tab, "Awa, Hizb 5") == "{mistake} The pledge that it settled will be open again."

@@ -112,5 +112,5 @@ fn what_reopens(id: Id, settled: [Pledge]) -> Text {
 
   part = passage_where(quarter => reopened.any(pledge => pledge.passage.has(quarter)))
   words = describe(part, state.numbering)
-  "Of what it settled, {words} will be open again, and the rest passes to a later entry."
+  "The pledge that it settled will be open again for {words}. The rest passes to a later entry."
 }
