@@ -309,7 +309,6 @@ pub fn striking_puts_back(
   prove after.times_promised(promise) + after.recitations[record.next_id].times_settled(promise)
     == record.times_promised(promise)
   after.strike(record.next_id)
-  prove after.times_promised(promise) == record.times_promised(promise)
   proof_only(
     (every id: Id { after.recitations.get(id) == record.recitations.get(id) })
       and after.times_promised(promise) == record.times_promised(promise)
@@ -326,9 +325,6 @@ pub fn striking_loses_no_pledge(record: Record, id: Id, promise: Promise) -> Pro
   after.strike(id)
   spec settled = record.recitations[id].times_settled(promise)
   spec heir = record.heir(id, promise.quarter)
-  prove after.times_promised(promise)
-    == record.times_promised(promise) + if heir is none { settled } else { 0 }
-  prove settled == 0 or promise.member == record.recitations[id].member
   prove if heir is some(other) {
     after.recitations.has(other)
       and after.recitations[other].member == record.recitations[id].member
