@@ -143,9 +143,17 @@ fn save(member: Id, passage: Passage, day: Date, is_pledge: Bool) {
   name = state.record.members.get(member)?.name else fail Refusal.no_such_member
   words = describe(passage, state.numbering)
   if is_pledge {
-    state.change("{name} pledged {words}.", it => _ = it.record.pledge(member, passage, day, today), day: day)
+    state.change(
+      "{name} pledged {words}.",
+      it => _ = it.record.pledge(member, passage, day, today),
+      day: day,
+    )
   } else {
-    state.change("{name} recited {words}.", it => _ = it.record.recite(member, passage, day, today), day: day)
+    state.change(
+      "{name} recited {words}.",
+      it => _ = it.record.recite(member, passage, day, today),
+      day: day,
+    )
   }
 }
 
