@@ -37,6 +37,10 @@ pub live record = @lodge.record
 pub live numbering = @record.numbering
 pub live readings = assemble(@record)
 pub live next_gathering = @lodge.next_gathering(@today)
+
+// The last reading that has anything to show, by its number on the page.
+pub live last_reading = max(@readings.begun(), @lodge.goal.map(goal => goal.end()) else 0)
+
 pub live is_untouched = @store.found is none
 pub live is_unreadable = @store.is_unreadable
 pub live has_save_failed = @store.has_failed

@@ -1,6 +1,8 @@
 // All that's saved for a lodge, in the browser or in a backup.
 import json { Json }
 import time { Date }
+import ./goal { Count, Goal }
+import ./readings { assemble }
 import ./record { Id, Record }
 
 // `lowered` has the members whose shares were lowered when proposals were logged for `gathering`.
@@ -9,6 +11,7 @@ pub data Lodge {
   record: Record,
   gathering: Date? = none,
   lowered: Set<Id> = Set(),
+  goal: Goal? = none,
   is_example: Bool = false,
 }
 
@@ -30,13 +33,48 @@ pub fn Lodge.is_lowered(self, member: Id, today: Date) -> Bool {
   @lowered.has(member) and @gathering is some(day) and day >= today
 }
 
-// A gathering on another day starts with everyone's whole share.
-pub fn Lodge.set_gathering(edit self, day: Date) {
-  claim identical(self, Lodge { ..old self, gathering: day, lowered: @lowered })
+// The goal, while it's the next gathering's. It stays saved once its day has gone by, so that its
+// outcome can be shown.
+pub fn Lodge.open_goal(self, today: Date) -> Goal? {
+  claim if result is some(goal) { @goal == goal and goal.day == @next_gathering(today) }
+  claim if @goal is some(goal) and @gathering == goal.day {
+    (result is none) == (today > goal.day)
+  }
+
+  goal = try @goal
+  if goal.day >= today and @gathering == goal.day { goal } else { none }
+}
+
+// A gathering on another day starts with everyone's whole share, and takes an open goal with it.
+pub fn Lodge.set_gathering(edit self, day: Date, today: Date) {
+  claim identical(self, Lodge { ..old self, gathering: day, lowered: @lowered, goal: @goal })
   claim every member: Id {
     @lowered.has(member) == ((old @lowered).has(member) and old @gathering == day)
   }
 
+  claim match (old self).open_goal(today) {
+    some(open) => @goal == Goal { ..open, day }
+    none => @goal == old @goal
+  }
+
+  if @open_goal(today) is some(open) { @goal = Goal { ..open, day } }
   if @gathering != day { @lowered.clear() }
   @gathering = day
+}
+
+// Changes the open goal, which keeps its first reading, or else sets a new one.
+pub fn Lodge.set_goal(edit self, count: Count, occasion: Str, today: Date) {
+  claim identical(@record, old @record)
+  claim @gathering == (old self).next_gathering(today)
+  claim every member: Id { @is_lowered(member, today) == (old self).is_lowered(member, today) }
+  claim @open_goal(today) is some(goal) and goal.count == count and goal.occasion == occasion
+  claim @goal is some(goal) and match (old self).open_goal(today) {
+    some(open) => goal.first == open.first
+    none => goal.first == assemble(@record).completed()
+  }
+
+  first = @open_goal(today)?.first else assemble(@record).completed()
+  day = @next_gathering(today)
+  @set_gathering(day, today)
+  @goal = Goal { first, count, occasion, day }
 }

@@ -216,7 +216,7 @@ pub fn accept(edit lodge: Lodge, proposals: [Proposal], today: Date) {
 
   lowered = proposals.filter(it => lowers_share(lodge, it, today)).map(it => it.member)
   gathering = lodge.next_gathering(today)
-  lodge.set_gathering(gathering)
+  lodge.set_gathering(gathering, today)
   lodge.lowered.extend(lowered)
   for done, proposal in proposals {
     invariant lodge.record.pledges.values()

@@ -29,6 +29,14 @@ pub fn awa_at(pace: Pace) -> Record {
   record
 }
 
+// Awa takes 10 hizb a week, Binta 4 and Cheikh 1.
+pub fn ten_four_and_one() -> Record {
+  var record = awa_at(40)
+  record.change_member(binta, Member { name: "Binta", pace: 16 })
+  record.change_member(cheikh, Member { name: "Cheikh", pace: 4 })
+  record
+}
+
 pub fn recite(edit record: Record, member: Id, typed: Str, day: Int) -> ignorable Id {
   record.recite(member, hizb(typed), january(day), january(day))
 }

@@ -16,6 +16,8 @@ pub table Deed   | address: Str | is_asked: Bool {
   hand_on        | "/pledges"   | false
   log_proposals  | "/gathering" | false
   reset_amounts  | "/gathering" | false
+  change_goal    | "/gathering" | false
+  remove_goal    | "/gathering" | false
   add_member     | "/members"   | false
   change_member  | "/members"   | false
   remove_member  | "/members"   | false
@@ -30,7 +32,9 @@ pub fn ready_lodge() -> Lodge {
   var record = three_members()
   recite(edit record, awa, "1", today)
   pledge(edit record, binta, "2", today)
-  Lodge { name: "Test lodge", record, gathering: january(today + 7), lowered: Set.of([cheikh]) }
+  var lodge = Lodge { name: "Test lodge", record }
+  lodge.set_goal(1, "Gamou", january(today))
+  Lodge { ..lodge, lowered: Set.of([cheikh]) }
 }
 
 // Takes every step but the last, and returns the label that's left to click.
@@ -64,6 +68,12 @@ pub fn Deed.prepare(self, tab: BrowserTab) -> Text {
     }
     :log_proposals => "Log 1 pledge"
     :reset_amounts => "Reset the amounts"
+    :change_goal => {
+      tab.click("Change the goal")
+      tab.type("Number of readings", "2")
+      "Save the goal"
+    }
+    :remove_goal => "Remove the goal"
     :add_member => {
       tab.type("New member’s name", "Daouda")
       "Add"

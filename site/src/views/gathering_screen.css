@@ -43,7 +43,7 @@ li {
 @media (max-width: 58rem) {
   .gathering { grid-template-columns: minmax(0, 1fr); }
   .beside { display: contents; }
-  .outlook { order: -1; }
+  .outlook, .beside > :global(.goal) { order: -1; }
 }
 
 @media (max-width: 34rem) {

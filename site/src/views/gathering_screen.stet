@@ -11,6 +11,7 @@ import ../rules/proposals { Proposal }
 import ../rules/record { Refusal }
 import ../state
 import ./frame { Frame }
+import ./goal_card { GoalCard }
 import ./message_card { MessageCard }
 
 view GatheringScreen() at "/gathering" in Frame {
@@ -82,6 +83,7 @@ view GatheringScreen() at "/gathering" in Frame {
         <GatheringDate day={edit @typed_day}/>
         <Forecast plan={@plan} gathering={@gathering}/>
       </div>
+      <GoalCard lodge={@lodge}/>
       <MessageCard/>
     </div>
   </div>
@@ -91,7 +93,7 @@ view GatheringScreen() at "/gathering" in Frame {
 // by.
 fn as_typed(typed: Date?) -> Lodge {
   var lodge = copy state.lodge
-  if typed is some(day) and day >= state.today { lodge.set_gathering(day) }
+  if typed is some(day) and day >= state.today { lodge.set_gathering(day, state.today) }
   lodge
 }
 
@@ -110,7 +112,7 @@ fn accept(plan: [Proposal], count: Int, gathering: Date) {
   }
 
   state.change(done, it => {
-    it.set_gathering(gathering)
+    it.set_gathering(gathering, today)
     proposals.accept(edit it, plan, today)
   }, day: gathering)
 }
@@ -179,10 +181,11 @@ view GatheringDate(edit day: Date?) {
 
 fn set_gathering(typed: Date?) {
   day = typed else return
-  if day < state.today or day == state.lodge.gathering { return }
+  today = copy state.today
+  if day < today or day == state.lodge.gathering { return }
   state.change(
     "The gathering is on {locale.date(day, :long)}.",
-    it => it.set_gathering(day),
+    it => it.set_gathering(day, today),
   ) catch refusal {
     state.report(refusal)
   }

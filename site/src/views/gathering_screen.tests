@@ -1,4 +1,6 @@
 import test_tabs { BrowserTab, css, wait }
+import time { Date }
+import ../rules/goal { Goal }
 import ../rules/lodge { Lodge }
 import ../rules/record { Member, Record }
 import ../rules/samples { awa, awa_at, binta, cheikh, january, pledge, recite, three_members }
@@ -109,15 +111,21 @@ test "pledges that are logged straight after typing a date are for that date" {
 // From early in 2026 to early in 2028, as `january` counts.
 type Day = Int where -300 <= it <= 400
 
+// The goal is for the gathering's day, wherever that's moved to.
+fn ready_on(day: Date) -> Lodge {
+  lodge = ready_lodge()
+  Lodge { ..lodge, gathering: day, goal: lodge.goal.map(it => Goal { ..it, day }) }
+}
+
 test "typing a date is one change, to just that date, or else none" (first: Day, typed: Day?) {
   set_time_limit(10m)
-  before = Lodge { ..ready_lodge(), gathering: january(max(first, today)) }
+  before = ready_on(january(max(first, today)))
   day = january(typed else max(first, today))
   tab = open_lodge(before, "/gathering")
   tab.type("Next gathering", "{day}")
   tab.focus("Copy the message")
   if day >= january(today) and day != before.gathering {
-    expect saved_in(tab) == Lodge { ..before, gathering: day, lowered: Set() }
+    expect saved_in(tab) == Lodge { ..ready_on(day), lowered: Set() }
     tab.click("Undo the last change")
   }
 

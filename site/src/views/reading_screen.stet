@@ -57,6 +57,6 @@ view ReadingScreen(reading: Int? = none) at "/" in Frame {
 }
 
 fn shown_reading(number: Int?) -> Size {
-  if number is some(asked) and 1 <= asked <= state.readings.begun() { return asked - 1 }
+  if number is some(asked) and 1 <= asked <= state.last_reading { return asked - 1 }
   state.readings.completed()
 }

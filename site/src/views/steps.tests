@@ -66,6 +66,13 @@ pub fn move_to_march(tab: BrowserTab, day: Int) {
   tab.focus("More for Awa")
 }
 
+pub fn set_goal(tab: BrowserTab, count: Str, occasion: Str = "") {
+  tab.click(css(".goal .edit"))
+  tab.type("Number of readings", count)
+  tab.type("Occasion (optional)", occasion)
+  tab.click("Save the goal")
+}
+
 pub fn choose(tab: BrowserTab, item: Str) {
   tab.click("More")
   tab.click(item)

@@ -15,6 +15,7 @@
 .words { flex: 1 1 17rem; min-width: 0; margin: 0; }
 h1 { margin: 0.75rem 0 0; font-size: 2.4rem; line-height: 1.1; color: inherit; }
 .progress { margin: 0.15rem 0 0.9rem; color: var(--gold); font: 1.2rem var(--font-heading); }
+.occasion { margin: 0.15rem 0 0; overflow-wrap: anywhere; }
 .reciters { margin: 0; }
 
 .gaps { display: grid; grid-template-columns: auto 1fr; gap: 0.3rem 1rem; margin: 0; }

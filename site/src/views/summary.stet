@@ -12,6 +12,9 @@ pub view Summary(sheet: Sheet) {
     <div class="words">
       <ReadingLinks shown={sheet.reading}/>
       <h1>"Reading {sheet.reading + 1}"</h1>
+      if state.lodge.goal is some(goal) and goal.first <= sheet.reading < goal.end() {
+        <p class="occasion">"{goal.title()} · {locale.date(goal.day, :long)}"</p>
+      }
       if state.readings.completed_on(sheet.reading, state.record) is some(day) {
         <p class="progress">"Completed on {locale.date(day, :long)}"</p>
         <p class="reciters">"Recited by {reciters(sheet)}."</p>
@@ -47,7 +50,7 @@ view Progress(sheet: Sheet) {
 // Links to the readings around the one that's shown. A lodge may have hundreds.
 view ReadingLinks(shown: Size) {
   completed = state.readings.completed()
-  count = max(state.readings.begun(), completed + 1)
+  count = max(state.last_reading, completed + 1)
   first = max(0, min(shown - 2, count - 5))
 
   <nav aria-label="Readings">

@@ -1,0 +1,99 @@
+// The goal for the gathering, and the way to set one.
+import locale
+import unicode
+import widgets/dialog
+import ../rules/goal { Count, Goal }
+import ../rules/lodge { Lodge }
+import ../state
+
+// `lodge` has the gathering's date as it's typed.
+pub view GoalCard(lodge: Lodge) {
+  var is_editing = false
+  live open = lodge.open_goal(state.today)
+
+  <div class="goal card stack">
+    if lodge.goal is some(goal) {
+      <h2>{goal.title()}</h2>
+      <p class="aim">"{goal.name_readings()}, by {locale.date(goal.day, :long)}"</p>
+    } else {
+      <h2>"A goal"</h2>
+      <p class="muted">
+        "If the lodge has been asked for readings by this gathering, plan for them."
+      </p>
+    }
+    <div class="row">
+      <button class="edit small" on.click={@is_editing = true}>
+        if @open is not none {
+          "Change the goal"
+        } else if lodge.goal is not none {
+          "Set a new goal"
+        } else {
+          "Set a goal"
+        }
+      </button>
+      if lodge.goal is not none {
+        <button class="ghost small" on.click={remove()}>"Remove the goal"</button>
+      }
+    </div>
+  </div>
+  if @is_editing {
+    // It starts over if another tab changes the goal, or else saving would put the old one back.
+    <GoalDialog key={@open} open={@open} on.close={@is_editing = false}/>
+  }
+}
+
+fn remove() {
+  state.change("The goal was removed.", it => it.goal = none) catch refusal {
+    state.report(refusal)
+  }
+}
+
+view GoalDialog(open: Goal?, on.close) {
+  var typed_count: Text = "{open?.count else 1}"
+  var typed_occasion: Text = open?.occasion else ""
+  var problem: Text? = none
+
+  fn save() {
+    count = parse_count(@typed_count)
+      else return refuse("Enter a whole number of readings, from 1 to 99.")
+
+    occasion: Text = unicode.trim(@typed_occasion)
+    today = copy state.today
+    state.change(
+      "The goal is {count.with_noun("reading", "readings")}.",
+      it => it.set_goal(count, occasion, today),
+    ) catch refusal {
+      return refuse(refusal.message)
+    }
+
+    on.close()
+  }
+
+  fn refuse(reason: Str) { @problem = reason }
+
+  <dialog.Dialog aria-labelledby="goal-title" on.close={on.close()}>
+    <form on.submit={save()}>
+      <h2 id="goal-title">"A goal for {locale.date(state.next_gathering, :long)}"</h2>
+      <p class="muted">
+        "It counts from reading {(open?.first else state.readings.completed()) + 1}."
+      </p>
+      <label>
+        "Number of readings"
+        <input
+          inputmode="numeric"
+          autocomplete="off"
+          value={edit @typed_count}
+          on.input={@problem = none}
+        />
+      </label>
+      <label>"Occasion (optional)" <input autocomplete="off" value={edit @typed_occasion}/></label>
+      if @problem is some(message) { <p class="alert danger" role="alert">{message}</p> }
+      <footer>
+        <button type="button" on.click={on.close()}>"Cancel"</button>
+        <button class="primary">"Save the goal"</button>
+      </footer>
+    </form>
+  </dialog.Dialog>
+}
+
+fn parse_count(typed: Str) -> Count? { Count.of(try unicode.trim(typed).to_int()) }
