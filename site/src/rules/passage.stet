@@ -53,6 +53,11 @@ pub fn toggled(passage: Passage, part: Passage) -> Passage {
   if without(part, passage).is_empty() { without(passage, part) } else { joined(passage, part) }
 }
 
+// Adds one to the count of each of a passage's quarters.
+pub fn tally(edit counts: List<Int>, passage: Passage) {
+  for quarter in passage { counts[quarter] += 1 }
+}
+
 expect portion(2) == [4, 5, 6, 7]
 expect portions(1, 60).size == 240
 expect toggled([0, 5], portion(2)) == [0, 4, 5, 6, 7]

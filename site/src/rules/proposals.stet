@@ -1,9 +1,10 @@
 // Chooses the passages that are most needed, and shares them out before a gathering.
 import time { Date }
+import ./goal { Goal }
 import ./lodge { Lodge }
 import ./need { goes_by_turns, is_most_needed, leaves_no_gap_behind, open_after }
 import ./pace
-import ./passage { Passage, Quarter, passage_where }
+import ./passage { Passage, Quarter, passage_where, tally }
 import ./readings { Readings, placing }
 import ./record { Id, Pledge, Record }
 
@@ -270,6 +271,10 @@ pub fn forecast(record: Record, proposals: [Proposal], gathering: Date) -> Int {
   counts.min() else panic("a reading has quarters")
 }
 
-fn tally(edit counts: List<Int>, passage: Passage) {
-  for quarter in passage { counts[quarter] += 1 }
+// How many of a goal's quarters would still be uncovered, once these proposals were logged.
+pub fn left_uncovered(goal: Goal, record: Record, proposals: [Proposal]) -> Int {
+  uncovered = goal.uncovered(record)
+  var counts = List.filled(uncovered.size, 0)
+  for proposal in proposals { tally(edit counts, proposal.passage) }
+  List.filled_by(counts.size, quarter => max(0, Int(uncovered[quarter]) - counts[quarter])).sum()
 }

@@ -83,7 +83,7 @@ view GatheringScreen() at "/gathering" in Frame {
         <GatheringDate day={edit @typed_day}/>
         <Forecast plan={@plan} gathering={@gathering}/>
       </div>
-      <GoalCard lodge={@lodge}/>
+      <GoalCard lodge={@lodge} plan={@plan}/>
       <MessageCard/>
     </div>
   </div>

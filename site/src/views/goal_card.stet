@@ -4,10 +4,12 @@ import unicode
 import widgets/dialog
 import ../rules/goal { Count, Goal }
 import ../rules/lodge { Lodge }
+import ../rules/notation { amount }
+import ../rules/proposals { Proposal }
 import ../state
 
 // `lodge` has the gathering's date as it's typed.
-pub view GoalCard(lodge: Lodge) {
+pub view GoalCard(lodge: Lodge, plan: List<Proposal>) {
   var is_editing = false
   live open = lodge.open_goal(state.today)
 
@@ -15,6 +17,7 @@ pub view GoalCard(lodge: Lodge) {
     if lodge.goal is some(goal) {
       <h2>{goal.title()}</h2>
       <p class="aim">"{goal.name_readings()}, by {locale.date(goal.day, :long)}"</p>
+      if @open is none { <Outcome goal={goal}/> } else { <Progress goal={goal} plan={plan}/> }
     } else {
       <h2>"A goal"</h2>
       <p class="muted">
@@ -41,6 +44,51 @@ pub view GoalCard(lodge: Lodge) {
     <GoalDialog key={@open} open={@open} on.close={@is_editing = false}/>
   }
 }
+
+view Progress(goal: Goal, plan: List<Proposal>) {
+  live cover = goal.cover(state.record)
+  live left = proposals.left_uncovered(goal, state.record, plan)
+
+  <dl class="cover">
+    <div><dt>"Recited"</dt><dd>{in_words(@cover.recited)}</dd></div>
+    <div><dt>"Pledged in time"</dt><dd>{in_words(@cover.pledged)}</dd></div>
+    <div><dt>"Uncovered"</dt><dd>{in_words(@cover.uncovered)}</dd></div>
+  </dl>
+  <EarlierGaps goal={goal} quarters={@cover.earlier}/>
+  <p class="verdict" role="status">
+    if @cover.is_met() {
+      "The goal is met."
+    } else if @cover.uncovered == 0 {
+      "The goal is covered, but it isn’t met until the pledges are recited."
+    } else if @left == 0 {
+      "The proposals cover the goal."
+    } else {
+      "The proposals leave {in_words(@left)} uncovered."
+    }
+  </p>
+}
+
+view Outcome(goal: Goal) {
+  live cover = goal.cover(state.record)
+
+  <p class="verdict">
+    if @cover.is_met() {
+      "The goal was met."
+    } else {
+      "The goal wasn’t met, with {in_words(@cover.missing())} missing."
+    }
+  </p>
+  <EarlierGaps goal={goal} quarters={@cover.earlier}/>
+}
+
+view EarlierGaps(goal: Goal, quarters: Int) {
+  if quarters == 0 { return }
+  <p class="earlier muted">
+    "That includes {in_words(quarters)} still needed before reading {goal.first + 1}."
+  </p>
+}
+
+fn in_words(quarters: Int) -> Text { amount(quarters, state.numbering) }
 
 fn remove() {
   state.change("The goal was removed.", it => it.goal = none) catch refusal {

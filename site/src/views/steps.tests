@@ -1,15 +1,23 @@
 // Steps that the page tests share. In them, today is Monday, March 1, 2027.
 import json
 import test_tabs { BrowserTab, css, open_blank_tab }
+import ../rules/goal { Count }
 import ../rules/lodge { Lodge }
 import ../rules/record { Record }
-import ../rules/samples { hizb }
+import ../rules/samples { hizb, january }
 
 // Days are counted as `samples.january` counts them.
 pub const today = 60
 
 pub fn open_with(record: Record, address: Str = "/") -> BrowserTab {
   open_lodge(Lodge { name: "Test lodge", record }, address)
+}
+
+// With a goal that's set today, for the gathering on March 8.
+pub fn open_with_goal(record: Record, count: Count, address: Str = "/gathering") -> BrowserTab {
+  var lodge = Lodge { name: "Test lodge", record }
+  lodge.set_goal(count, "Gamou", january(today))
+  open_lodge(lodge, address)
 }
 
 pub fn open_lodge(saved: Lodge, address: Str) -> BrowserTab {
@@ -72,6 +80,11 @@ pub fn set_goal(tab: BrowserTab, count: Str, occasion: Str = "") {
   tab.type("Occasion (optional)", occasion)
   tab.click("Save the goal")
 }
+
+// How much of the goal is recited, pledged in time and uncovered.
+pub fn cover(tab: BrowserTab) -> List<Text> { tab.texts(css(".cover dd")) }
+
+pub fn verdict(tab: BrowserTab) -> Text { tab.texts(css(".verdict")).join("") }
 
 pub fn choose(tab: BrowserTab, item: Str) {
   tab.click("More")
