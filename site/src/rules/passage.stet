@@ -55,7 +55,17 @@ pub fn toggled(passage: Passage, part: Passage) -> Passage {
 
 // Adds one to the count of each of a passage's quarters.
 pub fn tally(edit counts: List<Int>, passage: Passage) {
-  for quarter in passage { counts[quarter] += 1 }
+  claim counts.size == old counts.size
+  claim every it in 0..counts.size { counts[it] == (old counts)[it] + Int(passage.has(it)) }
+
+  for done, quarter in passage {
+    invariant counts.size == old counts.size
+    invariant every it in 0..counts.size {
+      counts[it] == (old counts)[it] + Int(passage[..done].has(it))
+    }
+
+    counts[quarter] += 1
+  }
 }
 
 expect portion(2) == [4, 5, 6, 7]

@@ -1,8 +1,9 @@
 // Chooses the passages that are most needed, and shares them out before a gathering.
 import time { Date }
+import ./gap { Gap, gaps_for }
 import ./goal { Goal }
 import ./lodge { Lodge }
-import ./need { goes_by_turns, is_most_needed, leaves_no_gap_behind, open_after }
+import ./need { goes_by_turns, is_most_needed, leaves_no_gap_behind, times_proposed }
 import ./pace
 import ./passage { Passage, Quarter, passage_where, tally }
 import ./readings { Readings, placing }
@@ -12,21 +13,19 @@ pub data Share { member: Id, quarters: Size }
 
 pub data Proposal { key member: Id, passage: Passage }
 
-// Chooses `amount` quarters, given the first reading in which each quarter is open.
-pub fn most_needed(first_open: [Int], amount: Size) -> Passage {
-  require first_open.size <= 240
-  claim result.size == min(amount, first_open.size)
-  claim every chosen in result { chosen < first_open.size }
+// Chooses `amount` quarters, given the rank of each.
+pub fn most_needed(ranks: [Int], amount: Size) -> Passage {
+  require ranks.size <= 240
+  claim result.size == min(amount, ranks.size)
+  claim every chosen in result { chosen < ranks.size }
 
-  // Nothing is offered for a later reading while an earlier one has a gap that nobody has taken.
+  // Nothing is offered while a quarter that's needed more is passed over.
   claim every chosen in result {
-    every other in 0..first_open.size {
-      result.has(other) or first_open[chosen] <= first_open[other]
-    }
+    every other in 0..ranks.size { result.has(other) or ranks[chosen] <= ranks[other] }
   }
 
-  var quarters = List.filled_by(first_open.size, quarter => Quarter(quarter))
-  quarters.sort_by(quarter => (first_open[quarter], misfit(first_open, quarter, amount)))
+  var quarters = List.filled_by(ranks.size, quarter => Quarter(quarter))
+  quarters.sort_by(quarter => (ranks[quarter], misfit(ranks, quarter, amount)))
   quarters.truncate(amount)
   quarters.sort()
   quarters
@@ -34,48 +33,36 @@ pub fn most_needed(first_open: [Int], amount: Size) -> Passage {
 
 // How badly the gap that a quarter is in suits a share. The largest gap that fits comes first, so
 // that whole portions stay whole, and the halves and quarters go to those who take little.
-fn misfit(first_open: [Int], quarter: Int, amount: Size) -> Int {
+fn misfit(ranks: [Int], quarter: Int, amount: Size) -> Int {
   start = quarter - quarter % 4
-  gap = first_open[start..min(start + 4, first_open.size)].count(it => it == first_open[quarter])
+  gap = ranks[start..min(start + 4, ranks.size)].count(it => it == ranks[quarter])
   if gap <= amount { -gap } else { gap }
 }
 
 // Gives each share in turn the most needed passage that's left.
-pub fn share_out(readings: Readings, shares: [Share]) -> List<Proposal> {
+pub fn share_out(gaps: [Gap], shares: [Share]) -> List<Proposal> {
+  require gaps.size <= 240
   claim result.size == shares.size
   claim every i, share in shares {
-    result[i].member == share.member
-      and result[i].passage.size == min(share.quarters, readings.numbering.quarters())
+    result[i].member == share.member and result[i].passage.size == min(share.quarters, gaps.size)
   }
 
-  spec gaps = readings.first_open()
   claim every i in 0..result.size { is_most_needed(result[i].passage, gaps, result[..i]) }
   claim leaves_no_gap_behind(gaps, result)
 
-  var first_open = readings.first_open(), proposals = List<Proposal>()
+  var taken = List.filled(gaps.size, 0), proposals = List<Proposal>()
   for share in shares {
-    invariant first_open.size == gaps.size
-    invariant every quarter in 0..gaps.size {
-      first_open[quarter] == open_after(gaps, proposals, quarter)
-    }
-
+    invariant taken.size == gaps.size
+    invariant every quarter in 0..gaps.size { taken[quarter] == times_proposed(proposals, quarter) }
     invariant every i in 0..proposals.size {
       is_most_needed(proposals[i].passage, gaps, proposals[..i])
     }
 
     invariant leaves_no_gap_behind(gaps, proposals)
 
-    passage = most_needed(first_open, share.quarters)
-    spec before = first_open
-    for done, quarter in passage {
-      invariant first_open.size == before.size
-      invariant every it in 0..before.size {
-        first_open[it] == before[it] + Int(passage[..done].has(it))
-      }
-
-      first_open[quarter] += 1
-    }
-
+    ranks = List.filled_by(gaps.size, quarter => gaps[quarter].rank(taken[quarter]))
+    passage = most_needed(ranks, share.quarters)
+    tally(edit taken, passage)
     proposals.push(Proposal { member: share.member, passage })
   }
 
@@ -126,8 +113,9 @@ pub fn propose(
 
   // Each has the most needed passage that's left by those whose turn comes before theirs.
   spec order = turns(lodge.record, lodge.next_gathering(today))
-  claim goes_by_turns(order, readings.first_open(), result)
-  claim leaves_no_gap_behind(readings.first_open(), result)
+  spec gaps = gaps_for(lodge, readings, due, today)
+  claim goes_by_turns(order, gaps, result)
+  claim leaves_no_gap_behind(gaps, result)
 
   record = lodge.record
   gathering = lodge.next_gathering(today)
@@ -137,7 +125,7 @@ pub fn propose(
   })
 
   names = record.members_by_name()
-  var plan = share_out(readings, shares)
+  var plan = share_out(gaps_for(lodge, readings, gathering, today), shares)
   spec in_turn = plan
   plan.sort_by(proposal => names.find(proposal.member) else panic("it's a member's"))
 
@@ -147,7 +135,7 @@ pub fn propose(
     (names.find(plan[i - 1].member) else 0) <= (names.find(plan[i].member) else 0)
   }
 
-  proof need.listing_changes_nothing(order, readings.first_open(), in_turn, plan)
+  proof need.listing_changes_nothing(order, gaps, in_turn, plan)
   prove identical(in_turn.map(it => it.member), order)
   proof permutation_map(plan, in_turn, it => it.member)
   proof sorted_by_place(plan.map(it => it.member), names)

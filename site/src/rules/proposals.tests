@@ -3,9 +3,13 @@ import ./readings { assemble }
 import ./record { Member, Pace }
 import ./samples { awa, binta, cheikh, hizb, january, pledge, recite, three_members }
 
+fn with_no_goal(record: Record) -> List<Gap> {
+  gaps_for(Lodge { name: "Test lodge", record }, assemble(record), january(8), january(1))
+}
+
 fn proposed(record: Record, amounts: [Size]) -> List<Text> {
   shares = amounts.map(quarters => Share { member: awa, quarters })
-  share_out(assemble(record), shares).map(proposal => shorthand(proposal.passage))
+  share_out(with_no_goal(record), shares).map(proposal => shorthand(proposal.passage))
 }
 
 test "gaps that nobody has pledged come first, and then the next reading" {
@@ -26,7 +30,7 @@ test "whole portions stay whole, and the pieces go to those who take little" {
 test "no quarter is proposed twice while another hasn't been proposed" (amounts: List<u8>) {
   shares = amounts.map(quarters => Share { member: awa, quarters })
   var counts = List.filled(240, 0)
-  for proposal in share_out(assemble(three_members()), shares) {
+  for proposal in share_out(with_no_goal(three_members()), shares) {
     tally(edit counts, proposal.passage)
   }
 

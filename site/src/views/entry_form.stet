@@ -1,6 +1,7 @@
 // The form in which the secretary logs what a member has recited or pledged.
 import locale
 import time { Date }
+import ../rules/gap { gaps_for }
 import ../rules/notation { describe, shorthand }
 import ../rules/pace
 import ../rules/passage { Passage }
@@ -160,7 +161,8 @@ fn save(member: Id, passage: Passage, day: Date, is_pledge: Bool) {
 // The most needed passage that a member has room for.
 view Offer(member: Id, due: Date, on.take: Passage) {
   share = pace.share(state.record, member, state.today, due, state.next_gathering)
-  offer = proposals.most_needed(state.readings.first_open(), share)
+  gaps = gaps_for(state.lodge, state.readings, due, state.today)
+  offer = proposals.most_needed(gaps.map(gap => gap.rank(0)), share)
 
   if offer.is_empty() {
     <p class="suggestions muted">
