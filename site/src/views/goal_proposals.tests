@@ -72,3 +72,43 @@ test "the pledge form offers a goal's gaps for due days up to the goal's" {
   expect offer_for(tab, "2027-03-08") == "Hizb 1–8, 59–60"
   expect offer_for(tab, "2027-03-09") == "Hizb 1–12"
 }
+
+fn message(tab: BrowserTab) -> Text {
+  tab.click("Copy the message")
+  tab.copied() else panic("it was copied")
+}
+
+test "the message names the goal, and gives as still open what's pledged for later" {
+  tab = open_with_goal(waiting_for_cheikh(april_10), 1)
+  expect message(tab) == """
+    Test lodge: for the gathering on Mar 8
+    Gamou: Reading 1
+
+    Cheikh: Hizb 59–60, by Apr 10
+
+    Still open in reading 1: Hizb 59–60
+    """
+
+  tab.click("Log 2 pledges")
+  expect message(tab).ends_with("by Apr 10\n\nAll of the goal is recited or pledged.")
+}
+
+test "it goes on to the first of the goal's readings that has anything uncovered" {
+  var record = waiting_for_cheikh(today)
+  recite(edit record, binta, "1-9a", today)
+  expect message(open_with_goal(record, 3)) == """
+    Test lodge: for the gathering on Mar 8
+    Gamou: Readings 1 to 3
+
+    Cheikh: Hizb 59–60, by Mar 1
+
+    Still open in reading 2: Hizb 9 (2nd half), 10–60
+    """
+}
+
+test "it says nothing of a goal that has gone by" {
+  goal = Goal { first: 0, count: 1, occasion: "Gamou", day: january(today - 1) }
+  lodge = Lodge { name: "Test lodge", record: ten_four_and_one(), gathering: goal.day, goal }
+  expect message(open_lodge(lodge, "/gathering"))
+    == "Test lodge: for the gathering on Mar 8\n\nStill open in reading 1: Hizb 1–60"
+}
