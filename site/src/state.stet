@@ -7,6 +7,7 @@ import widgets/dialog
 import widgets/toasts
 import ./rules/example { example }
 import ./rules/lodge { Lodge }
+import ./rules/raising
 import ./rules/record { Id, Refusal }
 import ./rules/readings { assemble }
 
@@ -26,8 +27,11 @@ data Undoable { before: Lodge, words: Text = "", is_replacement: Bool = false }
 
 var history = undo.History<Undoable>.new(max_steps: 30)
 
-// The amounts that the secretary has set by hand in this tab, and hasn't logged yet.
+// The amounts that the secretary has set in this tab, and hasn't logged yet.
 pub var adjusted = Map<Id, Size>()
+
+// The members whose amounts were set by hand, and not by sharing out the rest.
+var by_hand = Set<Id>()
 
 // The reading that the latest change completed, until that's been seen.
 pub var just_completed: Size? = none
@@ -80,14 +84,26 @@ fn count_replacement() {
   @replacements.change(it => it += 1)
 }
 
-pub fn adjust(member: Id, quarters: Size) { @adjusted[member] = quarters }
+pub fn adjust(member: Id, quarters: Size) {
+  @adjusted[member] = quarters
+  @by_hand.add(member)
+}
 
-pub fn forget_amounts() { @adjusted.clear() }
+// `shown` has the gathering's date as it's typed.
+pub fn share_the_rest(shown: Lodge) {
+  @adjusted = raising.share_the_rest(shown, @readings, @adjusted, @by_hand, @today)
+}
+
+pub fn forget_amounts() {
+  @adjusted.clear()
+  @by_hand.clear()
+}
 
 // Once adding a member is undone, the next one gets the same id, and mustn't get their amount too.
 fn forget_former_members() {
   members = @record.members.keys()
   @adjusted.retain((member, _) => members.has(member))
+  @by_hand.retain(member => members.has(member))
 }
 
 // Takes in any save that this tab has missed, as one that the browser had frozen may. That clears

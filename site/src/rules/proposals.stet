@@ -70,7 +70,7 @@ pub fn share_out(gaps: [Gap], shares: [Share]) -> List<Proposal> {
 }
 
 // A proposal for every member, in order of name. It's empty for one who has no room. `adjusted` has
-// the amounts that the secretary has set by hand, and hasn't logged yet.
+// the amounts that the secretary has set, by hand or by sharing out the rest, and hasn't logged yet.
 pub fn propose(
   lodge: Lodge,
   readings: Readings,

@@ -4,8 +4,9 @@ import avatar
 import icons { Icon }
 import locale
 import time { Date }
+import widgets/toasts
 import ../rules/lodge { Lodge }
-import ../rules/notation { describe, name_readings }
+import ../rules/notation { amount, describe, name_readings }
 import ../rules/pace
 import ../rules/proposals { Proposal }
 import ../rules/record { Refusal }
@@ -27,6 +28,18 @@ view GatheringScreen() at "/gathering" in Frame {
     accept(@plan, @count, @gathering) catch refusal { return state.report(refusal) }
     state.forget_amounts()
     @typed_day = state.next_gathering
+  }
+
+  fn share_the_rest() {
+    goal = @lodge.open_goal(state.today) else return
+    state.share_the_rest(@lodge)
+    left = proposals.left_uncovered(goal, state.record, @plan)
+    if left == 0 { return }
+    toasts.show(
+      "{amount(left, state.numbering)} stays uncovered. No amount that can be raised would cover it.",
+      kind: :warning,
+      duration: 15s,
+    )
   }
 
   fn reset_amounts() {
@@ -83,7 +96,7 @@ view GatheringScreen() at "/gathering" in Frame {
         <GatheringDate day={edit @typed_day}/>
         <Forecast plan={@plan} gathering={@gathering}/>
       </div>
-      <GoalCard lodge={@lodge} plan={@plan}/>
+      <GoalCard lodge={@lodge} plan={@plan} on.share_the_rest={share_the_rest()}/>
       <MessageCard/>
     </div>
   </div>

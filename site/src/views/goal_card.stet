@@ -9,7 +9,7 @@ import ../rules/proposals { Proposal }
 import ../state
 
 // `lodge` has the gathering's date as it's typed.
-pub view GoalCard(lodge: Lodge, plan: List<Proposal>) {
+pub view GoalCard(lodge: Lodge, plan: List<Proposal>, on.share_the_rest) {
   var is_editing = false
   live open = lodge.open_goal(state.today)
 
@@ -17,7 +17,11 @@ pub view GoalCard(lodge: Lodge, plan: List<Proposal>) {
     if lodge.goal is some(goal) {
       <h2>{goal.title()}</h2>
       <p class="aim">"{goal.name_readings()}, by {locale.date(goal.day, :long)}"</p>
-      if @open is none { <Outcome goal={goal}/> } else { <Progress goal={goal} plan={plan}/> }
+      if @open is none {
+        <Outcome goal={goal}/>
+      } else {
+        <Progress goal={goal} plan={plan} on.share_the_rest={on.share_the_rest()}/>
+      }
     } else {
       <h2>"A goal"</h2>
       <p class="muted">
@@ -45,7 +49,7 @@ pub view GoalCard(lodge: Lodge, plan: List<Proposal>) {
   }
 }
 
-view Progress(goal: Goal, plan: List<Proposal>) {
+view Progress(goal: Goal, plan: List<Proposal>, on.share_the_rest) {
   live cover = goal.cover(state.record)
   live left = proposals.left_uncovered(goal, state.record, plan)
 
@@ -66,6 +70,7 @@ view Progress(goal: Goal, plan: List<Proposal>) {
       "The proposals leave {in_words(@left)} uncovered."
     }
   </p>
+  if @left > 0 { <button on.click={on.share_the_rest()}>"Share out the rest"</button> }
 }
 
 view Outcome(goal: Goal) {
