@@ -1,7 +1,8 @@
 // How much a member usually recites, and so how much more they have room for. It's all in quarters.
+import big
 import time { Date }
 import ./passage { Numbering }
-import ./record { Id, Recitation, Record }
+import ./record { Id, Pledge, Recitation, Record }
 
 const days_remembered = 8 * 7
 
@@ -26,36 +27,61 @@ pub fn usual_pace(record: Record, member: Id) -> Int {
 // someone who's been away comes back to the pace that they left with.
 pub fn logged_pace(record: Record, member: Id) -> Int? {
   amounts = try daily_amounts(entries_of(record, member))
-  days_running = amounts.find(0) else amounts.size
-  if days_running >= 7 { return amounts[..7].sum() }
+  days_running = amounts.find_where(amount => amount.is_empty()) else amounts.size
+  if days_running >= 7 { return per_week(amounts[..7], 7) }
 
   // Taking the best day of the run means that keeping it up never lowers the pace.
   List.filled_by(days_running, ago => weekly_average(amounts[ago..ago + days_averaged])).max()
 }
 
-// The day and the size of each of a member's recitations, which is all that their pace goes by.
-fn entries_of(record: Record, member: Id) -> List<(Int, Int)> {
+data Fraction { top: Int, bottom: Int }
+
+// A number of quarters, as fractions that are still to be added up. None of them is zero.
+type Amount = List<Fraction>
+
+// What a recitation counts for in a pace. A special effort isn't a habit, so a quarter that settled
+// a pledge with a ratio counts at that ratio.
+fn worth(recitation: Recitation) -> Amount {
+  if recitation.kept.all(pledge => pledge.ratio is none) {
+    return [Fraction { top: recitation.passage.size, bottom: 1 }]
+  }
+
+  recitation.passage
+    .map(quarter => match recitation.kept.first_where(pledge => pledge.passage.has(quarter)) {
+      some(Pledge { ratio: some(ratio), .. }) => Fraction {
+        top: ratio.usual,
+        bottom: ratio.pledged,
+      }
+      else => Fraction { top: 1, bottom: 1 }
+    })
+    .filter(it => it.top > 0)
+}
+
+// The day and the worth of each of a member's recitations, which is all that their pace goes by.
+fn entries_of(record: Record, member: Id) -> List<(Int, Amount)> {
   claim identical(
     result[..],
-    record.recited_by(member).map(it => (Int(it.day.day_number()), Int(it.passage.size))),
+    record.recited_by(member).map(it => (Int(it.day.day_number()), worth(it))),
   )
 
-  var theirs = List<(Int, Int)>()
+  var theirs = List<(Int, Amount)>()
   for _, recitation in record.recitations {
     if recitation.member == member {
-      theirs.push((recitation.day.day_number(), recitation.passage.size))
+      theirs.push((recitation.day.day_number(), worth(recitation)))
     }
   }
 
   theirs
 }
 
-// What a member recited on each day, going back from their latest recitation.
-fn daily_amounts(theirs: [(Int, Int)]) -> List<Int>? {
-  latest = try theirs.map(((day, _)) => day).max()
-  var amounts = List.filled(days_remembered, 0)
-  for (day, size) in theirs {
-    if latest - day < days_remembered { amounts[latest - day] += size }
+// What a member recited on each day, going back from their latest recitation. An entry that comes
+// to nothing is left out.
+fn daily_amounts(theirs: [(Int, Amount)]) -> List<Amount>? {
+  latest =
+    try theirs.filter_map(((day, amount)) => if amount.is_empty() { none } else { some(day) }).max()
+  var amounts = List.filled(days_remembered, Amount())
+  for (day, amount) in theirs {
+    if 0 <= latest - day < days_remembered { amounts[latest - day].extend(amount) }
   }
 
   amounts
@@ -63,14 +89,33 @@ fn daily_amounts(theirs: [(Int, Int)]) -> List<Int>? {
 
 // Each day of reciting stands for one usual gap, so the days that are covered run on for one gap
 // past the latest. `amounts` goes back from that day.
-fn weekly_average(amounts: [Int]) -> Int {
-  times = amounts.count(amount => amount > 0)
-  if times == 1 { return amounts.sum() }
-  span = amounts.find_last_where(amount => amount > 0) else panic("it starts at a recitation")
+fn weekly_average(amounts: [Amount]) -> Int {
+  times = amounts.count(amount => not amount.is_empty())
+  if times == 1 { return per_week(amounts, 7) }
+  span =
+    amounts.find_last_where(amount => not amount.is_empty()) else panic("it starts at a recitation")
   gap = span / (times - 1)
   covered = if nearest_week(gap) == 0 { span + gap } else { times * nearest_week(gap) * 7 }
-  days = covered.clamp(7, days_remembered)
-  max(1, (amounts.sum() * 7 + days / 2) / days)
+  per_week(amounts, covered.clamp(7, days_remembered))
+}
+
+// The total × 7 ÷ `days`, to the nearest quarter, and at least one. A tie goes up, so the total has
+// to be exact, and a few ratios together can have a denominator that no Int holds.
+fn per_week(amounts: [Amount], days: Int) -> Int {
+  var tops = Map<Int, Int>()
+  for amount in amounts {
+    for it in amount { tops.get_or_insert(it.bottom, 0) += it.top }
+  }
+
+  var top = big.Integer.from_int(0), bottom = big.Integer.from_int(1)
+  for under, over in tops {
+    top = top.mul_int(under).add(bottom.mul_int(over))
+    bottom = bottom.mul_int(under)
+  }
+
+  doubled = top.mul_int(2 * 7).add(bottom.mul_int(days))
+  nearest = doubled.div_rem_floor(bottom.mul_int(2 * days)) else panic("no denominator is zero")
+  max(1, nearest.quotient.to_int() else panic("it's no more than was recited"))
 }
 
 // Someone who recites weekly is seldom on the same weekday, so a gap of six days is a week too.

@@ -1,5 +1,5 @@
-import ./record { Member }
-import ./samples { awa, binta, january, pledge, recite, three_members }
+import ./record { Member, Ratio }
+import ./samples { awa, awa_at, binta, hizb, january, pledge, recite, three_members }
 
 test "a newcomer starts gently, and a pace that's asked for outweighs the log" {
   var record = three_members()
@@ -81,4 +81,28 @@ test "a member who's resting has no room" {
 test "a share is adjusted by quarters, then halves, then whole portions" {
   expect [0, 1, 2, 4, 6, 8, 12].map(it => more(it)) == [1, 2, 4, 6, 8, 12, 16]
   expect [0, 1, 2, 4, 6, 8, 12].map(it => less(it)) == [0, 0, 1, 2, 4, 6, 8]
+}
+
+fn recite_at(edit record: Record, typed: Str, usual: Size, pledged: Size) {
+  ratio = Ratio { usual, pledged }
+  record.finish(record.pledge(awa, hizb(typed), january(1), january(1), ratio: ratio), january(1))
+}
+
+test "ratios add up exactly, however many there are, so that a tie still goes up" {
+  var record = three_members()
+  for pledged in 201..=240 {
+    recite_at(edit record, "1q1", 1, pledged)
+    recite_at(edit record, "1q1", pledged - 1, pledged)
+  }
+
+  recite_at(edit record, "1q1", 1, 3)
+  expect logged_pace(record, awa) == 40
+  recite_at(edit record, "1q1", 1, 6)
+  expect logged_pace(record, awa) == 41
+}
+
+test "a special effort uses up the gathering's week in full" {
+  var record = awa_at(56)
+  recite_at(edit record, "1-5", 4, 20)
+  expect share(record, awa, january(5), january(6), january(6)) == 36
 }

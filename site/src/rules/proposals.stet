@@ -7,7 +7,7 @@ import ./need { goes_by_turns, is_most_needed, leaves_no_gap_behind, times_propo
 import ./pace
 import ./passage { Passage, Quarter, passage_where, tally }
 import ./readings { Readings, placing }
-import ./record { Id, Pledge, Record }
+import ./record { Id, Pledge, Ratio, Record }
 
 pub data Share { member: Id, quarters: Size }
 
@@ -70,7 +70,8 @@ pub fn share_out(gaps: [Gap], shares: [Share]) -> List<Proposal> {
 }
 
 // A proposal for every member, in order of name. It's empty for one who has no room. `adjusted` has
-// the amounts that the secretary has set, by hand or by sharing out the rest, and hasn't logged yet.
+// the amounts that the secretary has set, by hand or by sharing out the rest, and hasn't logged
+// yet.
 pub fn propose(
   lodge: Lodge,
   readings: Readings,
@@ -175,17 +176,36 @@ pub fn lowers_share(lodge: Lodge, proposal: Proposal, today: Date) -> Bool {
     and proposal.passage.size < unadjusted_share(lodge, proposal.member, today)
 }
 
-spec fn as_pledges(proposals: [Proposal], due: Date) -> [Pledge] {
-  proposals
-    .filter(it => not it.passage.is_empty())
-    .map(it => Pledge { member: it.member, passage: it.passage, due })
+// While a goal is open, a proposal for more than the page's own amount is a special effort.
+pub fn ratio_for(lodge: Lodge, proposal: Proposal, today: Date) -> Ratio? {
+  claim if lodge.open_goal(today) is none { result is none }
+  claim if lodge.open_goal(today) is not none and lodge.record.members.has(proposal.member) {
+    spec own = unadjusted_share(lodge, proposal.member, today)
+    match result {
+      some(ratio) => ratio.usual == own and ratio.pledged == proposal.passage.size
+      none => proposal.passage.size <= own
+    }
+  }
+
+  if lodge.open_goal(today) is none or not lodge.record.members.has(proposal.member) { return none }
+  (usual, pledged) = (unadjusted_share(lodge, proposal.member, today), proposal.passage.size)
+  if pledged > usual { Ratio { usual, pledged } } else { none }
+}
+
+spec fn as_pledges(lodge: Lodge, proposals: [Proposal], today: Date) -> [Pledge] {
+  proposals.filter(it => not it.passage.is_empty()).map(it => Pledge {
+    member: it.member,
+    passage: it.passage,
+    due: lodge.next_gathering(today),
+    ratio: ratio_for(lodge, it, today),
+  })
 }
 
 // Logs proposals as pledges, which fixes the gathering's date, and notes whose shares were lowered.
 pub fn accept(edit lodge: Lodge, proposals: [Proposal], today: Date) {
   claim identical(lodge.record.recitations, old lodge.record.recitations)
   claim identical(lodge.record.members, old lodge.record.members)
-  claim lodge.gathering == (old lodge).next_gathering(today)
+  claim lodge.gathering == (old lodge).next_gathering(today) and lodge.goal == old lodge.goal
   claim every member: Id {
     lodge.is_lowered(member, today)
       == ((old lodge).is_lowered(member, today)
@@ -193,10 +213,10 @@ pub fn accept(edit lodge: Lodge, proposals: [Proposal], today: Date) {
   }
 
   // The pledges that were there stay, and the new ones are just those that were proposed.
-  spec due = (old lodge).next_gathering(today)
   claim every id, pledge in old lodge.record.pledges { lodge.record.pledges.get(id) == pledge }
   claim if succeeds {
-    lodge.record.pledges.values() == old lodge.record.pledges.values() + as_pledges(proposals, due)
+    lodge.record.pledges.values()
+      == old lodge.record.pledges.values() + as_pledges(old lodge, proposals, today)
   }
 
   claim succeeds == proposals.all(
@@ -204,15 +224,22 @@ pub fn accept(edit lodge: Lodge, proposals: [Proposal], today: Date) {
   )
 
   lowered = proposals.filter(it => lowers_share(lodge, it, today)).map(it => it.member)
+  ratios = proposals.map(it => ratio_for(lodge, it, today))
   gathering = lodge.next_gathering(today)
   lodge.set_gathering(gathering, today)
   lodge.lowered.extend(lowered)
   for done, proposal in proposals {
     invariant lodge.record.pledges.values()
-      == old lodge.record.pledges.values() + as_pledges(proposals[..done], gathering)
+      == old lodge.record.pledges.values() + as_pledges(old lodge, proposals[..done], today)
 
     if proposal.passage.is_empty() { continue }
-    _ = lodge.record.pledge(proposal.member, proposal.passage, gathering, today)
+    _ = lodge.record.pledge(
+      proposal.member,
+      proposal.passage,
+      gathering,
+      today,
+      ratio: ratios[done],
+    )
   }
 }
 

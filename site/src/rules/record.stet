@@ -14,9 +14,18 @@ pub type Pace = Int where 1 <= it <= 240
 // With no `pace`, it's learned from the log. A member who's resting is proposed nothing.
 pub data Member { name: Text, pace: Pace? = none, is_resting: Bool = false }
 
+// A special effort for a goal: the quarters that were pledged, where the page had proposed `usual`.
+pub data Ratio { usual: Size, pledged: Size } where usual < pledged <= 240
+
 // What's still to be recited of a pledge. Once it's handed on, the lodge no longer waits for it,
-// but its member may still finish it.
-pub data Pledge { member: Id, passage: Passage, due: Date, is_handed_on: Bool = false }
+// but its member may still finish it. Toward their pace, it counts at its `ratio`, if it has one.
+pub data Pledge {
+  member: Id,
+  passage: Passage,
+  due: Date,
+  is_handed_on: Bool = false,
+  ratio: Ratio? = none,
+}
 
 // `kept` has the parts of pledges that this settled, or took over from an entry that was struck.
 pub data Recitation { member: Id, passage: Passage, day: Date, kept: List<Pledge> = [] }
@@ -25,12 +34,13 @@ pub fn Pledge.is_late(self, today: Date) -> Bool { not @is_handed_on and @due < 
 
 // One quarter of a pledge, with all of that pledge's terms. The rules count these, since a pledge
 // that's recited in parts is split up.
-pub data Promise { member: Id, quarter: Quarter, due: Date, is_handed_on: Bool }
+pub data Promise { member: Id, quarter: Quarter, due: Date, is_handed_on: Bool, ratio: Ratio? }
 
 pub spec fn Pledge.makes(self, promise: Promise) -> Bool {
   @member == promise.member
     and @due == promise.due
     and @is_handed_on == promise.is_handed_on
+    and @ratio == promise.ratio
     and @passage.has(promise.quarter)
 }
 
@@ -221,28 +231,38 @@ pub fn Record.remove_member(edit self, id: Id) {
   _ = @members.swap_remove(id) else fail Refusal.no_such_member
 }
 
-pub fn Record.pledge(edit self, member: Id, passage: Passage, due: Date, today: Date) -> Id {
+pub fn Record.pledge(
+  edit self,
+  member: Id,
+  passage: Passage,
+  due: Date,
+  today: Date,
+  ratio: Ratio? = none,
+) -> Id {
   // A pledge alone never counts as done.
   claim identical(@recitations, old @recitations)
   claim succeeds == (@members.has(member) and fits(passage, @numbering) and due >= today)
-  claim if succeeds { @pledges.get(result) == Pledge { member, passage, due } }
+  claim if succeeds {
+    @pledges.get(result) == Pledge { member, passage, due, ratio }
+  }
+
   claim every id, pledge in old @pledges { @pledges.get(id) == pledge }
   claim if fails {
     identical(self, old self)
   } else {
-    @pledges.values() == old @pledges.values() + [Pledge { member, passage, due }]
+    @pledges.values() == old @pledges.values() + [Pledge { member, passage, due, ratio }]
   }
 
   if not @members.has(member) { fail Refusal.no_such_member }
   if not fits(passage, @numbering) { fail Refusal.no_passage }
   if due < today { fail Refusal.day_gone_by }
-  @pledges[@next_id] = Pledge { member, passage, due }
+  @pledges[@next_id] = Pledge { member, passage, due, ratio }
   @next_id += 1
   @next_id - 1
 }
 
 // Gives another member a pledge for the same passage. The first pledge stays, so that both can be
-// finished.
+// finished, and only that one keeps its ratio.
 pub fn Record.hand_on(edit self, id: Id, to: Id, due: Date, today: Date) -> Id {
   claim identical(@recitations, old @recitations)
   claim if fails { identical(self, old self) }

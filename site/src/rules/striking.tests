@@ -1,6 +1,6 @@
 // Draws records, strikes out entries in any order, and moves slips of paper by hand to compare.
 import ./passage { Passage, passage_where }
-import ./record { Id, Pledge, Promise, Record }
+import ./record { Id, Pledge, Promise, Ratio, Record }
 import ./samples { january, three_members }
 
 // There are few of each, so that steps often meet.
@@ -24,7 +24,13 @@ fn slips_of(pledges: [Pledge], entry: Id?) -> List<Slip> {
   pledges.flat_map(
     it => it.passage.map(
       quarter => (
-        Promise { member: it.member, quarter, due: it.due, is_handed_on: it.is_handed_on },
+        Promise {
+          member: it.member,
+          quarter,
+          due: it.due,
+          is_handed_on: it.is_handed_on,
+          ratio: it.ratio,
+        },
         entry,
       )
     )
@@ -74,8 +80,10 @@ test "a struck entry's quarters each pass to the first later entry that's free, 
   first_pledges = pledges.map(((member, bits, due)) => Step.pledge(member, bits, due))
   for step in first_pledges + steps + last_strikes.map(place => Step.strike(place)) {
     match step {
-      :pledge(member, bits, due) =>
-        _ = record.pledge(member, quarters(bits), january(due), first_day)
+      :pledge(member, bits, due) => {
+        ratio: Ratio? = if bits % 2 == 0 { none } else { Ratio { usual: due, pledged: 8 } }
+        _ = record.pledge(member, quarters(bits), january(due), first_day, ratio: ratio)
+      }
       :recite(member, bits, day) =>
         _ = record.recite(member, quarters(bits), january(day), last_day)
       :hand_on(place) => {
