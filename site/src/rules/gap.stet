@@ -30,5 +30,8 @@ pub fn gaps_for(lodge: Lodge, readings: Readings, due: Date, today: Date) -> Lis
     uncovered = goal.uncovered(lodge.record)
   }
 
-  List.filled_by(first_open.size, it => Gap { first_open: first_open[it], uncovered: uncovered[it] })
+  List.filled_by(first_open.size, it => Gap {
+    first_open: first_open[it],
+    uncovered: uncovered[it],
+  })
 }

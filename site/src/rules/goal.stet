@@ -21,7 +21,9 @@ pub fn Goal.name_readings(self) -> Text {
 }
 
 // What it's called on the screens and in the message.
-pub fn Goal.title(self) -> Text { if @occasion.is_empty() { "Our goal" } else { @occasion } }
+pub fn Goal.title(self) -> Text {
+  if @occasion.is_empty() { "Our goal" } else { @occasion }
+}
 
 pub spec fn Goal.times_recited_in_time(self, record: Record, quarter: Quarter) -> Int {
   record.recitations.values().count(it => it.day <= @day and it.passage.has(quarter))

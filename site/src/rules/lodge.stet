@@ -37,9 +37,7 @@ pub fn Lodge.is_lowered(self, member: Id, today: Date) -> Bool {
 // outcome can be shown.
 pub fn Lodge.open_goal(self, today: Date) -> Goal? {
   claim if result is some(goal) { @goal == goal and goal.day == @next_gathering(today) }
-  claim if @goal is some(goal) and @gathering == goal.day {
-    (result is none) == (today > goal.day)
-  }
+  claim if @goal is some(goal) and @gathering == goal.day { (result is none) == (today > goal.day) }
 
   goal = try @goal
   if goal.day >= today and @gathering == goal.day { goal } else { none }
@@ -66,7 +64,10 @@ pub fn Lodge.set_gathering(edit self, day: Date, today: Date) {
 pub fn Lodge.set_goal(edit self, count: Count, occasion: Str, today: Date) {
   claim identical(@record, old @record)
   claim @gathering == (old self).next_gathering(today)
-  claim every member: Id { @is_lowered(member, today) == (old self).is_lowered(member, today) }
+  claim every member: Id {
+    @is_lowered(member, today) == (old self).is_lowered(member, today)
+  }
+
   claim @open_goal(today) is some(goal) and goal.count == count and goal.occasion == occasion
   claim @goal is some(goal) and match (old self).open_goal(today) {
     some(open) => goal.first == open.first

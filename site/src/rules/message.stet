@@ -30,7 +30,9 @@ pub fn compose(
   }
 
   if lines.last() != "" { lines.push("") }
-  lines.push(if open_goal is some(goal) { still_uncovered(goal, record) } else { still_open(readings) })
+  lines.push(
+    if open_goal is some(goal) { still_uncovered(goal, record) } else { still_open(readings) }
+  )
   lines.join("\n")
 }
 

@@ -90,12 +90,7 @@ pub proof fn listing_changes_nothing(
 }
 
 // What earlier proposals leave doesn't depend on their order.
-proof fn same_need(
-  passage: Passage,
-  gaps: [Gap],
-  earlier: [Proposal],
-  reordered: [Proposal],
-) {
+proof fn same_need(passage: Passage, gaps: [Gap], earlier: [Proposal], reordered: [Proposal]) {
   require gaps.size <= 240
   require is_permutation(reordered, earlier), is_most_needed(passage, gaps, earlier)
   claim is_most_needed(passage, gaps, reordered)

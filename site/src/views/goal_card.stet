@@ -70,7 +70,9 @@ view Progress(goal: Goal, plan: List<Proposal>, on.share_the_rest) {
       "The proposals leave {in_words(@left)} uncovered."
     }
   </p>
-  if @left > 0 { <button on.click={on.share_the_rest()}>"Share out the rest"</button> }
+  if @left > 0 {
+    <button on.click={on.share_the_rest()}>"Share out the rest"</button>
+  }
 }
 
 view Outcome(goal: Goal) {
