@@ -1,6 +1,6 @@
 // A number of readings that the lodge means to complete by a gathering.
 import time { Date }
-import ./passage { Quarter, tally }
+import ./passage { Quarter, times_in }
 import ./record { Record }
 
 pub type Count = Int where 1 <= it <= 99
@@ -43,11 +43,8 @@ pub fn Goal.unrecited(self, record: Record) -> List<Size> {
     result[quarter] == max(0, @first + @count - @times_recited_in_time(record, quarter))
   }
 
-  var counts = List.filled(record.numbering.quarters(), 0)
-  for _, recitation in record.recitations {
-    if recitation.day <= @day { tally(edit counts, recitation.passage) }
-  }
-
+  in_time = record.recitations.values().filter(it => it.day <= @day)
+  counts = times_in(in_time.map(it => it.passage), record.numbering)
   counts.map(times => Size(max(0, @end() - times)))
 }
 
@@ -59,11 +56,8 @@ pub fn Goal.uncovered(self, record: Record) -> List<Size> {
     result[quarter] == max(0, @first + @count - times)
   }
 
-  var counts = List.filled(record.numbering.quarters(), 0)
-  for _, pledge in record.pledges {
-    if not pledge.is_handed_on and pledge.due <= @day { tally(edit counts, pledge.passage) }
-  }
-
+  in_time = record.pledges.values().filter(it => not it.is_handed_on and it.due <= @day)
+  counts = times_in(in_time.map(it => it.passage), record.numbering)
   unrecited = @unrecited(record)
   List.filled_by(counts.size, quarter => Size(max(0, Int(unrecited[quarter]) - counts[quarter])))
 }
@@ -73,6 +67,12 @@ pub fn Goal.uncovered(self, record: Record) -> List<Size> {
 pub data Cover { recited: Int, pledged: Int, uncovered: Int, earlier: Int }
 
 pub fn Goal.cover(self, record: Record) -> Cover {
+  spec lacking = @uncovered(record)
+  claim result.uncovered == lacking.sum(it => Int(it))
+  claim (result.uncovered <= 0) == every it in lacking { it == 0 }
+  claim result.pledged + result.uncovered == @unrecited(record).sum(it => Int(it))
+  claim (result.pledged + result.uncovered == 0) == every it in @unrecited(record) { it == 0 }
+
   unrecited = @unrecited(record).map(it => Int(it))
   uncovered = @uncovered(record).sum(it => Int(it))
   Cover {

@@ -1,7 +1,7 @@
 // What it means for proposals to give the passages that are most needed. Only proofs use this.
 // `gaps` has how much each quarter is needed before anything is proposed.
 import ./gap { Gap }
-import ./passage { Passage }
+import ./passage { Passage, Quarter }
 import ./proposals { Proposal }
 import ./record { Id }
 
@@ -52,6 +52,19 @@ pub spec fn goes_by_turns(order: [Id], gaps: [Gap], proposals: [Proposal]) -> Bo
 
 spec fn comes_before(order: [Id], one: Id, other: Id) -> Bool {
   (order.find(one) else 0) < (order.find(other) else 0)
+}
+
+// A proposal that passes over a quarter that's left uncovered has only quarters that a goal lacked.
+pub proof fn uncovered_comes_first(order: [Id], gaps: [Gap], proposals: [Proposal], left: Quarter) {
+  require left < gaps.size <= 240, goes_by_turns(order, gaps, proposals)
+  claim times_proposed(proposals, left) >= gaps[left].uncovered or every it in proposals {
+    it.passage.has(left) or every quarter in it.passage { gaps[quarter].uncovered > 0 }
+  }
+
+  prove every proposal in proposals {
+    times_proposed(proposals.filter(it => comes_before(order, it.member, proposal.member)), left)
+      <= times_proposed(proposals, left)
+  }
 }
 
 // Proposals that were made in turn keep these rules, in whatever order they're then listed.

@@ -55,6 +55,7 @@ pub fn toggled(passage: Passage, part: Passage) -> Passage {
 
 // Adds one to the count of each of a passage's quarters.
 pub fn tally(edit counts: List<Int>, passage: Passage) {
+  require counts.size <= 240
   claim counts.size == old counts.size
   claim every it in 0..counts.size { counts[it] == (old counts)[it] + Int(passage.has(it)) }
 
@@ -66,6 +67,24 @@ pub fn tally(edit counts: List<Int>, passage: Passage) {
 
     counts[quarter] += 1
   }
+}
+
+// For each quarter of a reading, how many of the passages have it.
+pub fn times_in(passages: [Passage], numbering: Numbering) -> List<Int> {
+  claim result.size == numbering.quarters()
+  claim every quarter in 0..result.size { result[quarter] == passages.count(it => it.has(quarter)) }
+
+  var counts = List.filled(numbering.quarters(), 0)
+  for done, passage in passages {
+    invariant counts.size == numbering.quarters()
+    invariant every quarter in 0..counts.size {
+      counts[quarter] == passages[..done].count(it => it.has(quarter))
+    }
+
+    tally(edit counts, passage)
+  }
+
+  counts
 }
 
 expect portion(2) == [4, 5, 6, 7]

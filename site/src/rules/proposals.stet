@@ -5,7 +5,7 @@ import ./goal { Goal }
 import ./lodge { Lodge }
 import ./need { goes_by_turns, is_most_needed, leaves_no_gap_behind, times_proposed }
 import ./pace
-import ./passage { Passage, Quarter, passage_where, tally }
+import ./passage { Passage, Quarter, passage_where, tally, times_in }
 import ./readings { Readings, placing }
 import ./record { Id, Pledge, Ratio, Record }
 
@@ -192,7 +192,7 @@ pub fn ratio_for(lodge: Lodge, proposal: Proposal, today: Date) -> Ratio? {
   if pledged > usual { Ratio { usual, pledged } } else { none }
 }
 
-spec fn as_pledges(lodge: Lodge, proposals: [Proposal], today: Date) -> [Pledge] {
+pub spec fn as_pledges(lodge: Lodge, proposals: [Proposal], today: Date) -> [Pledge] {
   proposals.filter(it => not it.passage.is_empty()).map(it => Pledge {
     member: it.member,
     passage: it.passage,
@@ -288,8 +288,11 @@ pub fn forecast(record: Record, proposals: [Proposal], gathering: Date) -> Int {
 
 // How many of a goal's quarters would still be uncovered, once these proposals were logged.
 pub fn left_uncovered(goal: Goal, record: Record, proposals: [Proposal]) -> Int {
+  spec needed = goal.uncovered(record)
+  claim result
+    == range_list(0, needed.size).sum(it => max(0, needed[it] - times_proposed(proposals, it)))
+
   uncovered = goal.uncovered(record)
-  var counts = List.filled(uncovered.size, 0)
-  for proposal in proposals { tally(edit counts, proposal.passage) }
+  counts = times_in(proposals.map(it => it.passage), record.numbering)
   List.filled_by(counts.size, quarter => max(0, Int(uncovered[quarter]) - counts[quarter])).sum()
 }

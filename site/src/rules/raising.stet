@@ -22,9 +22,15 @@ pub fn share_the_rest(
     }
   }
 
+  // No amount goes down.
+  spec before = propose(lodge, readings, adjusted, today)
+  claim every it in before {
+    result.get(it.member) == adjusted.get(it.member)
+      or (result.get(it.member) is some(amount) and amount > it.passage.size)
+  }
+
   // It adds no more than it covers. The last lines check that, on every call.
   claim if lodge.open_goal(today) is some(goal) {
-    spec before = propose(lodge, readings, adjusted, today)
     spec after = propose(lodge, readings, result, today)
     after.sum(it => it.passage.size) - before.sum(it => it.passage.size)
       == left_uncovered(goal, lodge.record, before) - left_uncovered(goal, lodge.record, after)
@@ -34,10 +40,9 @@ pub fn share_the_rest(
   record = lodge.record
   plan = propose(lodge, readings, adjusted, today)
   proposed = Map.of(plan, it => (it.member, it.passage.size))
-  takers = turns(record, goal.day)
-    .filter(
-      id => not (record.members[id].is_resting or lodge.is_lowered(id, today) or by_hand.has(id))
-    )
+  takers = turns(record, goal.day).filter(
+    id => not (record.members[id].is_resting or lodge.is_lowered(id, today) or by_hand.has(id))
+  )
 
   var loads = takers.map(id => Load {
     amount: proposed[id],
