@@ -1,8 +1,11 @@
 import test_tabs { css, open_tab }
+import ./rules/lodge { Lodge }
 import ./rules/passage { portion }
 import ./rules/record { Member }
 import ./rules/samples { awa, january, pledge, recite, three_members }
-import ./views/steps { log_recitation, open_with, progress, today }
+import ./views/steps {
+  log_recitation, open_lodge, open_with, open_with_goal, progress, today, verdict,
+}
 
 with test_tabs
 
@@ -22,7 +25,9 @@ test "every screen fits a phone, even with a long name" {
   member = record.add_member(Member { name: "Serigne Mouhamadou Moustapha Abdoulkhadrediakhate" })
   recite(edit record, member, "1q1, 3q2, 5b, 7-9, 11a, 13, 15, 17", today)
   pledge(edit record, member, "2q1, 4q2, 6b, 10, 12a, 14, 16, 18", today - 1)
-  tab = open_with(record)
+  var lodge = Lodge { name: "Test lodge", record }
+  lodge.set_goal(99, "Mouhamadoumoustaphaabdoulkhadrediakhate’s funeral", january(today))
+  tab = open_lodge(Lodge { ..lodge, goal: each(lodge.goal, none) }, "/")
   tab.resize(360, 740)
   for address in ["/", "/pledges", "/gathering", "/members", "/log"] {
     tab.visit(address)
@@ -50,8 +55,27 @@ test "years of readings can be opened and added to" {
   expect tab.is_disabled("Nothing to log")
 }
 
+test "a large lodge can share out the largest goal" {
+  set_time_limit(2m)
+  var record = three_members()
+  for i in 0..117 {
+    _ = record.add_member(Member { name: "Member {i}", pace: i + 1 })
+  }
+
+  tab = open_with_goal(record, 99)
+  tab.click("Share out the rest")
+  expect verdict(tab) == "The proposals cover the goal."
+  tab.click("Log 120 pledges")
+  expect tab.texts(css(".cover dd")) == ["0 hizb", "5940 hizb", "0 hizb"]
+}
+
 test "no run of clicks and typing breaks the page" {
   set_time_limit(3m)
   tab = open_tab(each("/", "/pledges", "/gathering", "/members", "/log"))
   tab.run_random_steps(60)
+}
+
+test "nor does one with an open goal" {
+  set_time_limit(3m)
+  open_with_goal(three_members(), 2).run_random_steps(60)
 }

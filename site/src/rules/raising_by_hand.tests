@@ -1,13 +1,14 @@
 // Follows the ticket's steps for sharing out the rest, by proposing again after every quarter, and
 // compares the code with them. The steps use nothing from raising.stet or Goal's own counts.
+import ./goal { Count }
 import ./lodge { Lodge }
 import ./pace
 import ./passage { Passage, passage_where }
-import ./proposals { propose, turns }
+import ./proposals { left_uncovered, propose, turns }
 import ./raising { share_the_rest }
 import ./readings { assemble }
-import ./record { Id, Member, Record }
-import ./samples { january }
+import ./record { Id, Member, Pace, Record }
+import ./samples { january, three_members }
 
 type Small = Int where 0 <= it <= 14
 type Readings = Int where 1 <= it <= 4
@@ -119,4 +120,35 @@ test "the rest is shared out as it would be by hand" (
   before = amounts_with(lodge, table.adjusted)
   expect raised.all((id, amount) => table.adjusted.get(id) == amount or amount > before[id])
   expect share_the_rest(lodge, readings, raised, table.by_hand, january(1)) == raised
+}
+
+type Span = (Pace, Pace, Bool)
+
+// This is too large to do by hand, but `share_the_rest` panics if it adds more than it covers.
+test "across whole readings, it stops only when no amount would cover more" (
+  paces: List<Pace>,
+  spans: List<Span>,
+  count: Count,
+) {
+  set_time_limit(3m)
+  var lodge = Lodge { name: "Test lodge", record: three_members() }
+  lodge.set_goal(count, "", january(1))
+  for i, pace in paces {
+    _ = lodge.record.add_member(Member { name: "Member {i}", pace })
+  }
+
+  for (one, other, is_recited) in spans {
+    passage = passage_where(it => min(one, other) <= it + 1 <= max(one, other))
+    if is_recited {
+      _ = lodge.record.recite(1, passage, january(0), january(1))
+    } else {
+      _ = lodge.record.pledge(2, passage, january(7 + one % 3), january(1))
+    }
+  }
+
+  (goal, readings) = (lodge.goal else panic("it was set"), assemble(lodge.record))
+  raised = share_the_rest(lodge, readings, Map(), Set(), january(1))
+  utmost = Map.of(lodge.record.members.keys(), id => (id, Size(240)))
+  expect left_uncovered(goal, lodge.record, propose(lodge, readings, raised, january(1)))
+    == left_uncovered(goal, lodge.record, propose(lodge, readings, utmost, january(1)))
 }

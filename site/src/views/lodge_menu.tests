@@ -142,4 +142,5 @@ test "a record or a backup in the first layout still opens, with all that's in i
   expect gaps(tab) == ["Open: Hizb 3–60", "Pledged: Hizb 2"]
   tab.click("Gathering")
   expect tab.texts(css(".name")) == ["Awa", "Binta", "Cheikh"] and amounts(tab) == [2, 1, 1]
+  expect tab.is_visible("Set a goal") and not tab.is_visible("Remove the goal")
 }
