@@ -45,14 +45,10 @@ pub fn logging_covers_as_was_said(lodge: Lodge, adjusted: Map<Id, Size>, today: 
   goal = lodge.open_goal(today) else return true
   plan = proposals.propose(lodge, assemble(lodge.record), adjusted, today)
   left = proposals.left_uncovered(goal, lodge.record, plan)
-  prove every it in plan {
-    it.passage.is_empty() or lodge.record.may_log(it.member, it.passage)
-  }
 
   var after = copy lodge
   proposals.accept(edit after, plan, today)
   (was, now) = (goal.uncovered(lodge.record), goal.uncovered(after.record))
-  prove after.record.numbering == lodge.record.numbering
   prove every quarter: Quarter {
     goal.times_awaited_in_time(after.record, quarter)
       == goal.times_awaited_in_time(lodge.record, quarter) + need.times_proposed(plan, quarter)

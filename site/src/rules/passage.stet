@@ -59,14 +59,7 @@ pub fn tally(edit counts: List<Int>, passage: Passage) {
   claim counts.size == old counts.size
   claim every it in 0..counts.size { counts[it] == (old counts)[it] + Int(passage.has(it)) }
 
-  for done, quarter in passage {
-    invariant counts.size == old counts.size
-    invariant every it in 0..counts.size {
-      counts[it] == (old counts)[it] + Int(passage[..done].has(it))
-    }
-
-    counts[quarter] += 1
-  }
+  for quarter in passage { counts[quarter] += 1 }
 }
 
 // For each quarter of a reading, how many of the passages have it.
@@ -75,14 +68,7 @@ pub fn times_in(passages: [Passage], numbering: Numbering) -> List<Int> {
   claim every quarter in 0..result.size { result[quarter] == passages.count(it => it.has(quarter)) }
 
   var counts = List.filled(numbering.quarters(), 0)
-  for done, passage in passages {
-    invariant counts.size == numbering.quarters()
-    invariant every quarter in 0..counts.size {
-      counts[quarter] == passages[..done].count(it => it.has(quarter))
-    }
-
-    tally(edit counts, passage)
-  }
+  for passage in passages { tally(edit counts, passage) }
 
   counts
 }

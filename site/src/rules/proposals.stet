@@ -52,8 +52,9 @@ pub fn share_out(gaps: [Gap], shares: [Share]) -> List<Proposal> {
 
   var taken = List.filled(gaps.size, 0), proposals = List<Proposal>()
   for share in shares {
-    invariant taken.size == gaps.size
     invariant every quarter in 0..gaps.size { taken[quarter] == times_proposed(proposals, quarter) }
+
+    // Each turn so far took what was most needed when it came.
     invariant every i in 0..proposals.size {
       is_most_needed(proposals[i].passage, gaps, proposals[..i])
     }
