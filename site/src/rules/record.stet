@@ -310,8 +310,8 @@ pub fn Record.release(edit self, id: Id) {
   _ = @pledges.swap_remove(id) else fail Refusal.no_such_entry
 }
 
-// Logs the whole of one pledge as recited.
-pub fn Record.finish(edit self, id: Id, today: Date) {
+// Logs the whole of one pledge as recited on a day.
+pub fn Record.finish(edit self, id: Id, day: Date) {
   claim succeeds == (old @pledges).has(id)
   claim if fails { identical(self, old self) }
   claim not @pledges.has(id)
@@ -320,7 +320,7 @@ pub fn Record.finish(edit self, id: Id, today: Date) {
   }
 
   claim if (old @pledges).get(id) is some(pledge) {
-    @has_gained(old self, pledge.member, pledge.passage, today)
+    @has_gained(old self, pledge.member, pledge.passage, day)
   }
 
   claim if (old @pledges).get(id) is some(pledge) {
@@ -333,7 +333,7 @@ pub fn Record.finish(edit self, id: Id, today: Date) {
   @recitations[@next_id] = Recitation {
     member: pledge.member,
     passage: pledge.passage,
-    day: today,
+    day,
     kept: [pledge],
   }
 
