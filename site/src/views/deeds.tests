@@ -12,6 +12,7 @@ pub table Deed   | address: Str | is_asked: Bool {
   log_pledge     | "/"          | false
   add_newcomer   | "/"          | false
   finish         | "/pledges"   | false
+  mark_all       | "/pledges"   | false
   release        | "/pledges"   | false
   hand_on        | "/pledges"   | false
   log_proposals  | "/gathering" | false
@@ -59,6 +60,10 @@ pub fn Deed.prepare(self, tab: BrowserTab) -> Text {
       "Add “Daouda” as a new member"
     }
     :finish => "Recited: Binta, Hizb 2"
+    :mark_all => {
+      tab.click("Mark all as recited…")
+      "Log 1 recitation"
+    }
     :release => "Release: Binta, Hizb 2"
     :hand_on => {
       tab.click("Hand on: Binta, Hizb 2")

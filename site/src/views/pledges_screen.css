@@ -7,5 +7,5 @@
 :global(td):has(.actions) { order: 1; margin-top: 0.2rem; grid-area: auto / 1 / auto / -1; }
 
 @media print {
-  .actions { display: none; }
+  .actions, header button { display: none; }
 }

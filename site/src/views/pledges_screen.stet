@@ -4,12 +4,14 @@ import icons { Icon }
 import locale
 import time { Date }
 import extra/data_table
+import ../rules/marking
 import ../rules/notation { describe }
 import ../rules/record { Id }
 import ../state
 import ./entry_form { confirm_repeat }
 import ./frame { Frame }
 import ./hand_on { HandOnDialog }
+import ./mark_all { MarkAllDialog }
 
 data Row { id: Id, member: Text, passage: Text, due: Date, is_late: Bool, is_handed_on: Bool }
 
@@ -17,6 +19,7 @@ Row is fields.Fields
 
 view PledgesScreen() at "/pledges" in Frame {
   var handing_on: Id? = none
+  var marking_from: Date? = none
   live columns = [
     data_table.column("member", "Member"),
     data_table.column("passage", "Passage", sortable: false),
@@ -33,6 +36,9 @@ view PledgesScreen() at "/pledges" in Frame {
         "A pledge counts once it’s recited. If one is handed on and both members finish it, both count."
       </p>
     </hgroup>
+    if marking.latest_due(state.record, state.today) is some(day) {
+      <button class="primary" on.click={@marking_from = day}>"Mark all as recited…"</button>
+    }
   </header>
   <div class="card ledger">
     <data_table.Search table={@table} label="Search the pledges"/>
@@ -49,6 +55,9 @@ view PledgesScreen() at "/pledges" in Frame {
   </div>
   if @handing_on is some(id) and state.record.pledges.get(id) is some(pledge) {
     <HandOnDialog id={id} pledge={pledge} on.close={@handing_on = none}/>
+  }
+  if @marking_from is some(day) {
+    <MarkAllDialog first_day={day} on.close={@marking_from = none}/>
   }
 }
 

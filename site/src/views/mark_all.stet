@@ -1,0 +1,94 @@
+// Asks which of the pledges that were due have been recited, and on what day.
+import locale
+import time { Date }
+import widgets/dialog
+import ../rules/marking
+import ../rules/notation { describe }
+import ../rules/record { Id }
+import ../state
+
+pub view MarkAllDialog(first_day: Date, on.close) {
+  var typed_day: Date? = first_day
+
+  // The ticks that the secretary has changed, including those of pledges that aren't listed now.
+  var changed = Map<Id, Bool>()
+  var problem: Text? = none
+  live day = if @typed_day is some(it) and it <= state.today { @typed_day } else { none }
+  live listed = @day.map(it => marking.due_by(state.record, it)) else []
+  live ticked = @listed.filter(id => is_ticked(id, @changed))
+
+  fn submit() {
+    when = copy (@day else return)
+    save(@ticked, when) catch refusal { return refuse(refusal.message) }
+    on.close()
+  }
+
+  fn refuse(reason: Str) { @problem = reason }
+
+  <dialog.Dialog class="mark-all" aria-labelledby="mark-all-title" on.close={on.close()}>
+    <form on.submit={submit()} on.input={@problem = none}>
+      <h2 id="mark-all-title">"Mark all as recited"</h2>
+      <label>"Recited on" <input type="date" value={edit @typed_day}/></label>
+      if @typed_day is none {
+        <p class="alert danger" role="alert">"Enter a date."</p>
+      } else if @day is none {
+        <p class="alert danger" role="alert">
+          "That day hasn’t come yet. Choose today or an earlier one."
+        </p>
+      } else if @listed.is_empty() {
+        <p class="muted">"Nothing was due by that day."</p>
+      } else {
+        <p id="due-title" class="muted">"These were due by then. Untick any that weren’t done."</p>
+        <ul aria-labelledby="due-title">
+          for id in @listed {
+            <Tick id={id} is_ticked={is_ticked(id, @changed)} on.change={@changed[id] = value}/>
+          }
+        </ul>
+      }
+      if @problem is some(message) { <p class="alert danger" role="alert">{message}</p> }
+      <footer>
+        <button type="button" on.click={on.close()}>"Cancel"</button>
+        <button class="primary" disabled={@ticked.is_empty()}>
+          if @ticked.is_empty() {
+            "Nothing to log"
+          } else {
+            "Log {@ticked.size.with_noun("recitation", "recitations")}"
+          }
+        </button>
+      </footer>
+    </form>
+  </dialog.Dialog>
+}
+
+// The lodge no longer waits for a pledge that was handed on, so that isn't taken to be done.
+fn is_ticked(id: Id, changed: Map<Id, Bool>) -> Bool {
+  changed.get(id) else (state.record.pledges.get(id) is some(pledge) and not pledge.is_handed_on)
+}
+
+view Tick(id: Id, is_ticked: Bool, on.change: Bool) {
+  pledge = state.record.pledges.get(id) else return
+
+  <li>
+    <label>
+      <input type="checkbox" checked={is_ticked} on.change={on.change(checked)}/>
+      <span class="words">
+        <span class="whose">
+          "{state.record.name_of(pledge.member)}, {describe(pledge.passage, state.numbering)}"
+        </span>
+        <small class="muted">
+          "Due {locale.date(pledge.due)} "
+          if pledge.is_handed_on { <span class="badge">"Handed on"</span> }
+        </small>
+      </span>
+    </label>
+  </li>
+}
+
+fn save(ids: [Id], day: Date) {
+  today = copy state.today
+  state.change(
+    "{ids.size.with_noun("pledge was", "pledges were")} marked as recited.",
+    it => marking.finish_all(edit it.record, ids, day, today),
+    day: day,
+  )
+}

@@ -1,0 +1,215 @@
+// "Mark all as recited…", after a gathering on March 8.
+import test_tabs { BrowserTab, css, in_row, open_tab, role, wait }
+import ../rules/lodge { Lodge }
+import ../rules/samples { awa, binta, cheikh, january, pledge, recite, three_members }
+import ./steps {
+  amounts, open_lodge, open_with, open_with_goal, problem, progress, saved_in, today, verdict,
+}
+
+with test_tabs
+
+const mark_all = "Mark all as recited…"
+const all_three: List<Text> = ["Awa, Hizb 41–60", "Binta, Hizb 1–20", "Cheikh, Hizb 21–40"]
+
+// On March 1, a goal of one reading is shared out and logged.
+fn shared_out() -> Lodge {
+  tab = open_with_goal(three_members(), 1)
+  tab.click("Share out the rest")
+  tab.click("Log 3 pledges")
+  lodge = saved_in(tab)
+  tab.close()
+  lodge
+}
+
+fn open_on_march(day: Int, lodge: Lodge) -> BrowserTab {
+  wait(24h * (day - 1))
+  open_lodge(lodge, "/pledges")
+}
+
+fn listed(tab: BrowserTab) -> List<Text> { tab.texts(css("dialog .whose")) }
+
+fn tick(whose: Str) -> Text { css("dialog .whose", text: whose) }
+
+fn rows(tab: BrowserTab) -> List<Text> { tab.texts(css("tbody tr")) }
+
+// The pledges on the screen, without their buttons.
+fn pledged(tab: BrowserTab) -> List<Text> { rows(tab).map(row => row.cut_text(" Recited").0) }
+
+test "all that was due is logged for the gathering's day, and one Undo takes it back" {
+  before = shared_out()
+  tab = open_on_march(9, before)
+  tab.click(mark_all)
+  expect tab.value("Recited on") == "2027-03-08" and listed(tab) == all_three
+  tab.click("Log 3 recitations")
+  tab.click("Continue")
+  expect tab.is_visible("Nothing is pledged at the moment.") and not tab.is_visible(mark_all)
+  tab.click("Log")
+  expect rows(tab) == [
+    "Mar 8, 2027 Cheikh Hizb 21–40 Reading 1",
+    "Mar 8, 2027 Binta Hizb 1–20 Reading 1",
+    "Mar 8, 2027 Awa Hizb 41–60 Reading 1",
+  ]
+
+  tab.click("Readings")
+  tab.click("Reading 1, complete")
+  expect progress(tab) == "Completed on March 8, 2027"
+  tab.click("Gathering")
+  expect verdict(tab) == "The goal was met." and amounts(tab) == [1, 1, 1]
+
+  tab.click("Undo the last change")
+  expect tab.is_visible("Undone: 3 pledges were marked as recited. That was for Mar 8, 2027.")
+  expect saved_in(tab) == before and tab.texts(css(".late-count")) == ["3 late"]
+}
+
+test "one that's unticked stays pledged, and logging it after the day doesn't meet the goal" {
+  not_met = "The goal wasn’t met, with 20 hizb missing."
+  tab = open_on_march(9, shared_out())
+  tab.click(mark_all)
+  tab.click(tick("Cheikh, Hizb 21–40"))
+  tab.click("Log 2 recitations")
+  expect pledged(tab) == ["Cheikh Hizb 21–40 Mar 8, 2027 Late"]
+  tab.click("Gathering")
+  expect verdict(tab) == not_met
+
+  tab.visit("/pledges")
+  tab.click(mark_all)
+  expect listed(tab) == ["Cheikh, Hizb 21–40"]
+  tab.type("Recited on", "2027-03-09")
+  tab.click("Log 1 recitation")
+  expect tab.is_visible("Reading 1 is complete")
+  tab.click("Continue")
+  tab.click("Gathering")
+  expect verdict(tab) == not_met
+}
+
+test "what's left of a pledge is logged, and each entry can be struck out alone" {
+  var lodge = shared_out()
+  recite(edit lodge.record, awa, "41-50", today + 5)
+  tab = open_on_march(9, lodge)
+  tab.click(mark_all)
+  expect listed(tab) == ["Awa, Hizb 51–60", "Binta, Hizb 1–20", "Cheikh, Hizb 21–40"]
+  tab.click("Log 3 recitations")
+  expect tab.is_visible("Reading 1 is complete")
+  tab.click("Continue")
+  tab.click("Log")
+  expect rows(tab).size == 4
+
+  tab.click("Strike out: Binta, Hizb 1–20")
+  tab.click("Strike it out")
+  expect rows(tab) == [
+    "Mar 8, 2027 Cheikh Hizb 21–40 Reading 1",
+    "Mar 8, 2027 Awa Hizb 51–60 Reading 1",
+    "Mar 6, 2027 Awa Hizb 41–50 Reading 1",
+  ]
+
+  tab.visit("/pledges")
+  expect pledged(tab) == ["Binta Hizb 1–20 Mar 8, 2027 Late"]
+}
+
+test "the list follows the day, and what's unticked stays so" {
+  var lodge = shared_out()
+  pledge(edit lodge.record, cheikh, "1", today + 4)
+  pledge(edit lodge.record, awa, "2", today + 40)
+  tab = open_on_march(9, lodge)
+  tab.click(mark_all)
+  expect tab.value("Recited on") == "2027-03-08"
+  expect tab.texts(css("dialog li")) == [
+    "Awa, Hizb 41–60 Due Mar 8, 2027",
+    "Binta, Hizb 1–20 Due Mar 8, 2027",
+    "Cheikh, Hizb 1 Due Mar 5, 2027",
+    "Cheikh, Hizb 21–40 Due Mar 8, 2027",
+  ]
+
+  tab.click(tick("Binta, Hizb 1–20"))
+  tab.type("Recited on", "2027-03-05")
+  expect listed(tab) == ["Cheikh, Hizb 1"] and tab.is_enabled("Log 1 recitation")
+  tab.type("Recited on", "2027-03-04")
+  expect listed(tab) == [] and tab.is_disabled("Nothing to log")
+  expect tab.is_visible("Nothing was due by that day.")
+  tab.type("Recited on", "2027-03-08")
+  expect not tab.is_checked(in_row("Binta, Hizb 1–20", role(:checkbox)))
+  tab.click("Log 3 recitations")
+  expect pledged(tab) == ["Binta Hizb 1–20 Mar 8, 2027 Late", "Awa Hizb 2 Apr 10, 2027"]
+}
+
+test "a blank or future day is refused with a reason" {
+  (typed, reason) = each(
+    ("", "Enter a date."),
+    ("2027-03-10", "That day hasn’t come yet. Choose today or an earlier one."),
+  )
+
+  before = shared_out()
+  tab = open_on_march(9, before)
+  tab.click(mark_all)
+  tab.type("Recited on", typed)
+  tab.press("enter")
+  expect problem(tab) == reason and tab.is_disabled("Nothing to log") and saved_in(tab) == before
+  tab.type("Recited on", "2027-03-09")
+  expect problem(tab) == "" and listed(tab) == all_three
+}
+
+test "nothing is logged with none ticked, or after Cancel, and the search makes no difference" {
+  before = shared_out()
+  tab = open_on_march(9, before)
+  tab.type("Search the pledges", "Awa")
+  wait(1s)
+  expect rows(tab).size == 1
+  tab.click(mark_all)
+  expect listed(tab) == all_three
+  for whose in all_three { tab.click(tick(whose)) }
+  tab.press_in("Recited on", "enter")
+  expect tab.is_disabled("Nothing to log")
+  tab.click(tick(all_three[0]))
+  tab.click("Cancel")
+  expect not tab.is_visible(role(:dialog)) and saved_in(tab) == before
+
+  tab.click(mark_all)
+  expect tab.is_enabled("Log 3 recitations")
+}
+
+test "it's offered from the day that something is due" {
+  set_time_limit(2m)
+  tab = open_on_march(7, shared_out())
+  expect rows(tab).size == 3 and not tab.is_visible(mark_all)
+  wait(16h)
+  tab.click(mark_all)
+  expect tab.value("Recited on") == "2027-03-08"
+}
+
+test "a pledge's own button still logs it for today" {
+  tab = open_on_march(9, shared_out())
+  tab.click("Recited: Awa, Hizb 41–60")
+  tab.click("Log")
+  expect rows(tab) == ["Mar 9, 2027 Awa Hizb 41–60 Reading 1"]
+}
+
+test "a pledge that was handed on is only logged if it's ticked by hand" {
+  var record = three_members()
+  first = pledge(edit record, awa, "5", today - 3)
+  _ = record.hand_on(first, binta, january(today), january(today - 2))
+  tab = open_with(record, "/pledges")
+  tab.click(mark_all)
+  expect tab.texts(css("dialog li"))
+    == ["Awa, Hizb 5 Due Feb 26, 2027 Handed on", "Binta, Hizb 5 Due Mar 1, 2027"]
+  tab.click("Log 1 recitation")
+  expect pledged(tab) == ["Awa Hizb 5 Feb 26, 2027 Handed on"] and not tab.is_visible(mark_all)
+
+  tab.click("Undo the last change")
+  tab.click(mark_all)
+  tab.click(tick("Awa, Hizb 5"))
+  tab.click("Log 2 recitations")
+  tab.click("Log")
+  expect rows(tab) == ["Mar 1, 2027 Binta Hizb 5 Reading 2", "Mar 1, 2027 Awa Hizb 5 Reading 1"]
+}
+
+test "the list follows another tab, so nothing is logged twice" {
+  tab = open_on_march(9, shared_out())
+  tab.click(mark_all)
+  tab.click(tick("Cheikh, Hizb 21–40"))
+  open_tab("/pledges").click("Recited: Awa, Hizb 41–60")
+  expect listed(tab) == all_three[1..]
+  tab.click("Log 1 recitation")
+  tab.click("Log")
+  expect rows(tab)
+    == ["Mar 9, 2027 Awa Hizb 41–60 Reading 1", "Mar 8, 2027 Binta Hizb 1–20 Reading 1"]
+}
