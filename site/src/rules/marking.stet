@@ -1,6 +1,7 @@
 // Marking a gathering's pledges as recited in one step.
 import text_search
 import time { Date }
+import ./passage { shared }
 import ./record { Id, Pledge, Recitation, Record, Refusal }
 
 // The latest day, up to today, on which a pledge that's awaited was due.
@@ -33,6 +34,27 @@ pub fn due_by(record: Record, day: Date) -> List<Id> {
     // Two names may differ only by an accent, and each member's pledges still stay together.
     (text_search.fold(record.name_of(pledge.member)), pledge.member, pledge.due.day_number(), id)
   })
+}
+
+// Those of some pledges that would have a quarter logged again, for the same member and day, if
+// each were marked as recited in turn.
+pub fn repeats(record: Record, ids: [Id], day: Date) -> List<Id> {
+  require every id in ids { record.pledges.has(id) }
+
+  var found = List<Id>()
+  for turn, id in ids {
+    pledge = record.pledges[id]
+    if record.has_logged(pledge.member, pledge.passage, day)
+        or ids[..turn].any(earlier => overlap(record.pledges[earlier], pledge)) {
+      found.push(id)
+    }
+  }
+
+  found
+}
+
+fn overlap(one: Pledge, other: Pledge) -> Bool {
+  one.member == other.member and not shared(one.passage, other.passage).is_empty()
 }
 
 spec fn are_distinct(ids: [Id]) -> Bool {

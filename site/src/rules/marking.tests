@@ -1,3 +1,4 @@
+import ./passage { Passage, passage_where }
 import ./record { Member }
 import ./samples { awa, binta, cheikh, january, pledge, three_members }
 
@@ -45,4 +46,49 @@ test "the pledge that's named is the one that's settled, though its member has a
   expect record.pledges.keys() == [earlier]
   expect record.recitations.values()
     == [Recitation { member: awa, passage: settled.passage, day: january(8), kept: [settled] }]
+}
+
+// There are few of each, so that pledges and entries often meet.
+type Who = Int where 1 <= it <= 3
+type Day = Int where 1 <= it <= 3
+type Bits = Int where 1 <= it <= 7
+data Drawn { member: Who, bits: Bits, due: Day, is_ticked: Bool }
+
+// Some of the first three quarters, with one for each bit.
+fn quarters(bits: Bits) -> Passage { passage_where(it => it < 3 and (bits >> it) & 1 == 1) }
+
+test "it logs and asks about just what pressing each one's Recited on that day would" (
+  logged: List<(Who, Bits, Day)>,
+  pledges: List<Drawn>,
+  day: Day,
+) {
+  var record = three_members()
+  for (member, bits, on) in logged {
+    _ = record.recite(member, quarters(bits), january(on), january(on))
+  }
+
+  var ids = List<Id>()
+  for it in pledges {
+    ids.push(record.pledge(it.member, quarters(it.bits), january(it.due), january(1)))
+  }
+
+  // The members are numbered in order of name.
+  var pressed = copy record, listed = List<Id>(), ticked = List<Id>(), asked = List<Id>()
+  for member in 1..=3 {
+    for due in 1..=day {
+      for i, it in pledges {
+        if it.member != member or it.due != due { continue }
+        listed.push(ids[i])
+        if not it.is_ticked { continue }
+        ticked.push(ids[i])
+        if pressed.has_logged(member, quarters(it.bits), january(day)) { asked.push(ids[i]) }
+        pressed.finish(ids[i], january(day))
+      }
+    }
+  }
+
+  expect due_by(record, january(day)) == listed
+  expect repeats(record, ticked, january(day)) == asked
+  finish_all(edit record, ticked, january(day), january(3))
+  expect record == pressed
 }

@@ -4,7 +4,7 @@ import time { Date }
 import widgets/dialog
 import ../rules/marking
 import ../rules/notation { describe }
-import ../rules/record { Id }
+import ../rules/record { Id, Pledge }
 import ../state
 
 pub view MarkAllDialog(first_day: Date, on.close) {
@@ -17,10 +17,17 @@ pub view MarkAllDialog(first_day: Date, on.close) {
   live listed = @day.map(it => marking.due_by(state.record, it)) else []
   live ticked = @listed.filter(id => is_ticked(id, @changed))
 
-  fn submit() {
-    when = copy (@day else return)
-    save(@ticked, when) catch refusal { return refuse(refusal.message) }
-    on.close()
+  action submit() {
+    skip if running
+
+    (ids, when) = (copy @ticked, copy (@day else return))
+    repeats = marking.repeats(state.record, ids, when)
+    if not repeats.is_empty() {
+      if not await confirm_repeats(repeats, when) { return }
+    }
+
+    save(ids, when) catch refusal { return refuse(refusal.message) }
+    await on.close()
   }
 
   fn refuse(reason: Str) { @problem = reason }
@@ -72,9 +79,7 @@ view Tick(id: Id, is_ticked: Bool, on.change: Bool) {
     <label>
       <input type="checkbox" checked={is_ticked} on.change={on.change(checked)}/>
       <span class="words">
-        <span class="whose">
-          "{state.record.name_of(pledge.member)}, {describe(pledge.passage, state.numbering)}"
-        </span>
+        <span class="whose">{whose(pledge)}</span>
         <small class="muted">
           "Due {locale.date(pledge.due)} "
           if pledge.is_handed_on { <span class="badge">"Handed on"</span> }
@@ -82,6 +87,19 @@ view Tick(id: Id, is_ticked: Bool, on.change: Bool) {
       </span>
     </label>
   </li>
+}
+
+fn whose(pledge: Pledge) -> Text {
+  "{state.record.name_of(pledge.member)}, {describe(pledge.passage, state.numbering)}"
+}
+
+fn confirm_repeats(repeats: [Id], day: Date) -> Bool {
+  named = repeats.map(id => whose(state.record.pledges[id])).join("; ")
+  await state.confirm(
+    "Was this recited twice?",
+    "Some of this would be logged twice for {locale.date(day)}: {named}. Logging it again counts it toward another reading.",
+    "Log it again",
+  )
 }
 
 fn save(ids: [Id], day: Date) {

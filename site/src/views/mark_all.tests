@@ -1,6 +1,8 @@
 // "Mark all as recited…", after a gathering on March 8.
+import json
 import test_tabs { BrowserTab, css, in_row, open_tab, role, wait }
 import ../rules/lodge { Lodge }
+import ../rules/record { Record }
 import ../rules/samples { awa, binta, cheikh, january, pledge, recite, three_members }
 import ./steps {
   amounts, open_lodge, open_with, open_with_goal, problem, progress, saved_in, today, verdict,
@@ -212,4 +214,51 @@ test "the list follows another tab, so nothing is logged twice" {
   tab.click("Log")
   expect rows(tab)
     == ["Mar 9, 2027 Awa Hizb 41–60 Reading 1", "Mar 8, 2027 Binta Hizb 1–20 Reading 1"]
+}
+
+// Awa has some of hers logged for today already, and Binta has pledged Hizb 7 twice.
+fn two_repeats() -> Record {
+  var record = three_members()
+  recite(edit record, awa, "5a", today)
+  recite(edit record, cheikh, "5", today - 1)
+  for (member, typed) in [(awa, "5"), (binta, "6-7"), (binta, "7-8"), (cheikh, "5")] {
+    pledge(edit record, member, typed, today)
+  }
+
+  record
+}
+
+test "one question names the repeats, and a no logs nothing and keeps the ticks" {
+  tab = open_with(two_repeats(), "/pledges")
+  tab.click(mark_all)
+  tab.click(tick("Cheikh, Hizb 5"))
+  tab.click("Log 3 recitations")
+  expect tab.has_text(css("dialog.confirm"), "Mar 1, 2027: Awa, Hizb 5; Binta, Hizb 7–8. Logging")
+  tab.press("escape")
+  expect saved_in(tab).record == two_repeats()
+
+  tab.click("Log 3 recitations")
+  tab.click("Log it again")
+  expect pledged(tab) == ["Cheikh Hizb 5 Mar 1, 2027"] and not tab.is_visible(role(:dialog))
+  expect saved_in(tab).record.recitations.size == 5
+}
+
+test "nothing is asked once the repeats are unticked" {
+  tab = open_with(two_repeats(), "/pledges")
+  tab.click(mark_all)
+  for whose in ["Awa, Hizb 5", "Binta, Hizb 6–7"] { tab.click(tick(whose)) }
+  tab.click("Log 2 recitations")
+  expect pledged(tab) == ["Awa Hizb 5 Mar 1, 2027", "Binta Hizb 6–7 Mar 1, 2027"]
+}
+
+test "none is logged if another tab finishes one of them while the question is open" {
+  tab = open_with(two_repeats(), "/pledges")
+  tab.click(mark_all)
+  tab.click("Log 4 recitations")
+  var newer = saved_in(tab)
+  newer.record.finish(newer.record.pledges_by_due()[3], january(today))
+  tab.store(:unsent, "lodge", json.encode(newer), is_heard: each(true, false))
+  tab.click("Log it again")
+  expect saved_in(tab) == newer and tab.has_text(css("body"), "The record has changed meanwhile")
+  expect tab.is_enabled("Log 3 recitations")
 }
