@@ -22,6 +22,6 @@ pub view Completion() {
     <p class="praise" lang="ar" dir="rtl">"الحمد لله"</p>
     <h2 id="completion-title">"Reading {reading + 1} is complete"</h2>
     <p class="reciters">"Recited by {reciters(sheet)}."</p>
-    <button on.click={state.dismiss_completion()}>"Continue"</button>
+    <button autofocus on.click={state.dismiss_completion()}>"Continue"</button>
   </dialog.Dialog>
 }

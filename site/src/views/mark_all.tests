@@ -1,8 +1,8 @@
 // "Mark all as recited…", after a gathering on March 8.
 import json
-import test_tabs { BrowserTab, css, in_row, open_tab, role, wait }
+import test_tabs { BrowserTab, css, in_row, open_blank_tab, open_tab, role, wait }
 import ../rules/lodge { Lodge }
-import ../rules/record { Record }
+import ../rules/record { Member, Record }
 import ../rules/samples { awa, binta, cheikh, january, pledge, recite, three_members }
 import ./steps {
   amounts, open_lodge, open_with, open_with_goal, problem, progress, saved_in, today, verdict,
@@ -261,4 +261,71 @@ test "none is logged if another tab finishes one of them while the question is o
   tab.click("Log it again")
   expect saved_in(tab) == newer and tab.has_text(css("body"), "The record has changed meanwhile")
   expect tab.is_enabled("Log 3 recitations")
+}
+
+fn sixty_pledges() -> Lodge {
+  var record = Record(:hizb)
+  for number in 1..=60 {
+    name = if number == 60 {
+      "Serigne Mouhamadoumoustaphaabdoulkhadrediakhate"
+    } else {
+      "Member {number.zero_pad(2)}"
+    }
+
+    pledge(edit record, record.add_member(Member { name }), "{number}", today + 7)
+  }
+
+  Lodge { name: "Test lodge", record }
+}
+
+fn is_on_screen(tab: BrowserTab, target: Str, width: Int, height: Int) -> Bool {
+  box = tab.bounding_box(target)
+  box.x >= 0.0
+    and box.y >= 0.0
+    and box.x + box.width <= F64(width)
+    and box.y + box.height <= F64(height)
+}
+
+test "on a phone, each of sixty ticks and the button can be reached" {
+  set_time_limit(3m)
+  (width, height) = each((360, 640), (640, 360))
+  wait(24h * 8)
+  tab = open_blank_tab()
+  tab.add_touch_screen()
+  tab.resize(width, height)
+  tab.visit("/")
+  tab.store(:unsent, "lodge", json.encode(sixty_pledges()))
+  tab.visit("/pledges")
+  tab.tap(mark_all)
+  wait(600ms)
+  all = listed(tab)
+  expect all.size == 60 and not tab.overflows_horizontally(css("dialog, dialog ul"))
+  expect width > height or is_on_screen(tab, "Log 60 recitations", width, height)
+  for whose in all {
+    tab.tap(tick(whose))
+
+    // The next one scrolls into the same place, where a tap at once would be a double tap.
+    wait(600ms)
+  }
+
+  expect tab.is_disabled("Nothing to log")
+  tab.tap("Cancel")
+  wait(600ms)
+  tab.tap(mark_all)
+  wait(600ms)
+  tab.tap("Log 60 recitations")
+  expect tab.is_visible("Reading 1 is complete")
+  wait(600ms)
+  expect width > height or is_on_screen(tab, role(:heading, "Reading 1 is complete"), width, height)
+  tab.tap("Continue")
+  tab.tap("Undo the last change")
+  expect saved_in(tab) == sixty_pledges()
+  expect tab.is_visible("Undone: 60 pledges were marked as recited. That was for Mar 8, 2027.")
+}
+
+test "no run of clicks and typing in the dialog breaks the page" {
+  set_time_limit(3m)
+  tab = open_with(two_repeats(), "/pledges")
+  tab.click(mark_all)
+  tab.run_random_steps(60)
 }
