@@ -3,6 +3,7 @@ import time { Date }
 import ./gap { gaps_for }
 import ./goal { Count, Goal }
 import ./lodge { Lodge }
+import ./marking
 import ./need
 import ./passage { Quarter }
 import ./proposals { Proposal }
@@ -95,6 +96,32 @@ pub fn reciting_what_covers_meets_it(goal: Goal, record: Record, finished: [(Id,
 
   if after.pledges.any((_, it) => not it.is_handed_on and it.due <= goal.day) { return true }
   prove every quarter: Quarter { goal.times_awaited_in_time(after, quarter) == 0 }
+  prove every quarter in 0..record.numbering.quarters() {
+    goal.times_recited_in_time(after, quarter) >= goal.first + goal.count
+  }
+
+  goal.cover(after).is_met()
+}
+
+// Marking all as recited for a covered goal's day meets it, however much later that's done. Nothing
+// is unticked, and no pledge that was handed on is ticked.
+pub fn marking_all_meets_a_covered_goal(goal: Goal, record: Record, today: Date) -> Bool {
+  require goal.day <= today
+  claim succeeds and result
+
+  if goal.cover(record).uncovered > 0 { return true }
+  spec lacking = goal.uncovered(record)
+  prove every quarter in 0..record.numbering.quarters() { lacking[quarter] == 0 }
+  ticked = marking.due_by(record, goal.day).filter(id => not record.pledges[id].is_handed_on)
+  var after = copy record
+  marking.finish_all(edit after, ticked, goal.day, today)
+  prove every _, it in after.pledges { it.is_handed_on or it.due > goal.day }
+  prove every quarter: Quarter { goal.times_awaited_in_time(after, quarter) == 0 }
+  prove every quarter: Quarter {
+    goal.times_recited_in_time(after, quarter)
+      >= goal.times_recited_in_time(record, quarter) + goal.times_awaited_in_time(record, quarter)
+  }
+
   prove every quarter in 0..record.numbering.quarters() {
     goal.times_recited_in_time(after, quarter) >= goal.first + goal.count
   }

@@ -1,7 +1,8 @@
 // Marking a gathering's pledges as recited in one step.
 import text_search
 import time { Date }
-import ./passage { shared }
+import ./goal { Goal }
+import ./passage { Quarter, shared }
 import ./record { Id, Pledge, Recitation, Record, Refusal }
 
 // The latest day, up to today, on which a pledge that's awaited was due.
@@ -83,6 +84,24 @@ pub fn finish_all(edit record: Record, ids: [Id], day: Date, today: Date) {
   claim if succeeds {
     every id: Id {
       record.pledges.get(id) == if ids.has(id) { none } else { (old record).pledges.get(id) }
+    }
+  }
+
+  // Nobody is credited with a quarter that they hadn't pledged, and nobody loses one that they had.
+  claim every member: Id {
+    every quarter: Quarter {
+      record.times_recited_by(member, quarter) + record.times_pledged(member, quarter)
+        == old (record.times_recited_by(member, quarter) + record.times_pledged(member, quarter))
+    }
+  }
+
+  // What covered a goal still does, if it's logged for the goal's day or an earlier one.
+  claim every goal: Goal {
+    every quarter: Quarter {
+      day > goal.day
+        or goal.times_recited_in_time(record, quarter) + goal.times_awaited_in_time(record, quarter)
+          >= goal.times_recited_in_time(old record, quarter)
+            + goal.times_awaited_in_time(old record, quarter)
     }
   }
 
