@@ -82,3 +82,64 @@ README.md allows each of these, but they could hurt a user.
 - **Should a tab that couldn't save recover?** If another tab saves after that, the first never shows
   that work, and stops saving, even once there's room. It does keep its warning up, but each tab then has
   entries that the other lacks, and a reload loses the unsaved ones.
+
+## 9 January 2027, a second review, of a410acd
+
+The code hasn't changed, so the five bugs above still stand. I drove the built page in Chromium, and
+looked where that review didn't. I found two small bugs, and no wrong count of a reading.
+
+On 150 random records, by hizb and by juz, the page agreed with a separate model of the paces, the
+shares, sharing out the rest, the readings named, the forecast and the message's last line. I also tried
+killing the browser just after a save, blocked storage, a server that hangs, fails or is a captive
+portal, Back and Forward, held keys, restoring a backup with the other numbering and undoing that, six
+time zones and languages, dates typed key by key, odd portion numbers and addresses, and screens down to
+320 pixels wide. I didn't try a real phone or another browser.
+
+Unless it names the example lodge, each case starts from a new record, by hizb, on 1 March 2027.
+
+### Bugs, worst first
+
+**6. After an Undo, the next member's dialog opens by itself, and further typing renames them.**
+
+- *Input:* on Members, add `Bnta`, open her card, and press **Undo** on the toast, which is inside the
+  dialog. The dialog goes. In the form for a new member, type `Binta`, Enter, `Cheikh`, Enter.
+- *Right:* two members, Binta and Cheikh, since nobody's card was opened again.
+- *Seen:* Binta's dialog opens as she's added, and takes the focus. The lodge ends with one member,
+  `BintaCheikh`.
+
+**7. On a phone, the first tap on a proposal's + or − moves the button from under the finger.**
+
+- *Input:* open Gathering in the example lodge, 390 pixels wide, with the heading "Proposals" in view.
+  Tap Awa Diop's **+** four times in the same place.
+- *Right:* her amount goes up four steps, as it does on a screen that's 800 pixels wide.
+- *Seen:* it goes up one. The rows drop by 52 pixels as **Reset the amounts** appears, and the other taps
+  do nothing. It's the same at 320, 360 and 412 pixels, and in a new record. No stray tap changed another
+  member's amount.
+
+### For the owner to decide
+
+README.md allows each of these, but they could hurt a user. The first three start with Awa, Binta and
+Cheikh, and a goal of one reading, "Gamou", for 8 March, with the rest shared out.
+
+- **Should a goal that's been met still move with the gathering?** Log the proposals, and mark all on
+  8 March, which meets it. That same day, type 15 March for the next gathering, as a lodge does if it
+  shares out at each one. The finished reading is now "Gamou · March 15, 2027", and the goal can only be
+  changed or removed, not followed by a new one. Next week's message is headed "Gamou: Reading 1", ends
+  "All of the goal is recited or pledged.", and gives none of reading 2's open gaps.
+- **Should one reading meet two goals?** Log the proposals. On 9 March, before marking all, set a goal of
+  one reading for a funeral on the 16th. It counts from reading 1, as its dialog says. Marking all for
+  8 March then gives "The goal is met", though nothing was recited for the funeral.
+- **Should resting drop a raised amount?** Let Awa rest before the proposals are logged. She's still
+  proposed Hizb 41–60, her row doesn't say that she's resting, and "The proposals cover the goal."
+- **Should part of a special effort lower a pace?** A newcomer, at 1 hizb a week, is given 20 hizb for a
+  goal, and recites 5 of them that week. Her pace becomes "about ¼ hizb a week".
+- **Should a pledge that's handed back be one pledge?** Hand Awa's Hizb 5 to Binta, and then back. Awa
+  has two rows for it. **Recited** on the one that was handed on leaves the other awaited, so one
+  recitation can be logged twice.
+- **Should searching find a portion inside a range?** In the example lodge, searching the Log for
+  `Hizb 33` finds nothing, though Cheikh's Hizb 31–35 is there. Nor does `Reading 4`, or `Late` on Pledges.
+- **Should the form keep an earlier day for the next entry?** Log one entry for 20 February. The next
+  member's starts on that day too, and the toast names no day.
+- **Should a large record that can't be read hold up saving?** With 2.7 MB of unreadable saved text, a
+  change isn't saved. The page does warn of that, and keeps the old text, but a reload loses the change.
+  I didn't try restoring a backup in that state.
