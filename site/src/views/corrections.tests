@@ -1,9 +1,11 @@
 // Correcting an entry, by logging it again and striking out the first.
 import json
-import test_tabs { BrowserTab, css }
+import test_tabs { BrowserTab, css, wait }
+import ../rules/marking
+import ../rules/pace { usual_pace }
 import ../rules/record { Id, Record }
-import ../rules/samples { awa, binta, pledge, recite, three_members }
-import ./steps { open_with, saved_in, today }
+import ../rules/samples { awa, binta, hizb, january, pledge, recite, three_members }
+import ./steps { gamou, log_recitation, open_lodge, open_with, saved_in, today, verdict }
 
 with test_tabs
 
@@ -28,7 +30,7 @@ fn strike(tab: BrowserTab, entry: Str) -> Text {
 }
 
 fn pledges(tab: BrowserTab) -> List<Text> {
-  tab.click("Pledges")
+  tab.click(css(`nav [href="/pledges"]`))
   (passages, dues) = (tab.texts(css("tbody td:nth-child(2)")), tab.texts(css(".due")))
   List.filled_by(dues.size, i => "{passages[i]}, {dues[i]}")
 }
@@ -91,4 +93,56 @@ test "a yes to that question doesn't count if the record has changed meanwhile" 
   tab.store(:unsent, "lodge", json.encode(newer), is_heard: each(true, false))
   tab.click("Log it again")
   expect saved_in(tab) == newer and tab.has_text(css("body"), "The record has changed meanwhile")
+}
+
+fn log_for_march_7(tab: BrowserTab, typed: Str) {
+  tab.click("Readings")
+  tab.type("Recited on", "2027-03-07")
+  log_recitation(tab, "Awa", typed)
+  if tab.is_visible("Continue") { tab.click("Continue") }
+}
+
+// Moves Awa's entry from March 8 to March 7. It's the first line of the log in either order.
+fn correct(tab: BrowserTab, typed: Str, is_struck_first: Bool) {
+  if not is_struck_first { log_for_march_7(tab, typed) }
+  tab.click("Log")
+  tab.click(css(`tbody tr:first-child [aria-label^="Strike out: Awa"]`))
+  tab.click("Strike it out")
+  if is_struck_first { log_for_march_7(tab, typed) }
+}
+
+test "correcting an entry's day leaves the pledge that's still to come, in either order" {
+  set_time_limit(3m)
+  (had_both, is_struck_first) = (each(false, true), each(false, true))
+  (first, second) = each(("5", "5"), ("5-6", "6-7"))
+  var record = three_members()
+  pledge(edit record, awa, first, today + 7)
+  if had_both { pledge(edit record, awa, second, today + 14) }
+  recite(edit record, awa, first, today + 7)
+  if not had_both { pledge(edit record, awa, second, today + 14) }
+
+  wait(24h * 8)
+  tab = open_with(record)
+  correct(tab, first, is_struck_first)
+  expect saved_in(tab).record.recitations.values().map(it => it.day) == [january(today + 6)]
+  left = saved_in(tab).record.pledges.values()
+  expect left.flat_map(it => it.passage).sorted() == hizb(second)
+  expect pledges(tab).all(row => row.ends_with(", Mar 15, 2027"))
+  expect not tab.is_visible("Mark all as recited…")
+}
+
+test "correcting a special effort's day leaves her pace, and the goal met" {
+  var lodge = gamou()
+  march_8 = january(today + 7)
+  ids = lodge.record.pledges.keys().sorted().reversed()
+  marking.finish_all(edit lodge.record, ids, march_8, march_8)
+  pledge(edit lodge.record, awa, "41-60", today + 14)
+
+  wait(24h * 8)
+  tab = open_lodge(lodge, "/")
+  correct(tab, "41-60", each(false, true))
+  expect pledges(tab) == ["Hizb 41–60, Mar 15, 2027"]
+  expect usual_pace(saved_in(tab).record, awa) == 4
+  tab.click("Gathering")
+  expect verdict(tab) == "The goal was met."
 }

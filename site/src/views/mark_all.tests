@@ -5,23 +5,13 @@ import ../rules/lodge { Lodge }
 import ../rules/record { Member, Record }
 import ../rules/samples { awa, binta, cheikh, january, pledge, recite, three_members }
 import ./steps {
-  amounts, open_lodge, open_with, open_with_goal, problem, progress, saved_in, today, verdict,
+  amounts, gamou, open_lodge, open_with, open_with_goal, problem, progress, saved_in, today, verdict,
 }
 
 with test_tabs
 
 const mark_all = "Mark all as recited…"
 const all_three: List<Text> = ["Awa, Hizb 41–60", "Binta, Hizb 1–20", "Cheikh, Hizb 21–40"]
-
-// On March 1, a goal of one reading is shared out and logged.
-fn shared_out() -> Lodge {
-  tab = open_with_goal(three_members(), 1)
-  tab.click("Share out the rest")
-  tab.click("Log 3 pledges")
-  lodge = saved_in(tab)
-  tab.close()
-  lodge
-}
 
 fn open_on_march(day: Int, lodge: Lodge) -> BrowserTab {
   wait(24h * (day - 1))
@@ -38,7 +28,7 @@ fn rows(tab: BrowserTab) -> List<Text> { tab.texts(css("tbody tr")) }
 fn pledged(tab: BrowserTab) -> List<Text> { rows(tab).map(row => row.cut_text(" Recited").0) }
 
 test "all that was due is logged for the gathering's day, and one Undo takes it back" {
-  before = shared_out()
+  before = gamou()
   tab = open_on_march(9, before)
   tab.click(mark_all)
   expect tab.value("Recited on") == "2027-03-08" and listed(tab) == all_three
@@ -65,7 +55,7 @@ test "all that was due is logged for the gathering's day, and one Undo takes it 
 
 test "one that's unticked stays pledged, and logging it after the day doesn't meet the goal" {
   not_met = "The goal wasn’t met, with 20 hizb missing."
-  tab = open_on_march(9, shared_out())
+  tab = open_on_march(9, gamou())
   tab.click(mark_all)
   tab.click(tick("Cheikh, Hizb 21–40"))
   tab.click("Log 2 recitations")
@@ -85,7 +75,7 @@ test "one that's unticked stays pledged, and logging it after the day doesn't me
 }
 
 test "what's left of a pledge is logged, and each entry can be struck out alone" {
-  var lodge = shared_out()
+  var lodge = gamou()
   recite(edit lodge.record, awa, "41-50", today + 5)
   tab = open_on_march(9, lodge)
   tab.click(mark_all)
@@ -109,7 +99,7 @@ test "what's left of a pledge is logged, and each entry can be struck out alone"
 }
 
 test "the list follows the day, and what's unticked stays so" {
-  var lodge = shared_out()
+  var lodge = gamou()
   pledge(edit lodge.record, cheikh, "1", today + 4)
   pledge(edit lodge.record, awa, "2", today + 40)
   tab = open_on_march(9, lodge)
@@ -140,7 +130,7 @@ test "a blank or future day is refused with a reason" {
     ("2027-03-10", "That day hasn’t come yet. Choose today or an earlier one."),
   )
 
-  before = shared_out()
+  before = gamou()
   tab = open_on_march(9, before)
   tab.click(mark_all)
   tab.type("Recited on", typed)
@@ -151,7 +141,7 @@ test "a blank or future day is refused with a reason" {
 }
 
 test "nothing is logged with none ticked, or after Cancel, and the search makes no difference" {
-  before = shared_out()
+  before = gamou()
   tab = open_on_march(9, before)
   tab.type("Search the pledges", "Awa")
   wait(1s)
@@ -171,7 +161,7 @@ test "nothing is logged with none ticked, or after Cancel, and the search makes 
 
 test "it's offered from the day that something is due" {
   set_time_limit(2m)
-  tab = open_on_march(7, shared_out())
+  tab = open_on_march(7, gamou())
   expect rows(tab).size == 3 and not tab.is_visible(mark_all)
   wait(16h)
   tab.click(mark_all)
@@ -179,7 +169,7 @@ test "it's offered from the day that something is due" {
 }
 
 test "a pledge's own button still logs it for today" {
-  tab = open_on_march(9, shared_out())
+  tab = open_on_march(9, gamou())
   tab.click("Recited: Awa, Hizb 41–60")
   tab.click("Log")
   expect rows(tab) == ["Mar 9, 2027 Awa Hizb 41–60 Reading 1"]
@@ -205,7 +195,7 @@ test "a pledge that was handed on is only logged if it's ticked by hand" {
 }
 
 test "the list follows another tab, so nothing is logged twice" {
-  tab = open_on_march(9, shared_out())
+  tab = open_on_march(9, gamou())
   tab.click(mark_all)
   tab.click(tick("Cheikh, Hizb 21–40"))
   open_tab("/pledges").click("Recited: Awa, Hizb 41–60")

@@ -4,7 +4,7 @@ import test_tabs { BrowserTab, css, open_blank_tab }
 import ../rules/goal { Count }
 import ../rules/lodge { Lodge }
 import ../rules/record { Record }
-import ../rules/samples { hizb, january }
+import ../rules/samples { hizb, january, three_members }
 
 // Days are counted as `samples.january` counts them.
 pub const today = 60
@@ -18,6 +18,17 @@ pub fn open_with_goal(record: Record, count: Count, address: Str = "/gathering")
   var lodge = Lodge { name: "Test lodge", record }
   lodge.set_goal(count, "Gamou", january(today))
   open_lodge(lodge, address)
+}
+
+// A goal of one reading for March 8, shared out and logged today. Binta has pledged Hizb 1–20,
+// Cheikh 21–40 and Awa 41–60.
+pub fn gamou() -> Lodge {
+  tab = open_with_goal(three_members(), 1)
+  tab.click("Share out the rest")
+  tab.click("Log 3 pledges")
+  lodge = saved_in(tab)
+  tab.close()
+  lodge
 }
 
 pub fn open_lodge(saved: Lodge, address: Str) -> BrowserTab {
