@@ -1,4 +1,5 @@
 // Draws records, strikes out entries in any order, and moves slips of paper by hand to compare.
+import ./pace { logged_pace }
 import ./passage { Passage, passage_where }
 import ./record { Id, Pledge, Promise, Ratio, Record }
 import ./samples { january, three_members }
@@ -70,15 +71,11 @@ fn strike_and_compare(edit record: Record, struck: Id) {
   }
 }
 
-test "a struck entry's quarters each pass to the first later entry that's free, or are pledged again" (
-  pledges: List<(Who, Bits, Day)>,
-  steps: List<Step>,
-  last_strikes: List<u8>,
-) {
+// Makes the pledges and takes the steps, and checks each strike on the way.
+fn drawn_record(pledges: [(Who, Bits, Day)], steps: [Step]) -> Record {
   var record = three_members()
   (first_day, last_day) = (january(1), january(3))
-  first_pledges = pledges.map(((member, bits, due)) => Step.pledge(member, bits, due))
-  for step in first_pledges + steps + last_strikes.map(place => Step.strike(place)) {
+  for step in pledges.map(((member, bits, due)) => Step.pledge(member, bits, due)) + steps {
     match step {
       :pledge(member, bits, due) => {
         ratio: Ratio? = if bits % 2 == 0 { none } else { Ratio { usual: due, pledged: 8 } }
@@ -99,5 +96,39 @@ test "a struck entry's quarters each pass to the first later entry that's free, 
         strike_and_compare(edit record, id)
       }
     }
+  }
+
+  record
+}
+
+test "a struck entry's quarters each pass to the first later entry that's free, or are pledged again" (
+  pledges: List<(Who, Bits, Day)>,
+  steps: List<Step>,
+  last_strikes: List<u8>,
+) {
+  _ = drawn_record(pledges, steps + last_strikes.map(place => Step.strike(place)))
+}
+
+// The slips, with an entry's id taken out, since that depends on the order.
+fn slips_apart_from(id: Id, record: Record) -> List<Slip> {
+  slips_in(record).map(((promise, entry)) => (promise, if entry == id { some(0) } else { entry }))
+}
+
+test "correcting any entry leaves the same pledges, open or settled, and pace in either order" (
+  pledges: List<(Who, Bits, Day)>,
+  steps: List<Step>,
+  day: Day,
+  other_quarters: Bits?,
+) {
+  record = drawn_record(pledges, steps)
+  for id, entry in record.recitations {
+    passage = other_quarters.map(quarters) else entry.passage
+    var struck_first = copy record, logged_first = copy record
+    struck_first.strike(id)
+    one = struck_first.recite(entry.member, passage, january(day), january(3))
+    other = logged_first.recite(entry.member, passage, january(day), january(3))
+    logged_first.strike(id)
+    expect is_same(slips_apart_from(one, struck_first), slips_apart_from(other, logged_first))
+    expect logged_pace(struck_first, entry.member) == logged_pace(logged_first, entry.member)
   }
 }
