@@ -1,5 +1,7 @@
 # Reviews
 
+What's been mended since is taken out, and the rest keep their numbers.
+
 ## 9 January 2027, of 1e6d4f8
 
 I drove the built page in Chromium, with its clock set by the script. I tried marking all (ticks, changes
@@ -11,18 +13,6 @@ entries and a goal of 99, no click took a second. I didn't try a real phone or a
 Each case below starts from a new record, by hizb, on 1 March 2027.
 
 ### Bugs, worst first
-
-**1. Correcting an entry makes its finished pledge late, and takes away a later one.**
-
-- *Input:* Awa pledges Hizb 5 for 8 March, and it's logged on that day. On 9 March she pledges Hizb 5
-  again, for 15 March. To correct the first day, log her Hizb 5 for 7 March, and strike out the entry
-  for 8 March.
-- *Right:* her one pledge is still due on 15 March. README.md says to correct "in either order", and
-  that it "reopens nothing that was recited". Striking out first does give that.
-- *Seen:* the pledge for 15 March is gone, with no word of it, and the one for 8 March is back, as
-  **Late**. **Mark all as recited…** offers it ticked, and logs it with no question, so her one
-  recitation counts toward readings 1 and 2. The wrong pledge is also left if she had both pledges
-  from the start, and the entry is corrected straight away.
 
 **2. A member who recites just what's proposed, for a gathering some weeks off, is then proposed up to
 eight times their pace.**
@@ -85,7 +75,7 @@ README.md allows each of these, but they could hurt a user.
 
 ## 9 January 2027, a second review, of a410acd
 
-The code hasn't changed, so the five bugs above still stand. I drove the built page in Chromium, and
+The code hadn't changed since the first. I drove the built page in Chromium, and
 looked where that review didn't. I found two small bugs, and no wrong count of a reading.
 
 On 150 random records, by hizb and by juz, the page agreed with a separate model of the paces, the

@@ -305,7 +305,6 @@ pub fn striking_puts_back(
     none => _ = after.recite(member, passage, day, day) catch _ { return proof_only(true) }
   }
 
-  prove after.heir(record.next_id, promise.quarter) is none
   prove after.times_promised(promise) + after.recitations[record.next_id].times_settled(promise)
     == record.times_promised(promise)
   after.strike(record.next_id)
@@ -315,34 +314,40 @@ pub fn striking_puts_back(
   )
 }
 
-// Striking out loses no pledge. Each quarter that the entry had settled is pledged again on the
-// same terms, or else is settled by another entry of that member's which has it.
+// Striking out loses no pledge, and makes up none. Each quarter of one is still pledged or settled,
+// on the same terms, and only passes to an entry of its member's which has it.
 pub fn striking_loses_no_pledge(record: Record, id: Id, promise: Promise) -> ProofOnly<Bool> {
   require record.recitations.has(id)
   claim succeeds and result
 
   var after = copy record
   after.strike(id)
-  spec settled = record.recitations[id].times_settled(promise)
-  spec heir = record.heir(id, promise.quarter)
-  prove if heir is some(other) {
-    after.recitations.has(other)
-      and after.recitations[other].member == record.recitations[id].member
-      and after.recitations[other].passage.has(promise.quarter)
-      and after.recitations[other].times_settled(promise)
-        == record.recitations[other].times_settled(promise) + settled
-  }
-
   proof_only(
-    after.times_promised(promise) == record.times_promised(promise) + settled
-      or any other,
+    after.times_promised(promise) + after.times_settled(promise)
+        == record.times_promised(promise) + record.times_settled(promise)
+      and every other,
     entry in after.recitations {
-      entry.member == promise.member
-        and entry.passage.has(promise.quarter)
-        and entry.times_settled(promise)
-          == record.recitations[other].times_settled(promise) + settled
+      entry.times_settled(promise) == record.recitations[other].times_settled(promise)
+        or (entry.member == promise.member and entry.passage.has(promise.quarter))
     },
   )
+}
+
+// Nor does it reopen the wrong one. No later entry of that member's that has a quarter is left with
+// no pledge for it, or with one that's needed later than the one that's open again.
+pub fn striking_reopens_the_last_needed(
+  record: Record,
+  id: Id,
+  later: Id,
+  quarter: Quarter,
+) -> Bool {
+  require record.recitations.has(id) and record.recitations.has(later) and later > id
+  require record.recitations[later].member == record.recitations[id].member
+  claim succeeds and result
+
+  var after = copy record
+  after.strike(id)
+  not after.recitations[later].would_take(record.reopened_by(id), quarter)
 }
 
 // Logging an entry again, and striking out the first, leaves a member as many pledges of each
@@ -364,8 +369,16 @@ pub fn a_correction_is_as_if_right(
   spec logged = after
   prove logged.recitations.get(mistake) == between.recitations.get(mistake)
   prove every id, _ in logged.recitations { id <= mistake or id == correct }
-  prove (logged.heir(mistake, quarter) is none)
-    == (not right.0.has(quarter) or between.times_pledged(member, quarter) > 0)
+  prove logged.settles_singly(mistake, quarter)
+  prove logged.recitations[correct].has_spare(quarter)
+    == (right.0.has(quarter) and between.times_pledged(member, quarter) == 0)
+  prove logged.reopened_by(mistake).count(it => it.passage.has(quarter))
+    == if logged.recitations[correct].has_spare(quarter) {
+      0
+    } else {
+      logged.recitations[mistake].kept.count(it => it.passage.has(quarter))
+    }
+
   after.strike(mistake)
   prove after.times_pledged(member, quarter)
     == logged.times_pledged(member, quarter)

@@ -6,6 +6,8 @@ import time { Date }
 import unicode
 import ./passage { Numbering, Passage, Quarter, passage_where, shared, without }
 
+const more_days_than_any = 1 << 33
+
 pub type Id = Int
 
 // Quarters a week, up to a whole reading by hizb.
@@ -27,10 +29,15 @@ pub data Pledge {
   ratio: Ratio? = none,
 }
 
-// `kept` has the parts of pledges that this settled, or took over from an entry that was struck.
+// `kept` has the parts of pledges that this settled, or took over when an entry was struck.
 pub data Recitation { member: Id, passage: Passage, day: Date, kept: List<Pledge> = [] }
 
 pub fn Pledge.is_late(self, today: Date) -> Bool { not @is_handed_on and @due < today }
+
+// The lower this is, the sooner the lodge needs it. One that was handed on comes after any day.
+fn Pledge.need(self) -> Int {
+  Int(@due.day_number()) + if @is_handed_on { more_days_than_any } else { 0 }
+}
 
 // One quarter of a pledge, with all of that pledge's terms. The rules count these, since a pledge
 // that's recited in parts is split up.
@@ -122,6 +129,10 @@ pub spec fn Record.recited_by(self, member: Id) -> [Recitation] {
 
 pub spec fn Record.times_awaited(self, quarter: Quarter) -> Int {
   @pledges.values().count(pledge => not pledge.is_handed_on and pledge.passage.has(quarter))
+}
+
+pub spec fn Record.times_settled(self, promise: Promise) -> Int {
+  @recitations.values().sum(it => it.times_settled(promise))
 }
 
 pub spec fn Record.times_promised(self, promise: Promise) -> Int {
@@ -472,141 +483,231 @@ pub fn Record.pledges_by_due(self) -> List<Id> {
     every j in 0..i { result[i] != result[j] }
   }
 
-  @pledges.keys().sorted_by(id => (@pledges[id].is_handed_on, @pledges[id].due.day_number(), id))
+  @pledges.keys().sorted_by(id => (@pledges[id].need(), id))
 }
 
-// Whether this has a quarter, and has settled no pledge for it.
-fn Recitation.has_spare(self, quarter: Quarter) -> Bool {
-  claim result == (@passage.has(quarter) and @kept.count(it => it.passage.has(quarter)) == 0)
+// How soon each of the pledges that have a quarter is needed.
+spec fn needs(pledges: [Pledge], quarter: Quarter) -> [Int] {
+  claim result.size == pledges.count(it => it.passage.has(quarter))
 
-  @passage.has(quarter) and not @kept.any(pledge => pledge.passage.has(quarter))
+  pledges.filter(it => it.passage.has(quarter)).map(it => it.need())
 }
 
-spec fn Record.could_take_over(self, other: Id, struck: Id, quarter: Quarter) -> Bool {
-  other > struck
-    and @recitations.get(other) is some(entry)
-    and entry.member == @recitations[struck].member
-    and entry.has_spare(quarter)
-}
-
-// The entry that takes over a quarter from one that's struck. Ids are given out in the order of
-// logging, whatever day an entry is for.
-pub fn Record.heir(self, struck: Id, quarter: Quarter) -> Id? {
-  require @recitations.has(struck)
-  claim if result is some(id) { @could_take_over(id, struck, quarter) }
-  claim every other: Id {
-    if @could_take_over(other, struck, quarter) { result is some(id) and id <= other }
+spec fn are_sooner(offered: [Int], own: [Int]) -> Bool {
+  offered.size > 0 and every one in offered {
+    every other in own { one < other }
   }
-
-  member = @recitations[struck].member
-  @recitations.keys()
-    .filter(
-      id => id > struck
-        and @recitations[id].member == member
-        and @recitations[id].has_spare(quarter)
-    )
-    .min()
 }
 
-// The heir of each quarter in turn.
-fn Record.heirs(self, struck: Id) -> List<Id?> {
-  require @recitations.has(struck)
-  claim result.size == 240
-  claim every quarter: Quarter { result[quarter] == @heir(struck, quarter) }
-
-  List.filled_by(240, quarter => @heir(struck, quarter))
-}
-
-// The parts of some pledges that go to one heir, or that have none.
-fn parts_for(heir: Id?, heirs: [Id?], pledges: [Pledge]) -> List<Pledge> {
-  require heirs.size == 240
+// The parts of some pledges that are inside a passage, or those that are outside it.
+fn parts_of(pledges: [Pledge], quarters: Passage, is_inside: Bool) -> List<Pledge> {
   claim every part in result {
     part.passage.size > 0 and any whole in pledges {
       part.member == whole.member and every quarter in part.passage { whole.passage.has(quarter) }
     }
   }
 
-  claim every promise: Promise {
-    result.count(it => it.makes(promise))
-      == if heirs[promise.quarter] == heir { pledges.count(it => it.makes(promise)) } else { 0 }
+  claim every quarter: Quarter {
+    needs(result, quarter)
+      == if quarters.has(quarter) == is_inside { needs(pledges, quarter) } else { [] }
   }
 
-  claim every quarter: Quarter {
-    result.count(it => it.passage.has(quarter))
-      == if heirs[quarter] == heir { pledges.count(it => it.passage.has(quarter)) } else { 0 }
+  claim every promise: Promise {
+    result.count(it => it.makes(promise))
+      == if quarters.has(promise.quarter) == is_inside {
+        pledges.count(it => it.makes(promise))
+      } else {
+        0
+      }
   }
 
   var parts = List<Pledge>()
-  for pledge in pledges {
-    passage: Passage = pledge.passage.filter(quarter => heirs[quarter] == heir)
+  for done, pledge in pledges {
+    invariant every quarter: Quarter {
+      needs(parts, quarter)
+        == if quarters.has(quarter) == is_inside { needs(pledges[..done], quarter) } else { [] }
+    }
+
+    passage: Passage = pledge.passage.filter(quarter => quarters.has(quarter) == is_inside)
     if not passage.is_empty() { parts.push(Pledge { ..pledge, passage }) }
   }
 
   parts
 }
 
-// Gives each heir its parts of the pledges that a struck entry had settled.
-fn pass_on(edit entries: Map<Id, Recitation>, heirs: [Id?], settled: [Pledge]) {
-  require heirs.size == 240
-  proved require every heir in heirs {
-    if heir is some(id) { entries.has(id) }
+// Whether this would have settled a loose pledge of a quarter, had that been open when it was
+// logged. It would if it settled none, or one that's needed later.
+pub fn Recitation.would_take(self, loose: [Pledge], quarter: Quarter) -> Bool {
+  claim result
+    == (@passage.has(quarter) and are_sooner(needs(loose, quarter), needs(@kept, quarter)))
+
+  @passage.has(quarter)
+    and loose.any(it => it.passage.has(quarter))
+    and loose.all(
+      it => not it.passage.has(quarter)
+        or @kept.all(own => not own.passage.has(quarter) or it.need() < own.need())
+    )
+}
+
+// Takes over those quarters of the loose pledges, and lets loose what it had settled for them.
+fn Recitation.trade(edit self, edit loose: List<Pledge>) {
+  claim identical(self, Recitation { ..old self, kept: @kept })
+  claim every promise: Promise {
+    spec (own, offered) = (old @times_settled(promise), (old loose).count(it => it.makes(promise)))
+    (@times_settled(promise), loose.count(it => it.makes(promise)))
+      == if (old self).would_take(old loose, promise.quarter) {
+        (offered, own)
+      } else {
+        (own, offered)
+      }
   }
 
-  claim every id: Id { entries.has(id) == (old entries).has(id) }
-  claim every id, entry in entries {
-    spec was = (old entries)[id]
-    identical(entry, if heirs.has(some(id)) { Recitation { ..was, kept: entry.kept } } else { was })
+  claim every quarter: Quarter {
+    spec (own, offered) = (needs(old @kept, quarter), needs(old loose, quarter))
+    (needs(@kept, quarter), needs(loose, quarter))
+      == if (old self).would_take(old loose, quarter) { (offered, own) } else { (own, offered) }
   }
 
-  claim every id, entry in entries {
-    if heirs.has(some(id)) {
-      entry.kept == (old entries)[id].kept + parts_for(id, heirs, settled)
+  // What's loose is only ever needed later, so an entry that had turned it down still would.
+  claim every other: Recitation {
+    every quarter: Quarter {
+      other.would_take(old loose, quarter) or not other.would_take(loose, quarter)
     }
   }
 
-  takers = Set.of(heirs.filter_map(it => it)).keys()
-  for done, heir in takers {
-    invariant every id: Id { entries.has(id) == (old entries).has(id) }
-    invariant every id, entry in entries {
-      spec was = (old entries)[id]
-      identical(
+  claim every quarter: Quarter { not @would_take(loose, quarter) }
+  claim every member: Id {
+    every numbering: Numbering {
+      if are_for(old @kept, member, numbering) and are_for(old loose, member, numbering) {
+        are_for(@kept, member, numbering) and are_for(loose, member, numbering)
+      }
+    }
+  }
+
+  taken: Passage = @passage.filter(quarter => @would_take(loose, quarter))
+  if taken.is_empty() { return }
+  given_up = parts_of(@kept, taken, true)
+  @kept = parts_of(@kept, taken, false) + parts_of(loose, taken, true)
+  loose = parts_of(loose, taken, false) + given_up
+}
+
+spec fn are_for(pledges: [Pledge], member: Id, numbering: Numbering) -> Bool {
+  every it in pledges { it.member == member and fits(it.passage, numbering) }
+}
+
+pub spec fn Recitation.has_spare(self, quarter: Quarter) -> Bool {
+  @passage.has(quarter) and needs(@kept, quarter).size == 0
+}
+
+// Whether no entry from `first` on has settled a quarter twice. Only one that's edited by hand has.
+pub spec fn Record.settles_singly(self, first: Id, quarter: Quarter) -> Bool {
+  every id, entry in @recitations { id < first or needs(entry.kept, quarter).size <= 1 }
+}
+
+// Ids are given out in the order of logging, whatever day an entry is for.
+fn Record.logged_after(self, first: Id, member: Id) -> List<Id> {
+  claim every id: Id {
+    result.has(id) == (id > first and @recitations.get(id) is some(it) and it.member == member)
+  }
+
+  claim every i in 0..result.size {
+    every j in 0..i { result[j] < result[i] }
+  }
+
+  @recitations.keys().filter(id => id > first and @recitations[id].member == member).sorted()
+}
+
+// The log without one entry, and the pledges that then have none to settle them. What it had
+// settled is offered to each later entry of its member's in turn.
+fn Record.without_entry(self, struck: Id) -> (Map<Id, Recitation>, List<Pledge>) {
+  require @recitations.has(struck)
+  spec member = @recitations[struck].member
+  claim every id: Id { result.0.has(id) == (id != struck and @recitations.has(id)) }
+  claim are_for(result.1, member, @numbering)
+  claim every id, entry in result.0 {
+    spec was = @recitations[id]
+    are_for(entry.kept, was.member, @numbering)
+      and identical(
         entry,
-        if takers[..done].has(id) { Recitation { ..was, kept: entry.kept } } else { was },
+        if id > struck and was.member == member {
+          Recitation { ..was, kept: entry.kept }
+        } else {
+          was
+        },
       )
-    }
-
-    invariant every id in takers[..done] {
-      entries[id].kept == (old entries)[id].kept + parts_for(id, heirs, settled)
-    }
-
-    entries[heir].kept.append(parts_for(heir, heirs, settled))
   }
+
+  claim every promise: Promise {
+    result.0.values().sum(it => it.times_settled(promise)) + result.1.count(it => it.makes(promise))
+      == @times_settled(promise)
+  }
+
+  claim every id, entry in result.0 {
+    every promise: Promise {
+      entry.passage.has(promise.quarter)
+        or entry.times_settled(promise) == @recitations[id].times_settled(promise)
+    }
+  }
+
+  claim every id, entry in result.0 {
+    every quarter: Quarter {
+      id < struck or entry.member != member or not entry.would_take(result.1, quarter)
+    }
+  }
+
+  claim if every id, _ in @recitations { id <= struck } { result.1 == @recitations[struck].kept }
+
+  // One pledge of a quarter stays loose, unless a later entry had settled none.
+  claim every quarter: Quarter {
+    spec is_taken = any id, entry in @recitations {
+      id > struck and entry.member == member and entry.has_spare(quarter)
+    }
+
+    if @settles_singly(struck, quarter) {
+      needs(result.1, quarter).size
+        == if is_taken { 0 } else { needs(@recitations[struck].kept, quarter).size }
+    }
+  }
+
+  var entries = copy @recitations
+  gone = entries.swap_remove(struck) else panic("it was there")
+  later = @logged_after(struck, gone.member)
+  var loose = copy gone.kept
+  for done, heir in later {
+    invariant are_for(loose, member, @numbering)
+    invariant every _, entry in entries { are_for(entry.kept, entry.member, @numbering) }
+    invariant every id in later[..done] {
+      entries.has(id) and every quarter: Quarter { not entries[id].would_take(loose, quarter) }
+    }
+
+    invariant every id in later[done..] { entries.get(id) == @recitations.get(id) }
+    invariant done > 0 or loose == gone.kept
+    invariant every quarter: Quarter {
+      if @settles_singly(struck, quarter) {
+        needs(loose, quarter).size
+          == if later[..done].any(id => @recitations[id].has_spare(quarter)) {
+            0
+          } else {
+            needs(gone.kept, quarter).size
+          }
+      }
+    }
+
+    entries[heir].trade(edit loose)
+  }
+
+  (entries, loose)
 }
 
 // What would be pledged again if a recitation were struck.
 pub fn Record.reopened_by(self, struck: Id) -> List<Pledge> {
   require @recitations.has(struck)
-  spec entry = @recitations[struck]
-  claim every pledge in result { pledge.member == entry.member }
-  claim every promise: Promise {
-    result.count(it => it.makes(promise))
-      == if @heir(struck, promise.quarter) is none { entry.times_settled(promise) } else { 0 }
-  }
 
-  claim every quarter: Quarter {
-    result.count(it => it.passage.has(quarter))
-      == if @heir(struck, quarter) is none {
-        entry.kept.count(it => it.passage.has(quarter))
-      } else {
-        0
-      }
-  }
-
-  parts_for(none, @heirs(struck), @recitations[struck].kept)
+  @without_entry(struck).1
 }
 
-// Takes out a recitation that was logged by mistake. Each quarter that it had settled passes to its
-// heir, or is pledged again if it has none.
+// Takes out a recitation that was logged by mistake. Its member's later entries settle what they
+// would have without it, and the pledges that are left over are open again.
 pub fn Record.strike(edit self, id: Id) {
   claim succeeds == (old @recitations).has(id)
   claim if fails { identical(self, old self) }
@@ -627,25 +728,9 @@ pub fn Record.strike(edit self, id: Id) {
     @pledges.values() == old @pledges.values() + (old self).reopened_by(id)
   }
 
-  // Every other entry keeps what it had settled, and gains just what it's the heir to.
-  claim if (old @recitations).get(id) is some(struck) {
-    every other, entry in @recitations {
-      every promise: Promise {
-        entry.times_settled(promise)
-          == (old @recitations)[other].times_settled(promise)
-            + if (old self).heir(id, promise.quarter) == other {
-              struck.times_settled(promise)
-            } else {
-              0
-            }
-      }
-    }
-  }
-
   if not @recitations.has(id) { fail Refusal.no_such_entry }
-  (heirs, reopened) = (@heirs(id), @reopened_by(id))
-  struck = @recitations.swap_remove(id) else panic("it was there")
-  pass_on(edit @recitations, heirs, struck.kept)
+  (entries, reopened) = @without_entry(id)
+  @recitations = entries
   for done, pledge in reopened {
     invariant @pledges.values() == old @pledges.values() + reopened[..done]
 

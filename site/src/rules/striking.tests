@@ -48,19 +48,30 @@ fn is_same(some_slips: [Slip], others: [Slip]) -> Bool {
     and some_slips.all(slip => some_slips.count(it => it == slip) == others.count(it => it == slip))
 }
 
-fn strike_and_compare(edit record: Record, struck: Id) {
-  (before, slips) = (copy record, slips_in(record))
-  later = before.recitations.keys().sorted().filter(id => id > struck)
-  expected = slips.map(((promise, entry)) => {
-    if entry != struck { return (promise, entry) }
-    taker = later.first_where(
-      id => before.recitations[id].member == promise.member
-        and before.recitations[id].passage.has(promise.quarter)
-        and not slips.any(((other, holder)) => holder == id and other.quarter == promise.quarter)
-    )
+fn urgency(promise: Promise) -> (Bool, Int) { (promise.is_handed_on, promise.due.day_number()) }
 
-    (promise, taker)
-  })
+fn strike_and_compare(edit record: Record, struck: Id) {
+  before = copy record
+  var expected = slips_in(record)
+  for id in before.recitations.keys().sorted().filter(id => id > struck) {
+    entry = before.recitations[id]
+    for quarter in entry.passage {
+      loose = expected.find_where(
+        ((it, holder)) => holder == struck and it.member == entry.member and it.quarter == quarter
+      ) else continue
+      own = expected.find_where(((it, holder)) => holder == id and it.quarter == quarter)
+      if own is some(at) {
+        if urgency(expected[at].0) <= urgency(expected[loose].0) { continue }
+        expected[at].1 = struck
+      }
+
+      expected[loose].1 = id
+    }
+  }
+
+  for edit slip in expected {
+    if slip.1 == struck { slip.1 = none }
+  }
 
   record.strike(struck)
   expect is_same(slips_in(record), expected)
@@ -101,7 +112,7 @@ fn drawn_record(pledges: [(Who, Bits, Day)], steps: [Step]) -> Record {
   record
 }
 
-test "a struck entry's quarters each pass to the first later entry that's free, or are pledged again" (
+test "each later entry keeps the slip that's needed sooner, and the one that's left is pledged again" (
   pledges: List<(Who, Bits, Day)>,
   steps: List<Step>,
   last_strikes: List<u8>,

@@ -1,6 +1,7 @@
 // Correcting an entry, by logging it again and striking out the first.
 import json
-import test_tabs { BrowserTab, css, wait }
+import test_tabs { BrowserTab, css }
+import ../rules/lodge { Lodge }
 import ../rules/marking
 import ../rules/pace { usual_pace }
 import ../rules/record { Id, Record }
@@ -57,6 +58,29 @@ test "another member's entry takes nothing over" {
   tab = open_with(logged_again(binta, "5"))
   expect strike(tab, "Awa, Hizb 5–6") == "{mistake} The pledge that it settled will be open again."
   expect pledges(tab) == ["Hizb 5–6, Mar 8, 2027"]
+}
+
+// Awa pledges Hizb 5–6 for March 8 and Hizb 6–7 for March 15, and has two entries.
+test "the question names the later pledge, if that's the one that will be open again" {
+  (typed, first_words) = each(
+    ("5-6", "What it settled passes to a later entry."),
+    (
+      "6",
+      "The pledge that it settled will be open again for Hizb 5. The rest passes to a later entry.",
+    ),
+  )
+
+  var record = three_members()
+  pledge(edit record, awa, "5-6", today + 7)
+  pledge(edit record, awa, "6-7", today + 14)
+  recite(edit record, awa, "5-6", today - 2)
+  recite(edit record, awa, typed, today - 1)
+  tab = open_with(record)
+  expect strike(tab, "Awa, Hizb 5–6")
+    == "{mistake} {first_words} The pledge of Hizb 6 for Mar 15, 2027 will be open again instead."
+  expect pledges(tab).filter(it => it != "Hizb 5, Mar 8, 2027")
+    == ["Hizb 7, Mar 15, 2027", "Hizb 6, Mar 15, 2027"]
+  expect pledges(tab).has("Hizb 5, Mar 8, 2027") == (typed == "6")
 }
 
 test "a pledge that's marked as recited is asked about if it's a repeat, as in the form" {
@@ -121,8 +145,7 @@ test "correcting an entry's day leaves the pledge that's still to come, in eithe
   recite(edit record, awa, first, today + 7)
   if not had_both { pledge(edit record, awa, second, today + 14) }
 
-  wait(24h * 8)
-  tab = open_with(record)
+  tab = open_lodge(Lodge { name: "Test lodge", record }, "/", after: 24h * 8)
   correct(tab, first, is_struck_first)
   expect saved_in(tab).record.recitations.values().map(it => it.day) == [january(today + 6)]
   left = saved_in(tab).record.pledges.values()
@@ -138,8 +161,7 @@ test "correcting a special effort's day leaves her pace, and the goal met" {
   marking.finish_all(edit lodge.record, ids, march_8, march_8)
   pledge(edit lodge.record, awa, "41-60", today + 14)
 
-  wait(24h * 8)
-  tab = open_lodge(lodge, "/")
+  tab = open_lodge(lodge, "/", after: 24h * 8)
   correct(tab, "41-60", each(false, true))
   expect pledges(tab) == ["Hizb 41–60, Mar 15, 2027"]
   expect usual_pace(saved_in(tab).record, awa) == 4

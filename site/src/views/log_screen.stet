@@ -5,7 +5,7 @@ import locale
 import time { Date }
 import extra/data_table
 import ../rules/notation { describe, name_readings }
-import ../rules/passage { passage_where }
+import ../rules/passage { passage_where, shared }
 import ../rules/record { Id, Pledge }
 import ../state
 import ./frame { Frame }
@@ -110,7 +110,26 @@ fn what_reopens(id: Id, settled: [Pledge]) -> Text {
     return "What it settled passes to a later entry, so no pledge will reopen."
   }
 
-  part = passage_where(quarter => reopened.any(pledge => pledge.passage.has(quarter)))
-  words = describe(part, state.numbering)
-  "The pledge that it settled will be open again for {words}. The rest passes to a later entry."
+  own = reopened.filter(it => is_part_of(it, settled))
+  var words: Text = if own.is_empty() {
+    "What it settled passes to a later entry."
+  } else {
+    "The pledge that it settled will be open again for {in_words(own)}. The rest passes to a later entry."
+  }
+
+  given_up = reopened.filter(it => not own.has(it))
+  for due in Set.of(given_up.map(it => it.due)) {
+    passage = in_words(given_up.filter(it => it.due == due))
+    words.add(" The pledge of {passage} for {locale.date(due)} will be open again instead.")
+  }
+
+  words
+}
+
+fn is_part_of(part: Pledge, pledges: [Pledge]) -> Bool {
+  pledges.any(whole => part == Pledge { ..whole, passage: shared(whole.passage, part.passage) })
+}
+
+fn in_words(pledges: [Pledge]) -> Text {
+  describe(passage_where(quarter => pledges.any(it => it.passage.has(quarter))), state.numbering)
 }

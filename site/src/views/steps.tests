@@ -1,6 +1,6 @@
 // Steps that the page tests share. In them, today is Monday, March 1, 2027.
 import json
-import test_tabs { BrowserTab, css, open_blank_tab }
+import test_tabs { BrowserTab, css, open_blank_tab, wait }
 import ../rules/goal { Count }
 import ../rules/lodge { Lodge }
 import ../rules/record { Record }
@@ -31,8 +31,10 @@ pub fn gamou() -> Lodge {
   lodge
 }
 
-pub fn open_lodge(saved: Lodge, address: Str) -> BrowserTab {
+// The page is first opened once the time `after` has passed.
+pub fn open_lodge(saved: Lodge, address: Str, after: Duration = 0s) -> BrowserTab {
   tab = open_blank_tab()
+  if after > 0s { wait(after) }
   tab.visit("/")
   tab.store(:unsent, "lodge", json.encode(saved))
   tab.visit(address)
