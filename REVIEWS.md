@@ -14,20 +14,6 @@ Each case below starts from a new record, by hizb, on 1 March 2027.
 
 ### Bugs, worst first
 
-**2. A member who recites just what's proposed, for a gathering some weeks off, is then proposed up to
-eight times their pace.**
-
-- *Input:* Awa has 2 hizb logged for each of the eight Mondays up to 1 March. Set the gathering to
-  26 April, and log her proposal of 16 hizb. On that day, mark all as recited, and type 3 May for the
-  next gathering.
-- *Right:* 2 hizb, since she's never done other than 2 a week, and SPEC.md asks for portions "suited to
-  each member's usual pace".
-- *Seen:* 16 hizb for that one week, and her dialog says "about 16 hizb a week".
-- *Also:* a newcomer, at 1 hizb a week, whose lodge shares out and marks all at each gathering, is
-  proposed 4, 16, 10 and 13 hizb if they're four weeks apart. If they're two apart, it's 2, 4, 3 and 3.
-- These figures do follow README.md's steps for a pace, so mending this changes those. Its limits only
-  warn of shares that shrink and of uneven logs, and it advises moving the gathering to plan further off.
-
 **3. For up to a minute after the date changes or the device wakes, Recited logs for the old day.**
 
 - *Input:* Awa pledges Hizb 1–60 for a goal on 4 March. Leave the Pledges screen open on 1 March, and

@@ -39,7 +39,12 @@ fn example_record(today: Date) -> Record {
   }
 
   for (member, typed, days) in pledged {
-    _ = record.pledge(member, notation.parse(typed, :hizb), from(today, days), from(today, -9))
+    _ = record.pledge(
+      member,
+      notation.parse(typed, :hizb),
+      from(today, days),
+      from(today, days - 7),
+    )
   }
 
   record

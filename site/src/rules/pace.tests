@@ -1,3 +1,4 @@
+import json
 import ./record { Member, Ratio }
 import ./samples { awa, awa_at, binta, hizb, january, pledge, recite, three_members }
 
@@ -105,4 +106,52 @@ test "a special effort uses up the gathering's week in full" {
   var record = awa_at(56)
   recite_at(edit record, "1-5", 4, 20)
   expect share(record, awa, january(5), january(6), january(6)) == 36
+}
+
+// Awa has recited 2 hizb a week up to day 0, when she makes a pledge. Then come her entries.
+fn after_pledging(typed: Str, due: Int, entries: [(Str, Int)]) -> Record {
+  var record = three_members()
+  for weeks_ago in 0..8 { recite(edit record, awa, "1-2", -7 * weeks_ago) }
+  _ = record.pledge(awa, hizb(typed), january(due), january(0))
+  for (passage, day) in entries { recite(edit record, awa, passage, day) }
+  record
+}
+
+fn pace_after(typed: Str, due: Int, entries: [(Str, Int)]) -> Int {
+  usual_pace(after_pledging(typed, due, entries), awa)
+}
+
+test "more than a share that's weeks ahead raises a pace, whenever it's logged" {
+  day = each(0, 1, 30, 56, 57, 200)
+  expect pace_after("1-32", 56, [("1-32", day)]) == 16
+  expect pace_after("1-16", 56, [("1-24", day)]) == 12
+}
+
+test "half of it halves the pace, but only once its weeks are over" {
+  expect pace_after("1-16", 56, [("1-8", 28)]) == 8
+  expect pace_after("1-16", 56, [("1-8", 56)]) == 4
+}
+
+test "three weeks at twice the pace are three of the eight" {
+  expect pace_after("1-12", 21, [("1-12", 21)]) == 11
+}
+
+test "a small pledge for a far-off day, finished early, doesn't stand for all that she does" {
+  due = each(180, 900_000)
+  expect pace_after("9", due, [("9", 1)]) == 8
+  expect pace_after("9", due, [("9", 1), ("1-2", 7), ("1-2", 14)]) == 8
+}
+
+test "a pledge that's taken over is the work of the weeks that were left" {
+  var record = after_pledging("1-16", 56, [])
+  id = record.hand_on(record.pledges.keys()[0], binta, january(56), january(28))
+  record.finish(id, january(56))
+  expect usual_pace(record, binta) == 16
+}
+
+test "a record that an older page saved has the pace that it had" {
+  origin = `,"origin":{"day":"2026-12-31","quarters":64}`
+  saved = json.encode(after_pledging("1-16", 56, [("1-16", 56)]))
+  older = json.try_decode<Record>(saved.replace(origin, "")) else panic("it's still read")
+  expect saved.contains(origin) and usual_pace(older, awa) == 64
 }

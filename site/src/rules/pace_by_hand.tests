@@ -1,5 +1,6 @@
 // Follows README.md's steps for working out a pace, and compares the code with them on uneven logs.
 // The steps use nothing from pace.stet, so that one slip can't change both.
+import time
 import ./pace { logged_pace }
 import ./passage { passage_where }
 import ./record { Pace, Ratio }
@@ -97,4 +98,105 @@ test "so does a log with special efforts" (entries: List<(u8, Few, Few, Few, Boo
     if counted > 0 { log.get_or_insert(day, 0) += counted }
     expect logged_pace(record, awa) == pace_by_hand(log)
   }
+}
+
+type Ahead = Int where 0 <= it <= 7
+
+test "so does one whose pledges were made up to a week ahead" (
+  entries: List<(u8, Pace, Ahead, Few)>,
+) {
+  longest = each(2, 9, 23)
+  var record = three_members(), log = Map<Int, Int>(), day = 0
+  for (wait, quarters, ahead, days_taken) in entries {
+    day += Int(wait) % (longest + 1)
+    (passage, made) = (passage_where(quarter => quarter < quarters), day - 2 * days_taken)
+    record.finish(record.pledge(awa, passage, january(made + ahead), january(made)), january(day))
+    log.get_or_insert(day, 0) += quarters * parts
+    expect logged_pace(record, awa) == pace_by_hand(log)
+  }
+}
+
+// A pledge of 1 to 8 weeks, of which some is recited in one entry, along with some that isn't
+// pledged. Its day is counted from the day of the pledge.
+data Work { made: Day, weeks: Int, pledged: Int, recited: Int, more: Int, after: Int }
+
+fn Work.due(self) -> Int { @made + 7 * @weeks }
+
+fn Work.day(self) -> Int { (@made + @after).clamp(@made + 1, @due()) }
+
+// README.md's steps for pledges that are made weeks ahead, in floating point, since a day's part of
+// a pledge can be any fraction. This is before rounding.
+fn average_with(works: [Work], unpledged: [(Int, Int)], last: Int) -> F64 {
+  var total = 0.0, days = 0, others = Map<Int, Int>(), closed_up = 0
+  var latest_other: Int? = none, span = 0
+  for day in reverse last - 120..=last {
+    spread = works.filter(it => it.made < day <= it.due())
+    own = unpledged.filter(it => it.0 == day).sum(it => it.1)
+    if spread.is_empty() {
+      if own > 0 and latest_other is none and day > last - 56 { latest_other = day }
+      from = latest_other else continue
+      if own > 0 and day > from - 56 { others[-closed_up] = own * parts }
+      if own > 0 and day > last - 56 { span = closed_up }
+      closed_up += 1
+    } else if day > last - 56 {
+      days += 1
+      total += F64(own)
+      for it in spread {
+        so_far = F64(min(last, it.due()) - it.made)
+        total += min(F64(it.recited) / so_far, F64(it.pledged) / F64(7 * it.weeks))
+      }
+    }
+  }
+
+  if pace_by_hand(others) is some(usual) {
+    total += F64(usual * (span + 7)) / 7.0
+    days += span + 7
+  }
+
+  total * 7.0 / F64(max(days, 7))
+}
+
+test "a log with pledges that were made weeks ahead gives the pace that README.md's steps give" (
+  drawn: List<(Day, u8, u8, u8, Few, Day)>,
+  entries: List<(Day, Pace)>,
+) {
+  var record = three_members(), works = List<Work>(), unpledged = List<(Int, Int)>()
+  for (day, quarters) in entries {
+    _ = record.recite(awa, passage_where(it => it < quarters), january(day - 30), january(day))
+    unpledged.push((day - 30, quarters))
+  }
+
+  for (made, weeks, size, done, more, after) in drawn {
+    if works.any(it => it.made == made) { continue }
+    pledged = 1 + Int(size) % 200
+    work = Work {
+      made,
+      weeks: 1 + Int(weeks) % 8,
+      pledged,
+      recited: 1 + Int(done) % pledged,
+      more,
+      after,
+    }
+
+    on = january(made + after)
+    id = record.pledge(awa, passage_where(it => it < pledged), january(work.due()), january(made))
+    _ = record.recite(awa, passage_where(it => it < work.recited or it >= 240 - more), on, on)
+    if work.recited < pledged { record.release(id) }
+    works.push(work)
+    unpledged.push((work.day(), more))
+  }
+
+  newest = record.recitations.values().map(it => it.day).max() else return
+  if not works.any(
+    it => it.weeks > 1
+      and time.days_between(january(max(it.made + it.after, it.due())), newest) < 56
+  ) {
+    return
+  }
+
+  latest = unpledged.map(it => it.0).max() else return
+  ends = [latest] + works.flat_map(it => [it.made + 7, it.due()]).filter(it => it > latest)
+  highest = ends.map(last => average_with(works, unpledged, last)).max() else return
+  found = logged_pace(record, awa) else panic("she has entries")
+  expect (F64(found) - max(highest, 1.0)).abs() <= 0.500001
 }

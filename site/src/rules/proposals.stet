@@ -7,7 +7,7 @@ import ./need { goes_by_turns, is_most_needed, leaves_no_gap_behind, times_propo
 import ./pace
 import ./passage { Passage, Quarter, passage_where, tally, times_in }
 import ./readings { Readings, placing }
-import ./record { Id, Pledge, Ratio, Record }
+import ./record { Id, Origin, Pledge, Ratio, Record }
 
 pub data Share { member: Id, quarters: Size }
 
@@ -199,6 +199,7 @@ pub spec fn as_pledges(lodge: Lodge, proposals: [Proposal], today: Date) -> [Ple
     passage: it.passage,
     due: lodge.next_gathering(today),
     ratio: ratio_for(lodge, it, today),
+    origin: Origin { day: today, quarters: it.passage.size },
   })
 }
 

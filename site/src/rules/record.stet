@@ -19,14 +19,19 @@ pub data Member { name: Text, pace: Pace? = none, is_resting: Bool = false }
 // A special effort for a goal: the quarters that were pledged, where the page had proposed `usual`.
 pub data Ratio { usual: Size, pledged: Size } where usual < pledged <= 240
 
+// The day that a pledge was made, and how many quarters it had then.
+pub data Origin { day: Date, quarters: Size }
+
 // What's still to be recited of a pledge. Once it's handed on, the lodge no longer waits for it,
 // but its member may still finish it. Toward their pace, it counts at its `ratio`, if it has one.
+// One that an older version of the page saved has no `origin`.
 pub data Pledge {
   member: Id,
   passage: Passage,
   due: Date,
   is_handed_on: Bool = false,
   ratio: Ratio? = none,
+  origin: Origin? = none,
 }
 
 // `kept` has the parts of pledges that this settled, or took over when an entry was struck.
@@ -41,13 +46,21 @@ fn Pledge.need(self) -> Int {
 
 // One quarter of a pledge, with all of that pledge's terms. The rules count these, since a pledge
 // that's recited in parts is split up.
-pub data Promise { member: Id, quarter: Quarter, due: Date, is_handed_on: Bool, ratio: Ratio? }
+pub data Promise {
+  member: Id,
+  quarter: Quarter,
+  due: Date,
+  is_handed_on: Bool,
+  ratio: Ratio?,
+  origin: Origin?,
+}
 
 pub spec fn Pledge.makes(self, promise: Promise) -> Bool {
   @member == promise.member
     and @due == promise.due
     and @is_handed_on == promise.is_handed_on
     and @ratio == promise.ratio
+    and @origin == promise.origin
     and @passage.has(promise.quarter)
 }
 
@@ -250,24 +263,31 @@ pub fn Record.pledge(
   today: Date,
   ratio: Ratio? = none,
 ) -> Id {
+  spec made = Pledge {
+    member,
+    passage,
+    due,
+    ratio,
+    origin: Origin { day: today, quarters: passage.size },
+  }
+
   // A pledge alone never counts as done.
   claim identical(@recitations, old @recitations)
   claim succeeds == (@members.has(member) and fits(passage, @numbering) and due >= today)
-  claim if succeeds {
-    @pledges.get(result) == Pledge { member, passage, due, ratio }
-  }
+  claim if succeeds { @pledges.get(result) == made }
 
   claim every id, pledge in old @pledges { @pledges.get(id) == pledge }
   claim if fails {
     identical(self, old self)
   } else {
-    @pledges.values() == old @pledges.values() + [Pledge { member, passage, due, ratio }]
+    @pledges.values() == old @pledges.values() + [made]
   }
 
   if not @members.has(member) { fail Refusal.no_such_member }
   if not fits(passage, @numbering) { fail Refusal.no_passage }
   if due < today { fail Refusal.day_gone_by }
-  @pledges[@next_id] = Pledge { member, passage, due, ratio }
+  origin = Origin { day: today, quarters: passage.size }
+  @pledges[@next_id] = Pledge { member, passage, due, ratio, origin }
   @next_id += 1
   @next_id - 1
 }
@@ -285,7 +305,12 @@ pub fn Record.hand_on(edit self, id: Id, to: Id, due: Date, today: Date) -> Id {
       and due >= today)
   claim if succeeds and (old @pledges).get(id) is some(pledge) {
     @pledges.get(id) == Pledge { ..pledge, is_handed_on: true }
-      and @pledges.get(result) == Pledge { member: to, passage: pledge.passage, due }
+      and @pledges.get(result) == Pledge {
+        member: to,
+        passage: pledge.passage,
+        due,
+        origin: Origin { day: today, quarters: pledge.passage.size },
+      }
       and not (old @pledges).has(result)
   }
 
@@ -526,6 +551,15 @@ fn parts_of(pledges: [Pledge], quarters: Passage, is_inside: Bool) -> List<Pledg
     invariant every quarter: Quarter {
       needs(parts, quarter)
         == if quarters.has(quarter) == is_inside { needs(pledges[..done], quarter) } else { [] }
+    }
+
+    invariant every promise: Promise {
+      parts.count(it => it.makes(promise))
+        == if quarters.has(promise.quarter) == is_inside {
+          pledges[..done].count(it => it.makes(promise))
+        } else {
+          0
+        }
     }
 
     passage: Passage = pledge.passage.filter(quarter => quarters.has(quarter) == is_inside)

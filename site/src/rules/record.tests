@@ -115,7 +115,9 @@ test "striking a recitation reopens what it had settled" {
   var record = three_members()
   pledge(edit record, awa, "5", 8)
   record.strike(recite(edit record, awa, "4-5", 3))
-  expect record.pledges.values() == [Pledge { member: awa, passage: hizb("5"), due: january(8) }]
+  origin = Origin { day: january(8), quarters: 4 }
+  expect record.pledges.values()
+    == [Pledge { member: awa, passage: hizb("5"), due: january(8), origin }]
 }
 
 test "a pledge is late from the day after it's due, until it's handed on" {

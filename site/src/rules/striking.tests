@@ -31,6 +31,7 @@ fn slips_of(pledges: [Pledge], entry: Id?) -> List<Slip> {
           due: it.due,
           is_handed_on: it.is_handed_on,
           ratio: it.ratio,
+          origin: it.origin,
         },
         entry,
       )
@@ -90,7 +91,13 @@ fn drawn_record(pledges: [(Who, Bits, Day)], steps: [Step]) -> Record {
     match step {
       :pledge(member, bits, due) => {
         ratio: Ratio? = if bits % 2 == 0 { none } else { Ratio { usual: due, pledged: 8 } }
-        _ = record.pledge(member, quarters(bits), january(due), first_day, ratio: ratio)
+        _ = record.pledge(
+          member,
+          quarters(bits),
+          january(due),
+          january(1 - 7 * (bits % 3)),
+          ratio: ratio,
+        )
       }
       :recite(member, bits, day) =>
         _ = record.recite(member, quarters(bits), january(day), last_day)

@@ -5,7 +5,8 @@ import ../rules/lodge { Lodge }
 import ../rules/record { Member, Record }
 import ../rules/samples { awa, binta, cheikh, january, pledge, recite, three_members }
 import ./steps {
-  amounts, gamou, open_lodge, open_with, open_with_goal, problem, progress, saved_in, today, verdict,
+  amounts, gamou, open_lodge, open_with, open_with_goal, problem, progress, saved_in, today,
+  verdict,
 }
 
 with test_tabs
