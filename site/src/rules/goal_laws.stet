@@ -150,6 +150,25 @@ pub fn a_goal_changes_no_amount(
   )
 }
 
+// Once a goal's day has come, no run of new dates for the gathering changes it, so nothing that's
+// recited later can meet it. It's open just while the gathering is on that day, and that's today.
+pub fn a_goal_is_never_put_off_on_its_day(lodge: Lodge, days: [Date], today: Date) -> Bool {
+  require every day in days { day >= today }
+  claim result
+
+  goal = lodge.goal else return true
+  if goal.day > today { return true }
+  var after = copy lodge
+  for day in days {
+    invariant after.goal == goal
+
+    after.set_gathering(day, today)
+  }
+
+  after.goal == goal
+    and (after.open_goal(today) is not none) == (goal.day == today and after.gathering == today)
+}
+
 // With no open goal, a quarter's rank is just the first reading in which it would be open.
 pub fn with_no_goal_need_goes_by_reading(
   lodge: Lodge,
