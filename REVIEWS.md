@@ -94,14 +94,9 @@ Unless it names the example lodge, each case starts from a new record, by hizb, 
 
 ### For the owner to decide
 
-README.md allows each of these, but they could hurt a user. The first three start with Awa, Binta and
+README.md allows each of these, but they could hurt a user. The first two start with Awa, Binta and
 Cheikh, and a goal of one reading, "Gamou", for 8 March, with the rest shared out.
 
-- **Should a goal that's been met still move with the gathering?** Log the proposals, and mark all on
-  8 March, which meets it. That same day, type 15 March for the next gathering, as a lodge does if it
-  shares out at each one. The finished reading is now "Gamou · March 15, 2027", and the goal can only be
-  changed or removed, not followed by a new one. Next week's message is headed "Gamou: Reading 1", ends
-  "All of the goal is recited or pledged.", and gives none of reading 2's open gaps.
 - **Should one reading meet two goals?** Log the proposals. On 9 March, before marking all, set a goal of
   one reading for a funeral on the 16th. It counts from reading 1, as its dialog says. Marking all for
   8 March then gives "The goal is met", though nothing was recited for the funeral.

@@ -33,8 +33,8 @@ pub fn Lodge.is_lowered(self, member: Id, today: Date) -> Bool {
   @lowered.has(member) and @gathering is some(day) and day >= today
 }
 
-// The goal, while it's the next gathering's. It stays saved once its day has gone by, so that its
-// outcome can be shown.
+// The goal, while it's the next gathering's. It stays saved once its day has gone by, or the
+// gathering has left it behind, so that its outcome can be shown.
 pub fn Lodge.open_goal(self, today: Date) -> Goal? {
   claim if result is some(goal) { @goal == goal and goal.day == @next_gathering(today) }
   claim if @goal is some(goal) and @gathering == goal.day { (result is none) == (today > goal.day) }
@@ -44,6 +44,7 @@ pub fn Lodge.open_goal(self, today: Date) -> Goal? {
 }
 
 // A gathering on another day starts with everyone's whole share, and takes an open goal with it.
+// On its own day, a goal stays behind, since the lodge is then sharing out for the next gathering.
 pub fn Lodge.set_gathering(edit self, day: Date, today: Date) {
   claim identical(self, Lodge { ..old self, gathering: day, lowered: @lowered, goal: @goal })
   claim every member: Id {
@@ -51,11 +52,11 @@ pub fn Lodge.set_gathering(edit self, day: Date, today: Date) {
   }
 
   claim match (old self).open_goal(today) {
-    some(open) => @goal == Goal { ..open, day }
-    none => @goal == old @goal
+    some(open) if today < open.day => @goal == Goal { ..open, day }
+    else => @goal == old @goal
   }
 
-  if @open_goal(today) is some(open) { @goal = Goal { ..open, day } }
+  if @open_goal(today) is some(open) and today < open.day { @goal = Goal { ..open, day } }
   if @gathering != day { @lowered.clear() }
   @gathering = day
 }

@@ -111,7 +111,7 @@ test "pledges that are logged straight after typing a date are for that date" {
 // From early in 2026 to early in 2028, as `january` counts.
 type Day = Int where -300 <= it <= 400
 
-// The goal is for the gathering's day, wherever that's moved to.
+// The goal is for the gathering's day.
 fn ready_on(day: Date) -> Lodge {
   lodge = ready_lodge()
   Lodge { ..lodge, gathering: day, goal: lodge.goal.map(it => Goal { ..it, day }) }
@@ -125,7 +125,8 @@ test "typing a date is one change, to just that date, or else none" (first: Day,
   tab.type("Next gathering", "{day}")
   tab.focus("Copy the message")
   if day >= january(today) and day != before.gathering {
-    expect saved_in(tab) == Lodge { ..ready_on(day), lowered: Set() }
+    goal = if first <= today { before.goal } else { ready_on(day).goal }
+    expect saved_in(tab) == Lodge { ..before, gathering: day, goal, lowered: Set() }
     tab.click("Undo the last change")
   }
 
