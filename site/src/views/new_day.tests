@@ -1,0 +1,94 @@
+// The page is left open as March 1 ends.
+import test_tabs { BrowserTab, css, wait }
+import time
+import ../rules/lodge { Lodge }
+import ../rules/samples { awa, awa_at, january, pledge, three_members }
+import ./steps { amounts, fill_in, open_lodge, saved_in, today }
+
+with test_tabs
+
+fn until_midnight() -> Duration {
+  (time.parse("2027-03-02T00:00:00Z") else panic("that's a time")) - Clock.now()
+}
+
+// It's opened at an odd time, so that none of its timers is due in the first half second of
+// March 2.
+fn open_late(lodge: Lodge, address: Str) -> BrowserTab {
+  open_lodge(lodge, address, after: until_midnight() - 29_300ms)
+}
+
+// The date changes, and the page has had no chance to notice.
+fn pass_midnight() { wait(until_midnight() + 50ms) }
+
+fn due_today() -> Lodge {
+  var record = three_members()
+  pledge(edit record, awa, "5", today)
+  Lodge { name: "Test lodge", record }
+}
+
+fn days_logged(tab: BrowserTab) -> List<Text> {
+  saved_in(tab).record.recitations.values().map(it => "{it.day}")
+}
+
+test "the screens catch up within two seconds of midnight" {
+  tab = open_late(due_today(), "/pledges")
+  expect tab.texts(css(".due")) == ["Mar 1, 2027"]
+  wait(until_midnight() + 2s)
+  expect tab.texts(css(".due")) == ["Mar 1, 2027 Late"]
+  tab.click("Readings")
+  expect tab.value("Recited on") == "2027-03-02"
+}
+
+test "a pledge's own Recited logs it for the day on which it's pressed" {
+  after_midnight = each(50ms, 15s)
+  tab = open_late(due_today(), "/pledges")
+  wait(until_midnight() + after_midnight)
+  tab.click("Recited: Awa, Hizb 5")
+  expect days_logged(tab) == ["2027-03-02"]
+}
+
+test "the form logs for the new day, unless another was typed" {
+  typed = each("", "2027-03-02", "2027-02-20")
+  tab = open_late(due_today(), "/")
+  fill_in(tab, "Awa", "5")
+  if typed != "" { tab.type("Recited on", typed) }
+  pass_midnight()
+  tab.click("Log the recitation")
+  expect days_logged(tab) == [if typed == "" { "2027-03-02" } else { typed }]
+}
+
+test "a day that's typed stays, though it's the old one or all that's in the form" {
+  (kind, field, day) = each(
+    ("Recited", "Recited on", "2027-02-20"),
+    ("Recited", "Recited on", "2027-03-01"),
+    ("Pledged", "Due by", "2027-03-08"),
+  )
+
+  tab = open_late(due_today(), "/")
+  tab.click(kind)
+  for typed in ["2027-02-10", day] { tab.type(field, typed) }
+  tab.focus(css("#portions"))
+  wait(2m)
+  expect tab.value(field) == day
+}
+
+test "so does a date for the gathering that isn't saved yet" {
+  tab = open_late(due_today(), "/gathering")
+  tab.type("Next gathering", "2027-03-20")
+  wait(2m)
+  tab.press("enter")
+  expect saved_in(tab).gathering == january(today + 19)
+}
+
+test "proposals that the new day has changed are shown before they're logged" {
+  lodge = Lodge { name: "Test lodge", record: awa_at(28), gathering: january(today + 9) }
+  tab = open_late(lodge, "/gathering")
+  expect amounts(tab)[0] == 10
+  pass_midnight()
+  tab.click("Log 3 pledges")
+  expect saved_in(tab) == lodge and tab.has_text(css(".toasts"), "The date has changed")
+  expect amounts(tab)[0] == 9
+  wait(1s)
+  tab.click("Log 3 pledges")
+  expect saved_in(tab).record.awaited_from(awa).size == 36
+}
