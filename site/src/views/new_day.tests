@@ -3,7 +3,8 @@ import test_tabs { BrowserTab, css, wait }
 import time
 import ../rules/lodge { Lodge }
 import ../rules/samples { awa, awa_at, january, pledge, three_members }
-import ./steps { amounts, fill_in, open_lodge, saved_in, today }
+import ./deeds { Deed, ready_lodge }
+import ./steps { amounts, choose, fill_in, open_lodge, saved_in, today }
 
 with test_tabs
 
@@ -91,4 +92,73 @@ test "proposals that the new day has changed are shown before they're logged" {
   wait(1s)
   tab.click("Log 3 pledges")
   expect saved_in(tab).record.awaited_from(awa).size == 36
+}
+
+test "each change that's made just after midnight is what it would be once the page had caught up" {
+  set_time_limit(5m)
+  deed = each(Deed.all)
+  prompt = open_late(ready_lodge(), deed.address)
+  patient = open_lodge(ready_lodge(), deed.address, browser: "another")
+  (last_step, _) = (deed.prepare(prompt), deed.prepare(patient))
+  pass_midnight()
+  prompt.click(last_step)
+  wait(2m)
+  patient.click(last_step)
+  expect saved_in(prompt) == saved_in(patient) and saved_in(prompt) != ready_lodge()
+}
+
+// The other things that go by the date.
+type Press =
+  | set_goal
+  | move_gathering
+  | share_the_rest
+  | mark_all
+  | hand_on
+  | copy_message
+  | back_up
+
+// Takes every step but the last, and returns the label that's left to click.
+fn Press.prepare(self, tab: BrowserTab) -> Text {
+  tab.click(if self is :mark_all | :hand_on { "Pledges" } else { "Gathering" })
+  match self {
+    :set_goal => {
+      tab.click("Change the goal")
+      "Save the goal"
+    }
+    :move_gathering => {
+      tab.type("Next gathering", "2027-03-15")
+      "Set the date"
+    }
+    :share_the_rest => "Share out the rest"
+    :mark_all => "Mark all as recited…"
+    :hand_on => "Hand on: Awa, Hizb 5"
+    :copy_message => "Copy the message"
+    :back_up => {
+      choose(tab, "Back up or restore…")
+      "Download a backup"
+    }
+  }
+}
+
+fn outcome(tab: BrowserTab) -> (Lodge, Text, Text?, List<Text>) {
+  (saved_in(tab), tab.screen(), tab.copied(), tab.downloads().map(it => it.name))
+}
+
+// The goal is for March 2, and so is one of Awa's pledges.
+test "so is what's shown, copied or downloaded" {
+  set_time_limit(5m)
+  press = each(Press.all)
+  var lodge = Lodge { ..due_today(), gathering: january(today + 1) }
+  lodge.set_goal(1, "Gamou", january(today))
+  pledge(edit lodge.record, awa, "6", today + 1)
+  pledge(edit lodge.record, awa, "7", today)
+  prompt = open_late(lodge, "/")
+  patient = open_lodge(lodge, "/", browser: "another")
+  (last_step, _) = (press.prepare(prompt), press.prepare(patient))
+  pass_midnight()
+  prompt.click(last_step)
+  at_once = outcome(prompt)
+  wait(2m)
+  patient.click(last_step)
+  expect at_once == outcome(patient)
 }

@@ -32,8 +32,8 @@ pub fn gamou() -> Lodge {
 }
 
 // The page is first opened once the time `after` has passed.
-pub fn open_lodge(saved: Lodge, address: Str, after: Duration = 0s) -> BrowserTab {
-  tab = open_blank_tab()
+pub fn open_lodge(saved: Lodge, address: Str, after: Duration = 0s, browser: Str = "tab") -> BrowserTab {
+  tab = open_blank_tab(browser: browser)
   if after > 0s { wait(after) }
   tab.visit("/")
   tab.store(:unsent, "lodge", json.encode(saved))
