@@ -14,16 +14,6 @@ Each case below starts from a new record, by hizb, on 1 March 2027.
 
 ### Bugs, worst first
 
-**3. For up to a minute after the date changes or the device wakes, Recited logs for the old day.**
-
-- *Input:* Awa pledges Hizb 1–60 for a goal on 4 March. Leave the Pledges screen open on 1 March, and
-  wake it on 6 March. Press **Recited** 15 seconds later. To stand in for sleep, I froze the tab and
-  moved its clock, but not its timers.
-- *Right:* an entry for 6 March, since "a pledge's own **Recited** logs it for today", and a goal that
-  wasn't met.
-- *Seen:* the pledge isn't shown as late, the entry is for 1 March, and "The goal was met." The toast
-  names no day. With no sleep, pressing it at 00:00:15 on 9 March logs it for 8 March.
-
 **4. Names that differ only in the shape of an apostrophe can be two members.**
 
 - *Input:* add `'Umar Ba`, and then `‘Umar Ba` (U+2018, which smart quotes give at the start of a word).

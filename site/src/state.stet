@@ -11,6 +11,7 @@ import ./rules/raising
 import ./rules/record { Id, Refusal }
 import ./rules/readings { assemble }
 
+// The date that the screens show, which may be a second behind. A press goes by `read_date`.
 pub var today = local_today()
 
 // The `:unsent` area is the one that survives a browser's being killed.
@@ -176,10 +177,18 @@ pub fn dismiss_completion() { @just_completed = none }
 
 fn local_today() -> Date { locale.local_date(Clock.now()) else time.date(Clock.now()) }
 
-// A tab that's left open overnight has to notice which pledges have become late.
+// The device's date at this moment. It brings the screens and the live values up to that date too.
+pub fn read_date() -> ignorable Date {
+  now = local_today()
+  if now != @today { @today = now }
+  now
+}
+
+// A timer stands still while the device sleeps, so one that was set for midnight could be days
+// late.
 task follow_the_date {
   loop {
-    await sleep(1m)
-    @today = local_today()
+    await sleep(1s)
+    read_date()
   }
 }

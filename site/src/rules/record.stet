@@ -80,6 +80,7 @@ pub table Refusal    | message: Str {
   same_member        | "Choose someone other than the member who has it now."
   already_handed_on  | "That pledge has already been handed on."
   changed_meanwhile  | "The record has changed meanwhile, so nothing was done. Check it and try again."
+  date_changed       | "The date has changed, and so have the proposals. Check them and try again."
 }
 
 pub type Record {

@@ -9,27 +9,34 @@ import ../rules/proposals
 import ../rules/readings { placing }
 import ../rules/record { Id, Refusal }
 import ../state
+import ./day_field { DayField, Typed }
 import ./member_field { MemberField }
 
 pub view EntryForm(edit typed: Text, children: view(), on.logged) {
   var is_pledge = false
   var name = ""
-  var recited_on: Date? = state.today
-  var due: Date? = state.next_gathering
-  var assumed = (state.today, state.next_gathering)
+  var recited_on = Typed.untouched
+  var due = Typed.untouched
+
+  // The days as they were left by the last entry.
+  var left_over = (Typed.untouched, Typed.untouched)
   var problem: Text? = none
   live member = state.record.member_named(@name)
   live passage = chosen(@typed)
-  live day = if @is_pledge { @due } else { @recited_on }
+  live day = if @is_pledge {
+    @due.or_else(state.next_gathering)
+  } else {
+    @recited_on.or_else(state.today)
+  }
 
-  // A date that was typed stays while there's an entry in the form.
+  // A day that was typed for an earlier entry isn't kept for a new day's first.
   task follow_the_date {
     restart on state.today, state.next_gathering
 
-    is_empty = @name.is_blank() and @typed.is_blank()
-    if is_empty or @recited_on == @assumed.0 { @recited_on = state.today }
-    if is_empty or @due == @assumed.1 { @due = state.next_gathering }
-    @assumed = (state.today, state.next_gathering)
+    if not (@name.is_blank() and @typed.is_blank()) { return }
+    if @recited_on == @left_over.0 { @recited_on = :untouched }
+    if @due == @left_over.1 { @due = :untouched }
+    @left_over = (:untouched, :untouched)
   }
 
   task withdraw_the_problem {
@@ -41,6 +48,9 @@ pub view EntryForm(edit typed: Text, children: view(), on.logged) {
   action submit() {
     skip if running
 
+    state.read_date()
+    chosen_day = copy @day
+
     // What's typed means the same in a newer record, but there it may be a repeat.
     state.catch_up()
     who = copy (@member else return refuse(Refusal.no_such_member.message))
@@ -48,13 +58,14 @@ pub view EntryForm(edit typed: Text, children: view(), on.logged) {
       return refuse(mistake.explain(state.numbering))
     }
 
-    when = copy (@day else return refuse("Enter a date."))
+    when = chosen_day else return refuse("Enter a date.")
     if not @is_pledge and state.record.has_logged(who, what, when) {
       if not await confirm_repeat(who, when) { return }
     }
 
     save(who, what, when, @is_pledge) catch refusal { return refuse(refusal.message) }
     (@name, @typed) = ("", "")
+    @left_over = (@recited_on, @due)
     await on.logged()
 
     // This readies the next entry, but on a phone it would bring up the keyboard over the tiles.
@@ -78,7 +89,7 @@ pub view EntryForm(edit typed: Text, children: view(), on.logged) {
       if @is_pledge {
         <Offer
           member={id}
-          due={@due else state.next_gathering}
+          due={@day else state.next_gathering}
           on.take={@typed = shorthand(value)}
         />
       } else {
@@ -112,9 +123,9 @@ pub view EntryForm(edit typed: Text, children: view(), on.logged) {
     </div>
     children()
     if @is_pledge {
-      <label>"Due by" <input type="date" value={edit @due}/></label>
+      <DayField label="Due by" usual={state.next_gathering} day={edit @due}/>
     } else {
-      <label>"Recited on" <input type="date" value={edit @recited_on}/></label>
+      <DayField label="Recited on" usual={state.today} day={edit @recited_on}/>
     }
     if @day is some(day) {
       <Placing passage={@passage} day={day} is_pledge={@is_pledge}/>
@@ -140,7 +151,7 @@ pub fn confirm_repeat(member: Id, day: Date) -> Bool {
 }
 
 fn save(member: Id, passage: Passage, day: Date, is_pledge: Bool) {
-  today = copy state.today
+  today = state.read_date()
   name = state.record.members.get(member)?.name else fail Refusal.no_such_member
   words = describe(passage, state.numbering)
   if is_pledge {

@@ -11,12 +11,13 @@ import ../rules/pace
 import ../rules/proposals { Proposal }
 import ../rules/record { Refusal }
 import ../state
+import ./day_field { DayField, Typed }
 import ./frame { Frame }
 import ./goal_card { GoalCard }
 import ./message_card { MessageCard }
 
 view GatheringScreen() at "/gathering" in Frame {
-  var typed_day: Date? = state.next_gathering
+  var typed_day = Typed.untouched
   live lodge = as_typed(@typed_day)
   live gathering = @lodge.next_gathering(state.today)
   live plan = proposals.propose(@lodge, state.readings, state.adjusted, state.today)
@@ -25,13 +26,17 @@ view GatheringScreen() at "/gathering" in Frame {
   live has_lowered = state.record.members.any((id, _) => @lodge.is_lowered(id, state.today))
 
   fn log_pledges() {
-    accept(@plan, @count, @gathering) catch refusal { return state.report(refusal) }
+    shown = (copy @plan, copy @gathering)
+    today = state.read_date()
+    if (@plan, @gathering) != shown { return state.report(:date_changed) }
+    accept(@plan, @count, @gathering, today) catch refusal { return state.report(refusal) }
     state.forget_amounts()
-    @typed_day = state.next_gathering
+    @typed_day = :untouched
   }
 
   fn share_the_rest() {
-    goal = @lodge.open_goal(state.today) else return
+    today = state.read_date()
+    goal = @lodge.open_goal(today) else return
     state.share_the_rest(@lodge)
     left = proposals.left_uncovered(goal, state.record, @plan)
     if left == 0 { return }
@@ -43,6 +48,7 @@ view GatheringScreen() at "/gathering" in Frame {
   }
 
   fn reset_amounts() {
+    state.read_date()
     state.forget_amounts()
     if not @has_lowered { return }
     state.change("The amounts were reset.", it => it.lowered.clear()) catch refusal {
@@ -104,9 +110,9 @@ view GatheringScreen() at "/gathering" in Frame {
 
 // The lodge as it will be once a date that's being typed is saved, which is what the proposals go
 // by.
-fn as_typed(typed: Date?) -> Lodge {
+fn as_typed(typed: Typed) -> Lodge {
   var lodge = copy state.lodge
-  if typed is some(day) and day >= state.today { lodge.set_gathering(day, state.today) }
+  if typed is :typed(some(day)) and day >= state.today { lodge.set_gathering(day, state.today) }
   lodge
 }
 
@@ -117,8 +123,7 @@ view LogButton(children: view(), ...button) {
   <button on.mousedown={event.prevent_default()} ...>children()</button>
 }
 
-fn accept(plan: [Proposal], count: Int, gathering: Date) {
-  today = copy state.today
+fn accept(plan: [Proposal], count: Int, gathering: Date, today: Date) {
   done = match count {
     0 => "The amounts were kept."
     else => "Logged {count.with_noun("pledge", "pledges")}."
@@ -171,30 +176,40 @@ view ProposalRow(proposal: Proposal, readings: List<Int>, on.adjust: Size) {
 }
 
 // A date passes through others as it's typed or picked, so it's only saved once it's finished.
-view GatheringDate(edit day: Date?) {
+view GatheringDate(edit day: Typed) {
   task follow_the_record {
-    restart on state.next_gathering
+    restart on state.lodge.gathering
 
-    @day = state.next_gathering
+    @day = :untouched
+  }
+
+  fn submit() {
+    today = state.read_date()
+    set_gathering(@day.or_else(state.next_gathering), today)
   }
 
   fn leave() {
-    if @day != state.next_gathering { set_gathering(@day) }
-    @day = state.next_gathering
+    today = state.read_date()
+    if @day is :typed(typed) and typed != state.next_gathering { set_gathering(typed, today) }
+    @day = :untouched
   }
 
-  <form class="date" on.submit={set_gathering(@day)}>
-    <label>"Next gathering" <input type="date" value={edit @day} on.blur={leave()}/></label>
+  <form class="date" on.submit={submit()}>
+    <DayField
+      label="Next gathering"
+      usual={state.next_gathering}
+      day={edit @day}
+      on.blur={leave()}
+    />
     <button>"Set the date"</button>
   </form>
-  if @day is some(typed) and typed < state.today {
+  if @day is :typed(some(typed)) and typed < state.today {
     <p role="alert">{Refusal.day_gone_by.message}</p>
   }
 }
 
-fn set_gathering(typed: Date?) {
+fn set_gathering(typed: Date?, today: Date) {
   day = typed else return
-  today = copy state.today
   if day < today or day == state.lodge.gathering { return }
   state.change(
     "The gathering is on {locale.date(day, :long)}.",

@@ -6,7 +6,8 @@ import ../rules/record { Member, Record }
 import ../rules/samples { awa, awa_at, binta, cheikh, january, pledge, recite, three_members }
 import ./deeds { ready_lodge }
 import ./steps {
-  amounts, gaps, move_to_march, offers, open_lodge, open_with, progress, saved_in, today,
+  amounts, gaps, move_to_march, offers, open_lodge, open_with, progress, saved_in,
+  start_near_midnight, today,
 }
 
 with test_tabs
@@ -181,9 +182,10 @@ test "the forecast and the message go on from the readings that are complete" {
 }
 
 test "logging the proposals fixes the gathering's date" {
+  start_near_midnight()
   tab = open_with(nearly_complete(), "/gathering")
   tab.click("Log 3 pledges")
-  wait(16h)
+  wait(2m)
   expect tab.value("Next gathering") == "2027-03-08"
 }
 

@@ -13,6 +13,11 @@ pub view GoalCard(lodge: Lodge, plan: List<Proposal>, on.share_the_rest) {
   var is_editing = false
   live open = lodge.open_goal(state.today)
 
+  fn start_editing() {
+    state.read_date()
+    @is_editing = true
+  }
+
   <div class="goal card stack">
     if lodge.goal is some(goal) {
       <h2>{goal.title()}</h2>
@@ -29,7 +34,7 @@ pub view GoalCard(lodge: Lodge, plan: List<Proposal>, on.share_the_rest) {
       </p>
     }
     <div class="row">
-      <button class="edit small" on.click={@is_editing = true}>
+      <button class="edit small" on.click={start_editing()}>
         if @open is not none {
           "Change the goal"
         } else if lodge.goal is not none {
@@ -113,7 +118,7 @@ view GoalDialog(open: Goal?, on.close) {
       else return refuse("Enter a whole number of readings, from 1 to 99.")
 
     occasion: Text = unicode.trim(@typed_occasion)
-    today = copy state.today
+    today = state.read_date()
     state.change(
       "The goal is {count.with_noun("reading", "readings")}.",
       it => it.set_goal(count, occasion, today),

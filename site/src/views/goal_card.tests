@@ -2,7 +2,8 @@
 import test_tabs { BrowserTab, css, open_tab, wait }
 import ../rules/samples { awa, january, recite, ten_four_and_one }
 import ./steps {
-  choose, log_recitation, open_lodge, open_with, problem, restore, saved_in, set_goal, today,
+  choose, log_recitation, open_lodge, open_with, problem, restore, saved_in, set_goal,
+  start_near_midnight, today,
 }
 
 with test_tabs
@@ -47,9 +48,10 @@ test "a goal keeps its first reading, moves with the gathering, and comes back w
 }
 
 test "setting a goal fixes the gathering's date, and one Undo takes back both" {
+  start_near_midnight()
   tab = open_with(ten_four_and_one(), "/gathering")
   set_goal(tab, "1")
-  wait(16h)
+  wait(2m)
   expect tab.value("Next gathering") == "2027-03-08"
   tab.click("Undo the last change")
   expect saved_in(tab).goal is none and saved_in(tab).gathering is none
@@ -66,12 +68,13 @@ test "a backup takes the goal to another device" {
 }
 
 test "a goal is open through its day, and after that it's replaced and not changed" {
+  start_near_midnight()
   var lodge = Lodge { name: "Test lodge", record: ten_four_and_one(), gathering: january(today) }
   lodge.set_goal(2, "Gamou", january(today))
   recite(edit lodge.record, awa, "1-60", today)
   tab = open_lodge(lodge, "/gathering")
   expect tab.is_visible("Change the goal")
-  wait(16h)
+  wait(2m)
   expect tab.is_visible("Set a new goal")
   set_goal(tab, "1", "Magal")
   expect aim(tab) == "Magal: Reading 2, by March 9, 2027"

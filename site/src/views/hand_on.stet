@@ -5,19 +5,22 @@ import ../rules/notation { describe }
 import ../rules/pace
 import ../rules/record { Id, Pledge, Refusal }
 import ../state
+import ./day_field { DayField, Typed }
 import ./member_field { MemberField }
 
 pub view HandOnDialog(id: Id, pledge: Pledge, on.close) {
   var name = ""
-  var due: Date? = state.next_gathering
+  var typed_due = Typed.untouched
   var problem: Text? = none
+  live due = @typed_due.or_else(state.next_gathering)
   live passage = describe(pledge.passage, state.numbering)
   live with_room = members_with_room(pledge, @due else state.next_gathering)
 
   fn submit() {
+    today = state.read_date()
     to = state.record.member_named(@name) else return refuse(Refusal.no_such_member.message)
     day = copy (@due else return refuse("Enter a date."))
-    hand_on(id, @passage, to, day) catch refusal { return refuse(refusal.message) }
+    hand_on(id, @passage, to, day, today) catch refusal { return refuse(refusal.message) }
     on.close()
   }
 
@@ -45,7 +48,7 @@ pub view HandOnDialog(id: Id, pledge: Pledge, on.close) {
         </div>
       }
       <MemberField name={edit @name}/>
-      <label>"Due by" <input type="date" value={edit @due}/></label>
+      <DayField label="Due by" usual={state.next_gathering} day={edit @typed_due}/>
       if @problem is some(message) { <p class="alert danger" role="alert">{message}</p> }
       <footer>
         <button type="button" on.click={on.close()}>"Cancel"</button>
@@ -55,8 +58,7 @@ pub view HandOnDialog(id: Id, pledge: Pledge, on.close) {
   </dialog.Dialog>
 }
 
-fn hand_on(id: Id, passage: Str, to: Id, due: Date) {
-  today = copy state.today
+fn hand_on(id: Id, passage: Str, to: Id, due: Date, today: Date) {
   done = "{passage} was handed on to {state.record.name_of(to)}."
   state.change(done, it => _ = it.record.hand_on(id, to, due, today), day: due)
 }

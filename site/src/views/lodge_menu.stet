@@ -186,7 +186,7 @@ view BackupDialog() {
 }
 
 fn download_backup() {
-  Files.download(File([json.encode(state.lodge)], "recitation-record-{state.today}.json"))
+  Files.download(File([json.encode(state.lodge)], "recitation-record-{state.read_date()}.json"))
 }
 
 fn download_unreadable() {

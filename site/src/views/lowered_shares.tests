@@ -3,7 +3,9 @@ import json
 import test_tabs { BrowserTab, css, open_tab, wait }
 import ../rules/lodge { Lodge }
 import ../rules/samples { awa_at, binta, cheikh, january }
-import ./steps { amounts, choose, fill_in, move_to_march, offers, open_with, restore, today }
+import ./steps {
+  amounts, choose, fill_in, move_to_march, offers, open_with, restore, start_near_midnight, today,
+}
 
 with test_tabs
 
@@ -67,12 +69,13 @@ test "undoing the logging ends it" {
 }
 
 test "it lasts through the gathering's day, and is gone for the next gathering" {
+  start_near_midnight()
   record = awa_at(12)
   lodge = Lodge { name: "Test lodge", record, gathering: january(today), lowered: Set.of([binta]) }
   tab = open_tab("/gathering")
   tab.store(:unsent, "lodge", json.encode(lodge))
   expect tab.is_visible("Reset the amounts")
-  wait(16h)
+  wait(2m)
   expect amounts(tab) == [3, 1, 1] and not tab.is_visible("Reset the amounts")
   tab.click("Log 3 pledges")
   expect not tab.is_visible("Reset the amounts")

@@ -103,7 +103,7 @@ fn confirm_repeats(repeats: [Id], day: Date) -> Bool {
 }
 
 fn save(ids: [Id], day: Date) {
-  today = copy state.today
+  today = state.read_date()
   state.change(
     "{ids.size.with_noun("pledge was", "pledges were")} marked as recited.",
     it => marking.finish_all(edit it.record, ids, day, today),

@@ -5,8 +5,8 @@ import ../rules/lodge { Lodge }
 import ../rules/record { Member, Record }
 import ../rules/samples { awa, binta, cheikh, january, pledge, recite, three_members }
 import ./steps {
-  amounts, gamou, open_lodge, open_with, open_with_goal, problem, progress, saved_in, today,
-  verdict,
+  amounts, gamou, open_lodge, open_with, open_with_goal, problem, progress, saved_in,
+  start_near_midnight, today, verdict,
 }
 
 with test_tabs
@@ -161,10 +161,11 @@ test "nothing is logged with none ticked, or after Cancel, and the search makes 
 }
 
 test "it's offered from the day that something is due" {
+  start_near_midnight()
   set_time_limit(2m)
   tab = open_on_march(7, gamou())
   expect rows(tab).size == 3 and not tab.is_visible(mark_all)
-  wait(16h)
+  wait(2m)
   tab.click(mark_all)
   expect tab.value("Recited on") == "2027-03-08"
 }

@@ -16,6 +16,7 @@ pub view MessageCard() {
   action copy_text() {
     skip if running
 
+    state.read_date()
     if await Clipboard.write(@text) {
       toasts.show("The message was copied.")
     } else {

@@ -81,6 +81,18 @@ test "so does a date for the gathering that isn't saved yet" {
   expect saved_in(tab).gathering == january(today + 19)
 }
 
+test "so does one that's half typed, key by key" {
+  set_time_limit(2m)
+  (address, field) = each(("/", "Recited on"), ("/gathering", "Next gathering"))
+  tab = open_late(due_today(), address)
+  tab.press_in(field, "backspace")
+  expect tab.value(field) == ""
+  for key in ["0", "4", "1", "5", "2", "0"] { tab.press(key) }
+  wait(1m)
+  for key in ["2", "8"] { tab.press(key) }
+  expect tab.value(field) == "2028-04-15"
+}
+
 test "proposals that the new day has changed are shown before they're logged" {
   lodge = Lodge { name: "Test lodge", record: awa_at(28), gathering: january(today + 9) }
   tab = open_late(lodge, "/gathering")

@@ -28,6 +28,16 @@ view PledgesScreen() at "/pledges" in Frame {
   ]
   live table = data_table.table(rows(), row => "{row.id}", @columns)
 
+  fn start_marking() {
+    today = state.read_date()
+    @marking_from = marking.latest_due(state.record, today)
+  }
+
+  fn start_handing_on(id: Id) {
+    state.read_date()
+    @handing_on = id
+  }
+
   <title>"Pledges · {state.lodge.name}"</title>
   <header>
     <hgroup>
@@ -36,8 +46,8 @@ view PledgesScreen() at "/pledges" in Frame {
         "A pledge counts once it’s recited. If one is handed on and both members finish it, both count."
       </p>
     </hgroup>
-    if marking.latest_due(state.record, state.today) is some(day) {
-      <button class="primary" on.click={@marking_from = day}>"Mark all as recited…"</button>
+    if marking.latest_due(state.record, state.today) is not none {
+      <button class="primary" on.click={start_marking()}>"Mark all as recited…"</button>
     }
   </header>
   <div class="card ledger">
@@ -46,7 +56,7 @@ view PledgesScreen() at "/pledges" in Frame {
       view cell(row, field) {
         match field {
           "due" => <Due row={row}/>
-          "actions" => <Actions row={row} on.hand_on={@handing_on = row.id}/>
+          "actions" => <Actions row={row} on.hand_on={start_handing_on(row.id)}/>
           else => "{@table.cell_text(row, field)}"
         }
       }
@@ -106,7 +116,7 @@ view Actions(row: Row, on.hand_on) {
 action finish(row: Row) {
   skip if running
 
-  today = copy state.today
+  today = state.read_date()
   if state.record.pledges.get(row.id) is some(pledge)
       and state.record.has_logged(pledge.member, pledge.passage, today) {
     if not await confirm_repeat(copy pledge.member, today) { return }

@@ -42,7 +42,7 @@ test "twenty hizb for a goal leave a newcomer's pace at one" {
   planning.click("Log 3 pledges")
   planning.close()
 
-  wait(24h * 7)
+  wait(24h * 7 + 15h - 5m)
   tab = open_tab("/")
   recite_on(tab, "Awa", "41-50", 6)
   recite_on(tab, "Awa", "51-60", 8)
@@ -51,7 +51,7 @@ test "twenty hizb for a goal leave a newcomer's pace at one" {
   tab.click("Gathering")
   expect verdict(tab) == "The goal is met."
 
-  wait(24h)
+  wait(10m)
   expect proposed_for_march_16(tab) == [1, 1, 3] and verdict(tab) == "The goal was met."
   tab.reload()
   expect amounts(tab) == [1, 1, 3]

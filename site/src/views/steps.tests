@@ -32,13 +32,25 @@ pub fn gamou() -> Lodge {
 }
 
 // The page is first opened once the time `after` has passed.
-pub fn open_lodge(saved: Lodge, address: Str, after: Duration = 0s, browser: Str = "tab") -> BrowserTab {
+pub fn open_lodge(
+  saved: Lodge,
+  address: Str,
+  after: Duration = 0s,
+  browser: Str = "tab",
+) -> BrowserTab {
   tab = open_blank_tab(browser: browser)
   if after > 0s { wait(after) }
   tab.visit("/")
   tab.store(:unsent, "lodge", json.encode(saved))
   tab.visit(address)
   tab
+}
+
+// Goes on to a minute before March 1 ends. An open page looks at the date every second, so it would
+// be slow to wait with one.
+pub fn start_near_midnight() {
+  open_blank_tab().close()
+  wait(15h - 1m)
 }
 
 pub fn saved_in(tab: BrowserTab) -> Lodge {
