@@ -1,5 +1,10 @@
 // On a phone, a proposal's + and − stay under the finger.
+import json
 import test_tabs { BrowserTab, css, open_blank_tab, role, wait }
+import ../rules/lodge { Lodge }
+import ../rules/record { Member }
+import ../rules/samples { awa_at, cheikh, january, recite }
+import ./steps { today }
 
 with test_tabs
 
@@ -10,16 +15,18 @@ fn phone(width: Int, height: Int) -> BrowserTab {
   tab
 }
 
+// A button shrinks a little as it's pressed, so this goes by its middle.
+fn middle(tab: BrowserTab, button: Str) -> (F64, F64) {
+  box = tab.bounding_box(button)
+  (box.x + box.width / 2.0, box.y + box.height / 2.0)
+}
+
 // Taps the spot where a button is at first, whatever is there by then.
 fn tap_in_one_place(tab: BrowserTab, button: Str, times: Int) {
-  spot = tab.bounding_box(button)
+  (x, y) = middle(tab, button)
   for _ in 0..times {
     page = tab.bounding_box(css("body"))
-    tab.finger_down(
-      css("body"),
-      spot.x + spot.width / 2.0 - page.x,
-      spot.y + spot.height / 2.0 - page.y,
-    )
+    tab.finger_down(css("body"), x - page.x, y - page.y)
     tab.finger_up()
     wait(200ms)
   }
@@ -38,4 +45,39 @@ test "four taps in one place are four steps, up and then down" {
   expect hizb_for_awa(tab) == "Hizb 5–10" and before == "Hizb 5–6"
   tap_in_one_place(tab, "Less for Awa Diop", 4)
   expect hizb_for_awa(tab) == before
+}
+
+// As Binta's amount goes from nothing to all that's open, each thing above her buttons changes: the
+// forecast, the goal's verdict and its button, the heading's buttons, and her own and Awa's
+// passages, which are scattered.
+fn nearly_complete() -> Lodge {
+  var record = awa_at(12)
+  recite(edit record, cheikh, "2, 4, 6, 8, 10b, 11, 13, 15a, 16-17, 19, 21-60", today - 9)
+  record.change_member(cheikh, Member { name: "Cheikh", is_resting: true })
+  var lodge = Lodge { name: "Test lodge", record }
+  lodge.set_goal(1, "Gamou", january(today))
+  lodge
+}
+
+test "no tap on + or − moves it, whatever else it changes, at any width" {
+  set_time_limit(5m)
+  (width, height) = each((320, 900), (390, 1100), (412, 700), (560, 900), (940, 500), (1280, 500))
+  tab = phone(width, height)
+  tab.visit("/")
+  tab.store(:unsent, "lodge", json.encode(nearly_complete()))
+  tab.visit("/gathering")
+  for (label, times) in [
+    ("More for Binta", 10), ("Less for Binta", 13), ("Less for Awa", 6), ("More for Awa", 2),
+  ] {
+    tab.scroll_by(css(".shell"), 0.0, tab.bounding_box(label).y - F64(height - 160))
+    wait(1s)
+    spot = middle(tab, label)
+    for _ in 0..times {
+      tap_in_one_place(tab, label, 1)
+      now = middle(tab, label)
+      expect (now.0 - spot.0).abs() <= 2.0 and (now.1 - spot.1).abs() <= 2.0
+    }
+  }
+
+  expect tab.texts(css(".offer > :first-child"))[1..] == ["Nothing this time", "Resting"]
 }
