@@ -61,7 +61,7 @@ portal, Back and Forward, held keys, restoring a backup with the other numbering
 time zones and languages, dates typed key by key, odd portion numbers and addresses, and screens down to
 320 pixels wide. I didn't try a real phone or another browser.
 
-Unless it names the example lodge, each case starts from a new record, by hizb, on 1 March 2027.
+Each case starts from a new record, by hizb, on 1 March 2027.
 
 ### Bugs, worst first
 
@@ -72,15 +72,6 @@ Unless it names the example lodge, each case starts from a new record, by hizb, 
 - *Right:* two members, Binta and Cheikh, since nobody's card was opened again.
 - *Seen:* Binta's dialog opens as she's added, and takes the focus. The lodge ends with one member,
   `BintaCheikh`.
-
-**7. On a phone, the first tap on a proposal's + or − moves the button from under the finger.**
-
-- *Input:* open Gathering in the example lodge, 390 pixels wide, with the heading "Proposals" in view.
-  Tap Awa Diop's **+** four times in the same place.
-- *Right:* her amount goes up four steps, as it does on a screen that's 800 pixels wide.
-- *Seen:* it goes up one. The rows drop by 52 pixels as **Reset the amounts** appears, and the other taps
-  do nothing. It's the same at 320, 360 and 412 pixels, and in a new record. No stray tap changed another
-  member's amount.
 
 ### For the owner to decide
 

@@ -17,7 +17,6 @@ li {
 .name { overflow-wrap: anywhere; }
 .offer { display: grid; line-height: 1.3; }
 .offer b { font: 1.1rem/1.3 var(--font-heading); font-variant-numeric: lining-nums; }
-.stepper { display: flex; gap: 0.3rem; }
 
 .heading { display: flex; flex-wrap: wrap; align-items: center; gap: 0.5rem; margin-bottom: 0.8rem; }
 .heading h2 { margin: 0 auto 0 0; }
@@ -47,12 +46,15 @@ li {
 }
 
 @media (max-width: 34rem) {
+  /* Each line is as high as a button, so nothing drops when Reset the amounts appears. */
+  .heading { display: grid; grid-template-columns: minmax(0, 1fr) auto; grid-auto-rows: 1fr; }
+  .heading button:not(.ghost) { grid-column: 1 / -1; }
   li { grid-template-columns: auto minmax(0, 1fr) auto; padding-block: 0.55rem; }
-  li > :global(:first-child), .stepper { grid-row: 1 / 3; }
+  li > :global(:first-child), li > :global(.stepper) { grid-row: 1 / 3; }
   .offer { grid-area: 2 / 2; }
-  .stepper { grid-column: 3; }
+  li > :global(.stepper) { grid-column: 3; }
 }
 
 @media print {
-  .stepper, .heading button, .date button { display: none; }
+  .heading button, .date button { display: none; }
 }

@@ -1,7 +1,6 @@
 // Before a gathering, proposes a passage for each member, which the secretary can adjust and then
 // log as pledges.
 import avatar
-import icons { Icon }
 import locale
 import time { Date }
 import widgets/toasts
@@ -15,9 +14,11 @@ import ./day_field { DayField, Typed }
 import ./frame { Frame }
 import ./goal_card { GoalCard }
 import ./message_card { MessageCard }
+import ./stepper { Stepper }
 
 view GatheringScreen() at "/gathering" in Frame {
   var typed_day = Typed.untouched
+  var headroom = 0.0
   live lodge = as_typed(@typed_day)
   live gathering = @lodge.next_gathering(state.today)
   live plan = proposals.propose(@lodge, state.readings, state.adjusted, state.today)
@@ -65,7 +66,7 @@ view GatheringScreen() at "/gathering" in Frame {
       </p>
     </hgroup>
   </header>
-  <div class="gathering">
+  <div class="gathering" style.padding-top="{@headroom}px">
     <div class="proposals card">
       if @plan.is_empty() {
         <p class="empty">"Once the lodge has members, each will be proposed a passage here."</p>
@@ -91,6 +92,7 @@ view GatheringScreen() at "/gathering" in Frame {
             <ProposalRow
               proposal={proposal}
               readings={@readings[proposal.member]}
+              headroom={edit @headroom}
               on.adjust={state.adjust(proposal.member, value)}
             />
           }
@@ -135,7 +137,7 @@ fn accept(plan: [Proposal], count: Int, gathering: Date, today: Date) {
   }, day: gathering)
 }
 
-view ProposalRow(proposal: Proposal, readings: List<Int>, on.adjust: Size) {
+view ProposalRow(proposal: Proposal, readings: List<Int>, edit headroom: F64, on.adjust: Size) {
   member = state.record.members.get(proposal.member) else return
   size = proposal.passage.size
 
@@ -154,24 +156,7 @@ view ProposalRow(proposal: Proposal, readings: List<Int>, on.adjust: Size) {
         <span class="muted">"Nothing this time"</span>
       }
     </span>
-    <span class="stepper">
-      <button
-        class="icon small"
-        aria-label="Less for {member.name}"
-        disabled={size == 0}
-        on.click={on.adjust(pace.less(size))}
-      >
-        <Icon name={icons.minus}/>
-      </button>
-      <button
-        class="icon small"
-        aria-label="More for {member.name}"
-        disabled={size == state.numbering.quarters()}
-        on.click={on.adjust(pace.more(size))}
-      >
-        <Icon name={icons.plus}/>
-      </button>
-    </span>
+    <Stepper name={member.name} size={size} headroom={edit @headroom} on.adjust={on.adjust(value)}/>
   </li>
 }
 
