@@ -159,11 +159,7 @@ pub fn a_goal_is_never_put_off_on_its_day(lodge: Lodge, days: [Date], today: Dat
   goal = lodge.goal else return true
   if goal.day > today { return true }
   var after = copy lodge
-  for day in days {
-    invariant after.goal == goal
-
-    after.set_gathering(day, today)
-  }
+  for day in days { after.set_gathering(day, today) }
 
   after.goal == goal
     and (after.open_goal(today) is not none) == (goal.day == today and after.gathering == today)

@@ -257,6 +257,7 @@ pub fn no_run_of_steps_loses_anything(
 
   var after = copy record, reported = 0, handed = 0
   for (step, day) in steps {
+    // Both halves of the rule hold after each step.
     invariant after.times_recited_by(member, quarter)
       == record.times_recited_by(member, quarter) + reported
     invariant reported + after.times_pledged(member, quarter)

@@ -123,5 +123,4 @@ proof fn earlier_turns(order: [Id], in_turn: [Proposal], listed: [Proposal], tur
   )
 
   filter_none(in_turn[turn..], it => comes_before(order, it.member, order[turn]))
-  filter_join(in_turn[..turn], in_turn[turn..], it => comes_before(order, it.member, order[turn]))
 }
