@@ -131,8 +131,8 @@ fn pace_over_terms(entries: [Entry]) -> Int {
   // Work that's done early is for days that are still to come. They can only raise the pace, or
   // else one small pledge for a far-off day would stand for all that a member does.
   ahead = recited.keys().flat_map(term => [term.made + 7, term.due]).filter(day => day > latest)
-  (Set.of([latest] + ahead).keys().map(last => average_up_to(last, recited, rest)).max()
-    else panic("there's a day"))
+  averages = Set.of([latest] + ahead).keys().map(last => average_up_to(last, recited, rest))
+  averages.max() else panic("there's a day")
 }
 
 data Day { amount: Amount = [], is_in_a_term: Bool = false }
@@ -166,8 +166,8 @@ fn average_up_to(last: Int, recited: Map<Term, Int>, rest: [(Int, Amount)]) -> I
 }
 
 // What's been recited of a pledge is spread over its days so far, but no day gets more than its
-// part of the whole. Pledges that are just alike share a term, so `recited` may be more than one
-// has.
+// part of the whole. Two pledges that are just alike share a term, so more than that may be recited
+// of it.
 fn Term.each_day(self, recited: Int, last: Int) -> Fraction {
   (so_far, whole) = (min(last, @due) - @made, max(@quarters, recited))
   if recited * @days_allowed / so_far < whole { return @weight.times(recited, over: so_far) }

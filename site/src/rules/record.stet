@@ -44,6 +44,11 @@ fn Pledge.need(self) -> Int {
   Int(@due.day_number()) + if @is_handed_on { more_days_than_any } else { 0 }
 }
 
+pub proof fn need_goes_by_due_day(one: Pledge, other: Pledge) {
+  claim (one.need() < other.need())
+    == if one.is_handed_on == other.is_handed_on { one.due < other.due } else { other.is_handed_on }
+}
+
 // One quarter of a pledge, with all of that pledge's terms. The rules count these, since a pledge
 // that's recited in parts is split up.
 pub data Promise {
