@@ -1,6 +1,5 @@
-import ./passage { Passage, passage_where }
 import ./record { Member }
-import ./samples { awa, binta, cheikh, january, pledge, three_members }
+import ./samples { awa, binta, cheikh, january, pledge, quarters, three_members }
 
 test "the latest due day is of a pledge that's awaited, and isn't in the future" {
   var record = three_members()
@@ -53,9 +52,6 @@ type Who = Int where 1 <= it <= 3
 type Day = Int where 1 <= it <= 3
 type Bits = Int where 1 <= it <= 7
 data Drawn { member: Who, bits: Bits, due: Day, is_ticked: Bool }
-
-// Some of the first three quarters, with one for each bit.
-fn quarters(bits: Bits) -> Passage { passage_where(it => it < 3 and (bits >> it) & 1 == 1) }
 
 test "it logs and asks about just what pressing each one's Recited on that day would" (
   logged: List<(Who, Bits, Day)>,

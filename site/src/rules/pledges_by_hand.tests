@@ -1,10 +1,10 @@
 // Draws what a secretary might do, and compares the record with slips of paper that are kept by
 // hand. It's for what no claim says: which pledge is settled, where each stands, and the forecast.
-import ./passage { Passage, passage_where }
+import ./passage { passage_where }
 import ./proposals { forecast }
 import ./readings { Standing, assemble }
 import ./record { Id, Record }
-import ./samples { january, three_members }
+import ./samples { january, quarters, three_members }
 
 // There are few of each, so that steps often meet.
 type Who = Int where 1 <= it <= 3
@@ -24,9 +24,6 @@ data Slip { id: Id, member: Id, quarter: Int, due: Int, is_handed_on: Bool = fal
 
 // `recited` has a quarter once for each time.
 data Papers { slips: List<Slip> = [], recited: List<Int> = [] }
-
-// Some of the first three quarters, with one for each bit.
-fn quarters(bits: Bits) -> Passage { passage_where(it => it < 3 and (bits >> it) & 1 == 1) }
 
 fn Papers.pick(self, place: u8) -> Id? {
   if @slips.is_empty() { none } else { @slips[Int(place) % @slips.size].id }

@@ -1,14 +1,14 @@
-// Follows the ticket's steps for sharing out the rest, by proposing again after every quarter, and
+// Follows README.md's steps for sharing out the rest, by proposing again after every quarter, and
 // compares the code with them. The steps use nothing from raising.stet or Goal's own counts.
 import ./goal { Count }
 import ./lodge { Lodge }
 import ./pace
-import ./passage { Passage, passage_where }
+import ./passage { passage_where }
 import ./proposals { left_uncovered, propose, turns }
 import ./raising { share_the_rest }
 import ./readings { assemble }
 import ./record { Id, Member, Pace, Record }
-import ./samples { january, three_members }
+import ./samples { january, quarters, three_members }
 
 type Small = Int where 0 <= it <= 14
 type Readings = Int where 1 <= it <= 4
@@ -22,8 +22,6 @@ type Members = List<(Weekly, Status)> where it.size <= 5
 type Bits = Int where 1 <= it <= 4095
 type Entry = recited(Bits) | late(u8, Bits) | in_time(u8, Bits) | later(u8, Bits)
 type Entries = List<Entry> where it.size <= 5
-
-fn quarters(bits: Bits) -> Passage { passage_where(it => it < 12 and (bits >> it) & 1 == 1) }
 
 data Table { lodge: Lodge, adjusted: Map<Id, Size> = Map(), by_hand: Set<Id> = Set() }
 

@@ -1,7 +1,7 @@
 // Short ways to build records, which the tests share.
 import time { Date }
 import ./notation
-import ./passage { Passage }
+import ./passage { Passage, passage_where }
 import ./record { Id, Member, Pace, Record }
 
 pub const awa = 1
@@ -16,6 +16,9 @@ pub fn january(day: Int) -> Date {
 pub fn hizb(typed: Str) -> Passage {
   notation.parse(typed, :hizb) catch _ { panic("a test has a mistake in a passage") }
 }
+
+// Some of the first twelve quarters, with one for each bit, so 5 gives the first and the third.
+pub fn quarters(bits: Int) -> Passage { passage_where(it => it < 12 and (bits >> it) & 1 == 1) }
 
 pub fn three_members() -> Record {
   var record = Record(:hizb)

@@ -1,8 +1,7 @@
 // Draws records, strikes out entries in any order, and moves slips of paper by hand to compare.
 import ./pace { logged_pace }
-import ./passage { Passage, passage_where }
 import ./record { Id, Pledge, Promise, Ratio, Record }
-import ./samples { january, three_members }
+import ./samples { january, quarters, three_members }
 
 // There are few of each, so that steps often meet.
 type Who = Int where 1 <= it <= 2
@@ -14,8 +13,6 @@ type Step = pledge(Who, Bits, Day) | recite(Who, Bits, Day) | hand_on(u8) | fini
 
 // One pledged quarter, and the entry that has settled it, if any has.
 type Slip = (Promise, Id?)
-
-fn quarters(bits: Bits) -> Passage { passage_where(it => it < 3 and (bits >> it) & 1 == 1) }
 
 fn pick(ids: [Id], place: u8) -> Id? {
   if ids.is_empty() { none } else { ids[Int(place) % ids.size] }

@@ -6,7 +6,7 @@ import ../rules/proposals
 import ../rules/readings { assemble }
 import ../rules/samples { awa, january, recite, three_members }
 import ./deeds { Deed, ready_lodge }
-import ./steps { log_recitation, open_lodge, open_with, save_unheard, saved_in, today }
+import ./steps { entries, log_recitation, open_lodge, open_with, save_unheard, saved_in, today }
 
 with test_tabs
 
@@ -18,7 +18,7 @@ test "a yes to striking one entry doesn't strike another that has taken its numb
   tab.click("Undo the last change")
   log_recitation(tab, "Binta", "2")
   asking.click("Strike it out")
-  expect asking.texts(css("tbody tr")) == ["Mar 1, 2027 Binta Hizb 2 Reading 1"]
+  expect entries(asking) == ["Mar 1, 2027 Binta Hizb 2 Reading 1"]
 }
 
 test "a tab that still shows the example doesn't replace a real record unasked" {

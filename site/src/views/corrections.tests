@@ -6,7 +6,9 @@ import ../rules/marking
 import ../rules/pace { usual_pace }
 import ../rules/record { Id, Record }
 import ../rules/samples { awa, binta, hizb, january, pledge, recite, three_members }
-import ./steps { gamou, log_recitation, open_lodge, open_with, saved_in, today, verdict }
+import ./steps {
+  entries, gamou, open_lodge, open_with, pledges, recite_on, saved_in, strike, today, verdict,
+}
 
 with test_tabs
 
@@ -21,43 +23,29 @@ fn logged_again(member: Id, typed: Str) -> Record {
   record
 }
 
-// Strikes out an entry, and returns what the question said would follow.
-fn strike(tab: BrowserTab, entry: Str) -> Text {
-  tab.click("Log")
-  tab.click(css(`tbody tr:last-child [aria-label="Strike out: ` + entry + `"]`))
-  said = tab.texts(css("dialog p")).join("")
-  tab.click("Strike it out")
-  said
-}
-
-fn pledges(tab: BrowserTab) -> List<Text> {
-  tab.click(css(`nav [href="/pledges"]`))
-  (passages, dues) = (tab.texts(css("tbody td:nth-child(2)")), tab.texts(css(".due")))
-  List.filled_by(dues.size, i => "{passages[i]}, {dues[i]}")
-}
-
 test "a pledge stays finished if its entry was logged again for the right day" {
   tab = open_with(logged_again(awa, "5-6"))
-  expect strike(tab, "Awa, Hizb 5–6")
+  expect strike(tab, "Awa, Hizb 5–6", dated: "Feb 27, 2027")
     == "{mistake} What it settled passes to a later entry, so no pledge will reopen."
-  expect tab.texts(css("tbody tr")) == ["Feb 28, 2027 Awa Hizb 5–6 Reading 1"]
+  expect entries(tab) == ["Feb 28, 2027 Awa Hizb 5–6 Reading 1"]
   expect pledges(tab) == []
 }
 
 test "only what the later entry lacks is pledged again, until that's struck out too" {
   tab = open_with(logged_again(awa, "5"))
-  expect strike(tab, "Awa, Hizb 5–6")
+  expect strike(tab, "Awa, Hizb 5–6", dated: "Feb 27, 2027")
     == "{mistake} The pledge that it settled will be open again for Hizb 6. The rest passes to a later entry."
-  expect pledges(tab) == ["Hizb 6, Mar 8, 2027"]
+  expect pledges(tab) == ["Awa Hizb 6 Mar 8, 2027"]
   tab.reload()
   expect strike(tab, "Awa, Hizb 5") == "{mistake} The pledge that it settled will be open again."
-  expect pledges(tab) == ["Hizb 6, Mar 8, 2027", "Hizb 5, Mar 8, 2027"]
+  expect pledges(tab) == ["Awa Hizb 6 Mar 8, 2027", "Awa Hizb 5 Mar 8, 2027"]
 }
 
 test "another member's entry takes nothing over" {
   tab = open_with(logged_again(binta, "5"))
-  expect strike(tab, "Awa, Hizb 5–6") == "{mistake} The pledge that it settled will be open again."
-  expect pledges(tab) == ["Hizb 5–6, Mar 8, 2027"]
+  expect strike(tab, "Awa, Hizb 5–6", dated: "Feb 27, 2027")
+    == "{mistake} The pledge that it settled will be open again."
+  expect pledges(tab) == ["Awa Hizb 5–6 Mar 8, 2027"]
 }
 
 // Awa pledges Hizb 5–6 for March 8 and Hizb 6–7 for March 15, and has two entries.
@@ -76,11 +64,11 @@ test "the question names the later pledge, if that's the one that will be open a
   recite(edit record, awa, "5-6", today - 2)
   recite(edit record, awa, typed, today - 1)
   tab = open_with(record)
-  expect strike(tab, "Awa, Hizb 5–6")
+  expect strike(tab, "Awa, Hizb 5–6", dated: "Feb 27, 2027")
     == "{mistake} {first_words} The pledge of Hizb 6 for Mar 15, 2027 will be open again instead."
-  expect pledges(tab).filter(it => it != "Hizb 5, Mar 8, 2027")
-    == ["Hizb 7, Mar 15, 2027", "Hizb 6, Mar 15, 2027"]
-  expect pledges(tab).has("Hizb 5, Mar 8, 2027") == (typed == "6")
+  expect pledges(tab).filter(it => it != "Awa Hizb 5 Mar 8, 2027")
+    == ["Awa Hizb 7 Mar 15, 2027", "Awa Hizb 6 Mar 15, 2027"]
+  expect pledges(tab).has("Awa Hizb 5 Mar 8, 2027") == (typed == "6")
 }
 
 test "a pledge that's marked as recited is asked about if it's a repeat, as in the form" {
@@ -103,7 +91,7 @@ test "a pledge that's marked as recited is asked about if it's a repeat, as in t
   tab.click(css(`tbody tr:first-child [aria-label^="Strike out"]`))
   expect tab.is_visible("{mistake} The pledge that it settled will be open again.")
   tab.click("Strike it out")
-  expect pledges(tab) == ["Hizb 5, Mar 8, 2027"]
+  expect pledges(tab) == ["Awa Hizb 5 Mar 8, 2027"]
 }
 
 test "a yes to that question doesn't count if the record has changed meanwhile" {
@@ -119,20 +107,11 @@ test "a yes to that question doesn't count if the record has changed meanwhile" 
   expect saved_in(tab) == newer and tab.has_text(css("body"), "The record has changed meanwhile")
 }
 
-fn log_for_march_7(tab: BrowserTab, typed: Str) {
-  tab.click("Readings")
-  tab.type("Recited on", "2027-03-07")
-  log_recitation(tab, "Awa", typed)
-  if tab.is_visible("Continue") { tab.click("Continue") }
-}
-
-// Moves Awa's entry from March 8 to March 7. It's the first line of the log in either order.
+// Moves Awa's entry from March 8 to March 7.
 fn correct(tab: BrowserTab, typed: Str, is_struck_first: Bool) {
-  if not is_struck_first { log_for_march_7(tab, typed) }
-  tab.click("Log")
-  tab.click(css(`tbody tr:first-child [aria-label^="Strike out: Awa"]`))
-  tab.click("Strike it out")
-  if is_struck_first { log_for_march_7(tab, typed) }
+  if not is_struck_first { recite_on(tab, "Awa", typed, "2027-03-07") }
+  strike(tab, "Awa, Hizb {typed.replace("-", "–")}", dated: "Mar 8, 2027")
+  if is_struck_first { recite_on(tab, "Awa", typed, "2027-03-07") }
 }
 
 test "correcting an entry's day leaves the pledge that's still to come, in either order" {
@@ -150,7 +129,7 @@ test "correcting an entry's day leaves the pledge that's still to come, in eithe
   expect saved_in(tab).record.recitations.values().map(it => it.day) == [january(today + 6)]
   left = saved_in(tab).record.pledges.values()
   expect left.flat_map(it => it.passage).sorted() == hizb(second)
-  expect pledges(tab).all(row => row.ends_with(", Mar 15, 2027"))
+  expect pledges(tab).all(row => row.ends_with(" Mar 15, 2027"))
   expect not tab.is_visible("Mark all as recited…")
 }
 
@@ -163,7 +142,7 @@ test "correcting a special effort's day leaves her pace, and the goal met" {
 
   tab = open_lodge(lodge, "/", after: 24h * 8)
   correct(tab, "41-60", each(false, true))
-  expect pledges(tab) == ["Hizb 41–60, Mar 15, 2027"]
+  expect pledges(tab) == ["Awa Hizb 41–60 Mar 15, 2027"]
   expect usual_pace(saved_in(tab).record, awa) == 4
   tab.click("Gathering")
   expect verdict(tab) == "The goal was met."

@@ -1,8 +1,8 @@
 import test_tabs { BrowserTab, css, open_tab, role, wait }
 import ../rules/samples { awa, binta, pledge, recite, three_members }
 import ./steps {
-  fill_in, gaps, log_recitation, move_to_march, open_with, problem, progress, start_near_midnight,
-  today,
+  entries, fill_in, gaps, log_recitation, move_to_march, open_with, problem, progress,
+  start_near_midnight, today,
 }
 
 with test_tabs
@@ -163,8 +163,7 @@ test "a day that's been typed isn't replaced at midnight" {
   tab.type("Recited on", "2027-02-20")
   wait(2m)
   tab.click("Log the recitation")
-  tab.click("Log")
-  expect tab.texts(css("tbody tr")) == ["Feb 20, 2027 Awa Hizb 1 Reading 1"]
+  expect entries(tab) == ["Feb 20, 2027 Awa Hizb 1 Reading 1"]
 }
 
 test "a day that was typed for yesterday's last entry isn't kept for today's first" {

@@ -1,4 +1,4 @@
-import test_tabs { BrowserTab, css, wait }
+import test_tabs { css, wait }
 import time { Date }
 import ../rules/goal { Goal }
 import ../rules/lodge { Lodge }
@@ -6,8 +6,8 @@ import ../rules/record { Member, Record }
 import ../rules/samples { awa, awa_at, binta, cheikh, january, pledge, recite, three_members }
 import ./deeds { ready_lodge }
 import ./steps {
-  amounts, gaps, move_to_march, offers, open_lodge, open_with, progress, saved_in,
-  start_near_midnight, today,
+  amounts, forecast, gaps, message, move_to_march, offers, open_lodge, open_with, progress,
+  saved_in, start_near_midnight, today,
 }
 
 with test_tabs
@@ -22,8 +22,6 @@ fn nearly_complete() -> Record {
   record.change_member(cheikh, Member { name: "Cheikh", pace: 4 })
   record
 }
-
-fn forecast(tab: BrowserTab) -> Text { tab.texts(css(".forecast strong")).join("") }
 
 test "members are listed by name, each with a share of the gaps at their pace" {
   tab = open_with(nearly_complete(), "/gathering")
@@ -159,8 +157,7 @@ test "the message lists logged pledges by name, and calls nobody late" {
     january(today),
   )
   tab = open_with(record, "/gathering")
-  tab.click("Copy the message")
-  expect tab.copied() == """
+  expect message(tab) == """
     Test lodge: for the gathering on Mar 8
 
     Awa: Hizb 58

@@ -1,14 +1,12 @@
 // Setting a goal, and what the screens say of it. The gathering is on March 8, unless it's moved.
-import test_tabs { BrowserTab, css, open_tab, wait }
+import test_tabs { css, open_tab, wait }
 import ../rules/samples { awa, january, recite, ten_four_and_one }
 import ./steps {
-  choose, log_recitation, open_lodge, open_with, problem, restore, saved_in, set_goal,
-  start_near_midnight, today,
+  aim, log_recitation, open_lodge, open_with, problem, saved_in, set_goal, start_near_midnight,
+  take_to_phone, today,
 }
 
 with test_tabs
-
-fn aim(tab: BrowserTab) -> Text { tab.texts(css(".goal h2, .aim")).join(": ") }
 
 test "a number that isn't from 1 to 99 is refused with a reason" {
   tab = open_tab("/gathering")
@@ -60,10 +58,7 @@ test "setting a goal fixes the gathering's date, and one Undo takes back both" {
 test "a backup takes the goal to another device" {
   tab = open_with(ten_four_and_one(), "/gathering")
   set_goal(tab, "1", "Gamou")
-  choose(tab, "Back up or restore…")
-  tab.click("Download a backup")
-  phone = open_tab("/gathering", browser: "phone")
-  restore(phone, tab.downloads()[0].body)
+  phone = take_to_phone(tab)
   expect aim(phone) == "Gamou: Reading 1, by March 8, 2027"
 }
 

@@ -1,11 +1,12 @@
 // How much of a goal is covered, and whether it was met.
-import test_tabs { BrowserTab, open_tab }
+import test_tabs { open_tab }
 import ../rules/goal { Goal }
 import ../rules/lodge { Lodge }
 import ../rules/record { Member, Record }
 import ../rules/samples { awa, binta, cheikh, january, pledge, recite, ten_four_and_one }
 import ./steps {
-  amounts, cover, log_recitation, open_lodge, open_with, open_with_goal, set_goal, today, verdict,
+  amounts, cover, open_lodge, open_with, open_with_goal, recite_on, set_goal, strike, today,
+  verdict,
 }
 
 with test_tabs
@@ -44,9 +45,7 @@ test "a gap that's opened in an earlier reading has to be covered too" {
   var record = ten_four_and_one()
   for typed in ["1-58", "59-60"] { recite(edit record, binta, typed, today - 9) }
   tab = open_with_goal(record, 1)
-  tab.click("Log")
-  tab.click("Strike out: Binta, Hizb 59–60")
-  tab.click("Strike it out")
+  strike(tab, "Binta, Hizb 59–60")
   tab.click("Gathering")
   expect cover(tab) == ["0 hizb", "0 hizb", "62 hizb"]
   expect tab.is_visible("That includes 2 hizb still needed before reading 2.")
@@ -66,16 +65,7 @@ test "a goal is covered by proposals and by pledges, but only met by reciting" {
   expect verdict(tab) == "The goal is met." and cover(tab) == ["30 juz", "0 juz", "0 juz"]
 }
 
-fn awa_completes_it(tab: BrowserTab, day: Str) {
-  tab.click("Readings")
-  tab.type("Recited on", day)
-  log_recitation(tab, "Awa", "60")
-  expect tab.is_visible("Reading 1 is complete")
-  tab.click("Continue")
-  tab.click("Gathering")
-}
-
-// The ticket's case 7, eight days earlier. The goal was for yesterday, February 28.
+// The goal was for yesterday, February 28.
 test "the outcome goes by the days that recitations are dated, and a new date doesn't reopen it" {
   var record = ten_four_and_one()
   recite(edit record, binta, "1-59", today - 1)
@@ -89,15 +79,15 @@ test "the outcome goes by the days that recitations are dated, and a new date do
   tab.click("Set the date")
   expect verdict(tab) == not_met and tab.is_visible("Reading 1, by February 28, 2027")
 
-  awa_completes_it(tab, "2027-03-01")
+  expect recite_on(tab, "Awa", "60", "2027-03-01") == "Reading 1 is complete"
+  tab.click("Gathering")
   expect verdict(tab) == not_met
   tab.click("Undo the last change")
-  awa_completes_it(tab, "2027-02-28")
+  expect recite_on(tab, "Awa", "60", "2027-02-28") == "Reading 1 is complete"
+  tab.click("Gathering")
   expect verdict(tab) == "The goal was met."
 
-  tab.click("Log")
-  tab.click("Strike out: Awa, Hizb 60")
-  tab.click("Strike it out")
+  strike(tab, "Awa, Hizb 60")
   tab.click("Gathering")
   expect verdict(tab) == not_met
   tab.click("Remove the goal")

@@ -1,10 +1,8 @@
 // Giving the gathering a later date on the goal's own day. The goal is Gamou, for March 8.
 import test_tabs { BrowserTab, css }
-import ./steps { amounts, gamou, move_to_march, open_lodge, saved_in, set_goal, verdict }
+import ./steps { aim, amounts, gamou, move_to_march, open_lodge, saved_in, set_goal, verdict }
 
 with test_tabs
-
-fn aim(tab: BrowserTab) -> Text { tab.texts(css(".goal h2, .aim")).join(": ") }
 
 fn marked_on_march_8(is_cheikh_ticked: Bool) -> BrowserTab {
   tab = open_lodge(gamou(), "/pledges", after: 24h * 7)

@@ -5,7 +5,8 @@ import ../rules/lodge { Lodge }
 import ../rules/record { Record }
 import ../rules/samples { binta, cheikh, january, pledge, recite, ten_four_and_one }
 import ./steps {
-  cover, fill_in, gaps, offers, open_lodge, open_with, open_with_goal, saved_in, today, verdict,
+  cover, fill_in, gaps, message, offers, open_lodge, open_with, open_with_goal, saved_in, today,
+  verdict,
 }
 
 with test_tabs
@@ -71,11 +72,6 @@ test "the pledge form offers a goal's gaps for due days up to the goal's" {
   expect offer_for(tab, "2027-03-02") == "Hizb 59–60"
   expect offer_for(tab, "2027-03-08") == "Hizb 1–8, 59–60"
   expect offer_for(tab, "2027-03-09") == "Hizb 1–12"
-}
-
-fn message(tab: BrowserTab) -> Text {
-  tab.click("Copy the message")
-  tab.copied() else panic("it was copied")
 }
 
 test "the message names the goal, and gives as still open what's pledged for later" {

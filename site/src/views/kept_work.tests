@@ -4,7 +4,9 @@ import test_tabs { BrowserTab, css, open_tab }
 import ../rules/lodge { Lodge }
 import ../rules/samples { awa_at, cheikh, pledge }
 import ./deeds { Deed, ready_lodge }
-import ./steps { amounts, fill_in, log_recitation, open_lodge, open_with, restore, saved_in, today }
+import ./steps {
+  amounts, fill_in, go_to, log_recitation, open_lodge, open_with, restore, saved_in, today,
+}
 
 with test_tabs
 
@@ -47,8 +49,6 @@ test "Undo names each change that it takes back, with the day that was typed for
   tab.click("Undo the last change")
   expect tab.is_visible("Undone: Awa pledged Hizb 3–4. That was for Mar 8, 2027.")
 }
-
-fn go_to(tab: BrowserTab, address: Str) { tab.click(css("nav a[href='{address}']")) }
 
 test "only logging, resetting or replacing the record ends an amount, whichever tab does what" {
   set_time_limit(5m)

@@ -4,7 +4,7 @@ import test_tabs { BrowserTab, css, open_tab, wait }
 import ../rules/lodge { Lodge }
 import ../rules/samples { awa_at, binta, cheikh, january }
 import ./steps {
-  amounts, choose, fill_in, move_to_march, offers, open_with, restore, start_near_midnight, today,
+  amounts, fill_in, move_to_march, offers, open_with, start_near_midnight, take_to_phone, today,
 }
 
 with test_tabs
@@ -83,10 +83,7 @@ test "it lasts through the gathering's day, and is gone for the next gathering" 
 
 test "a backup takes it to another device" {
   tab = lower_and_log()
-  choose(tab, "Back up or restore…")
-  tab.click("Download a backup")
-  phone = open_tab("/gathering", browser: "phone")
-  restore(phone, tab.downloads()[0].body)
+  phone = take_to_phone(tab)
   expect amounts(phone) == [0, 0, 0] and phone.is_disabled("Nothing to log")
 }
 

@@ -5,8 +5,8 @@ import ../rules/lodge { Lodge }
 import ../rules/record { Member, Record }
 import ../rules/samples { awa, binta, cheikh, january, pledge, recite, three_members }
 import ./steps {
-  amounts, gamou, open_lodge, open_with, open_with_goal, problem, progress, saved_in,
-  start_near_midnight, today, verdict,
+  amounts, entries, gamou, open_lodge, open_with, pledges, problem, progress, saved_in,
+  start_near_midnight, strike, today, verdict,
 }
 
 with test_tabs
@@ -23,11 +23,6 @@ fn listed(tab: BrowserTab) -> List<Text> { tab.texts(css("dialog .whose")) }
 
 fn tick(whose: Str) -> Text { css("dialog .whose", text: whose) }
 
-fn rows(tab: BrowserTab) -> List<Text> { tab.texts(css("tbody tr")) }
-
-// The pledges on the screen, without their buttons.
-fn pledged(tab: BrowserTab) -> List<Text> { rows(tab).map(row => row.cut_text(" Recited").0) }
-
 test "all that was due is logged for the gathering's day, and one Undo takes it back" {
   before = gamou()
   tab = open_on_march(9, before)
@@ -36,8 +31,7 @@ test "all that was due is logged for the gathering's day, and one Undo takes it 
   tab.click("Log 3 recitations")
   tab.click("Continue")
   expect tab.is_visible("Nothing is pledged at the moment.") and not tab.is_visible(mark_all)
-  tab.click("Log")
-  expect rows(tab) == [
+  expect entries(tab) == [
     "Mar 8, 2027 Cheikh Hizb 21–40 Reading 1",
     "Mar 8, 2027 Binta Hizb 1–20 Reading 1",
     "Mar 8, 2027 Awa Hizb 41–60 Reading 1",
@@ -60,7 +54,7 @@ test "one that's unticked stays pledged, and logging it after the day doesn't me
   tab.click(mark_all)
   tab.click(tick("Cheikh, Hizb 21–40"))
   tab.click("Log 2 recitations")
-  expect pledged(tab) == ["Cheikh Hizb 21–40 Mar 8, 2027 Late"]
+  expect pledges(tab) == ["Cheikh Hizb 21–40 Mar 8, 2027 Late"]
   tab.click("Gathering")
   expect verdict(tab) == not_met
 
@@ -84,19 +78,17 @@ test "what's left of a pledge is logged, and each entry can be struck out alone"
   tab.click("Log 3 recitations")
   expect tab.is_visible("Reading 1 is complete")
   tab.click("Continue")
-  tab.click("Log")
-  expect rows(tab).size == 4
+  expect entries(tab).size == 4
 
-  tab.click("Strike out: Binta, Hizb 1–20")
-  tab.click("Strike it out")
-  expect rows(tab) == [
+  strike(tab, "Binta, Hizb 1–20")
+  expect entries(tab) == [
     "Mar 8, 2027 Cheikh Hizb 21–40 Reading 1",
     "Mar 8, 2027 Awa Hizb 51–60 Reading 1",
     "Mar 6, 2027 Awa Hizb 41–50 Reading 1",
   ]
 
   tab.visit("/pledges")
-  expect pledged(tab) == ["Binta Hizb 1–20 Mar 8, 2027 Late"]
+  expect pledges(tab) == ["Binta Hizb 1–20 Mar 8, 2027 Late"]
 }
 
 test "the list follows the day, and what's unticked stays so" {
@@ -122,7 +114,7 @@ test "the list follows the day, and what's unticked stays so" {
   tab.type("Recited on", "2027-03-08")
   expect not tab.is_checked(in_row("Binta, Hizb 1–20", role(:checkbox)))
   tab.click("Log 3 recitations")
-  expect pledged(tab) == ["Binta Hizb 1–20 Mar 8, 2027 Late", "Awa Hizb 2 Apr 10, 2027"]
+  expect pledges(tab) == ["Binta Hizb 1–20 Mar 8, 2027 Late", "Awa Hizb 2 Apr 10, 2027"]
 }
 
 test "a blank or future day is refused with a reason" {
@@ -146,7 +138,7 @@ test "nothing is logged with none ticked, or after Cancel, and the search makes 
   tab = open_on_march(9, before)
   tab.type("Search the pledges", "Awa")
   wait(1s)
-  expect rows(tab).size == 1
+  expect pledges(tab).size == 1
   tab.click(mark_all)
   expect listed(tab) == all_three
   for whose in all_three { tab.click(tick(whose)) }
@@ -164,7 +156,7 @@ test "it's offered from the day that something is due" {
   start_near_midnight()
   set_time_limit(2m)
   tab = open_on_march(7, gamou())
-  expect rows(tab).size == 3 and not tab.is_visible(mark_all)
+  expect pledges(tab).size == 3 and not tab.is_visible(mark_all)
   wait(2m)
   tab.click(mark_all)
   expect tab.value("Recited on") == "2027-03-08"
@@ -173,8 +165,7 @@ test "it's offered from the day that something is due" {
 test "a pledge's own button still logs it for today" {
   tab = open_on_march(9, gamou())
   tab.click("Recited: Awa, Hizb 41–60")
-  tab.click("Log")
-  expect rows(tab) == ["Mar 9, 2027 Awa Hizb 41–60 Reading 1"]
+  expect entries(tab) == ["Mar 9, 2027 Awa Hizb 41–60 Reading 1"]
 }
 
 test "a pledge that was handed on is only logged if it's ticked by hand" {
@@ -186,14 +177,13 @@ test "a pledge that was handed on is only logged if it's ticked by hand" {
   expect tab.texts(css("dialog li"))
     == ["Awa, Hizb 5 Due Feb 26, 2027 Handed on", "Binta, Hizb 5 Due Mar 1, 2027"]
   tab.click("Log 1 recitation")
-  expect pledged(tab) == ["Awa Hizb 5 Feb 26, 2027 Handed on"] and not tab.is_visible(mark_all)
+  expect pledges(tab) == ["Awa Hizb 5 Feb 26, 2027 Handed on"] and not tab.is_visible(mark_all)
 
   tab.click("Undo the last change")
   tab.click(mark_all)
   tab.click(tick("Awa, Hizb 5"))
   tab.click("Log 2 recitations")
-  tab.click("Log")
-  expect rows(tab) == ["Mar 1, 2027 Binta Hizb 5 Reading 2", "Mar 1, 2027 Awa Hizb 5 Reading 1"]
+  expect entries(tab) == ["Mar 1, 2027 Binta Hizb 5 Reading 2", "Mar 1, 2027 Awa Hizb 5 Reading 1"]
 }
 
 test "the list follows another tab, so nothing is logged twice" {
@@ -203,8 +193,7 @@ test "the list follows another tab, so nothing is logged twice" {
   open_tab("/pledges").click("Recited: Awa, Hizb 41–60")
   expect listed(tab) == all_three[1..]
   tab.click("Log 1 recitation")
-  tab.click("Log")
-  expect rows(tab)
+  expect entries(tab)
     == ["Mar 9, 2027 Awa Hizb 41–60 Reading 1", "Mar 8, 2027 Binta Hizb 1–20 Reading 1"]
 }
 
@@ -231,7 +220,7 @@ test "one question names the repeats, and a no logs nothing and keeps the ticks"
 
   tab.click("Log 3 recitations")
   tab.click("Log it again")
-  expect pledged(tab) == ["Cheikh Hizb 5 Mar 1, 2027"] and not tab.is_visible(role(:dialog))
+  expect pledges(tab) == ["Cheikh Hizb 5 Mar 1, 2027"] and not tab.is_visible(role(:dialog))
   expect saved_in(tab).record.recitations.size == 5
 }
 
@@ -240,7 +229,7 @@ test "nothing is asked once the repeats are unticked" {
   tab.click(mark_all)
   for whose in ["Awa, Hizb 5", "Binta, Hizb 6–7"] { tab.click(tick(whose)) }
   tab.click("Log 2 recitations")
-  expect pledged(tab) == ["Awa Hizb 5 Mar 1, 2027", "Binta Hizb 6–7 Mar 1, 2027"]
+  expect pledges(tab) == ["Awa Hizb 5 Mar 1, 2027", "Binta Hizb 6–7 Mar 1, 2027"]
 }
 
 test "none is logged if another tab finishes one of them while the question is open" {

@@ -4,7 +4,7 @@ import time
 import ../rules/lodge { Lodge }
 import ../rules/samples { awa, awa_at, january, pledge, three_members }
 import ./deeds { Deed, ready_lodge }
-import ./steps { amounts, choose, fill_in, open_lodge, saved_in, today }
+import ./steps { amounts, choose, fill_in, open_lodge, pledges, saved_in, today }
 
 with test_tabs
 
@@ -33,9 +33,9 @@ fn days_logged(tab: BrowserTab) -> List<Text> {
 
 test "the screens catch up within two seconds of midnight" {
   tab = open_late(due_today(), "/pledges")
-  expect tab.texts(css(".due")) == ["Mar 1, 2027"]
+  expect pledges(tab) == ["Awa Hizb 5 Mar 1, 2027"]
   wait(until_midnight() + 2s)
-  expect tab.texts(css(".due")) == ["Mar 1, 2027 Late"]
+  expect pledges(tab) == ["Awa Hizb 5 Mar 1, 2027 Late"]
   tab.click("Readings")
   expect tab.value("Recited on") == "2027-03-02"
 }

@@ -1,8 +1,8 @@
 // Nobody is ranked: it makes no difference to a list of members who has recited most.
-import test_tabs { BrowserTab, css, role }
+import test_tabs { css, role }
 import ../rules/record { Id, Member, Record }
 import ../rules/samples { awa, binta, cheikh, pledge, recite, three_members }
-import ./steps { open_with, today }
+import ./steps { message, open_with, today }
 
 with test_tabs
 
@@ -28,8 +28,6 @@ fn reading_by(ranking: (Id, Id, Id)) -> Record {
   recite(edit record, ranking.2, "56-60", today - 1)
   record
 }
-
-fn message(tab: BrowserTab) -> List<Text> { tab.texts(css(".message")) }
 
 test "every list of members goes by name, whoever has recited most" {
   var record = reading_by(any_ranking())
@@ -59,8 +57,13 @@ test "the group's message is the same whoever has recited most, and whoever is l
     pledge(edit record, member, typed, if member == ranking.2 { today - 1 } else { today + 7 })
   }
 
-  expect message(open_with(record, "/gathering")) == [
-    "Test lodge: for the gathering on Mar 8 Awa: Hizb 4 Binta: Hizb 5–6 Cheikh: Hizb 1–3 "
-      + "Still open in reading 2: Hizb 7–60",
-  ]
+  expect message(open_with(record, "/gathering")) == """
+    Test lodge: for the gathering on Mar 8
+
+    Awa: Hizb 4
+    Binta: Hizb 5–6
+    Cheikh: Hizb 1–3
+
+    Still open in reading 2: Hizb 7–60
+    """
 }

@@ -1,7 +1,7 @@
-import test_tabs { BrowserTab, css, open_tab, role }
+import test_tabs { css, open_tab, role }
 import ../rules/record { Member, Record }
 import ../rules/samples { awa, binta, cheikh, pledge, three_members }
-import ./steps { gaps, log_recitation, open_with, problem, progress, today }
+import ./steps { entries, gaps, log_recitation, open_with, pledges, problem, progress, today }
 
 with test_tabs
 
@@ -12,12 +12,9 @@ fn two_pledges() -> Record {
   record
 }
 
-fn dues(tab: BrowserTab) -> List<Text> { tab.texts(css(".due")) }
-
 test "pledges are listed by when they're due, and a late one is marked" {
   tab = open_with(two_pledges(), "/pledges")
-  expect tab.texts(css("tbody td:nth-child(2)")) == ["Hizb 5", "Hizb 9 (1st half)"]
-  expect dues(tab) == ["Feb 28, 2027 Late", "Mar 1, 2027"]
+  expect pledges(tab) == ["Awa Hizb 5 Feb 28, 2027 Late", "Binta Hizb 9 (1st half) Mar 1, 2027"]
   expect tab.texts(css(".late-count")) == ["1 late"]
 }
 
@@ -34,7 +31,7 @@ test "a double click finishes one pledge, and not the one below it" {
   tab = open_with(two_pledges(), "/pledges")
   clicked = tab.bounding_box("Recited: Awa, Hizb 5")
   tab.double_click("Recited: Awa, Hizb 5")
-  expect dues(tab) == ["Mar 1, 2027"]
+  expect pledges(tab) == ["Binta Hizb 9 (1st half) Mar 1, 2027"]
   expect tab.bounding_box("Recited: Binta, Hizb 9 (1st half)").overlaps(clicked)
 }
 
@@ -44,7 +41,12 @@ test "if both members finish a portion that was handed on, both count" {
   tab.click("Hand on: Awa, Hizb 5")
   tab.click(role(:button, "Cheikh"))
   tab.click("Hand it on")
-  expect dues(tab) == ["Mar 1, 2027", "Mar 8, 2027", "Feb 28, 2027 Handed on"]
+  expect pledges(tab) == [
+    "Binta Hizb 9 (1st half) Mar 1, 2027",
+    "Cheikh Hizb 5 Mar 8, 2027",
+    "Awa Hizb 5 Feb 28, 2027 Handed on",
+  ]
+
   expect tab.count(css(".late-count")) == 0
 
   for name in order { tab.click("Recited: {name}, Hizb 5") }
@@ -70,9 +72,8 @@ test "a portion that's handed on twice counts for all three, typed in or in part
 
   tab.click("Pledges")
   tab.click("Recited: Awa, Hizb 5 (2nd half)")
-  expect tab.texts(css("tbody td:nth-child(2)")) == ["Hizb 9 (1st half)"]
-  tab.click("Log")
-  expect tab.texts(css("tbody tr")) == [
+  expect pledges(tab) == ["Binta Hizb 9 (1st half) Mar 1, 2027"]
+  expect entries(tab) == [
     "Mar 1, 2027 Awa Hizb 5 (2nd half) Reading 3",
     "Mar 1, 2027 Binta Hizb 5 (1st half) Reading 3",
     "Mar 1, 2027 Cheikh Hizb 5 Reading 2",
@@ -94,7 +95,7 @@ test "only members who have room are suggested, and it can't go back to the same
   tab.click("Hand it on")
   expect problem(tab) == "Choose someone other than the member who has it now."
   tab.click("Cancel")
-  expect dues(tab) == ["Feb 28, 2027 Late", "Mar 1, 2027"]
+  expect pledges(tab) == ["Awa Hizb 5 Feb 28, 2027 Late", "Binta Hizb 9 (1st half) Mar 1, 2027"]
 }
 
 test "a member who has a week's worth has no room for more in that week" {

@@ -5,27 +5,14 @@ import ../rules/pace { usual_pace }
 import ../rules/record { Ratio }
 import ../rules/samples { awa, binta, three_members }
 import ./steps {
-  amounts, choose, log_recitation, move_to_march, offers, open_with, open_with_goal, restore,
-  saved_in, verdict,
+  amounts, move_to_march, offers, open_with, open_with_goal, recite_on, restore, saved_in, strike,
+  take_to_phone, verdict,
 }
 
 with test_tabs
 
 fn ratios(tab: BrowserTab) -> List<Ratio?> {
   saved_in(tab).record.pledges.values().map(it => it.ratio)
-}
-
-fn strike(tab: BrowserTab, whose: Str) {
-  tab.click("Log")
-  tab.click("Strike out: {whose}")
-  tab.click("Strike it out")
-}
-
-fn recite_on(tab: BrowserTab, name: Str, portions: Str, day: Int) {
-  tab.click("Readings")
-  tab.type("Recited on", "2027-03-{day.zero_pad(2)}")
-  log_recitation(tab, name, portions)
-  if tab.is_visible("Continue") { tab.click("Continue") }
 }
 
 fn proposed_for_march_16(tab: BrowserTab) -> List<Int> {
@@ -44,10 +31,10 @@ test "twenty hizb for a goal leave a newcomer's pace at one" {
 
   wait(24h * 7 + 15h - 5m)
   tab = open_tab("/")
-  recite_on(tab, "Awa", "41-50", 6)
-  recite_on(tab, "Awa", "51-60", 8)
-  recite_on(tab, "Binta", "1-20", 8)
-  recite_on(tab, "Cheikh", "21-40, 1-2", 8)
+  recite_on(tab, "Awa", "41-50", "2027-03-06")
+  recite_on(tab, "Awa", "51-60", "2027-03-08")
+  recite_on(tab, "Binta", "1-20", "2027-03-08")
+  recite_on(tab, "Cheikh", "21-40, 1-2", "2027-03-08")
   tab.click("Gathering")
   expect verdict(tab) == "The goal is met."
 
@@ -56,17 +43,14 @@ test "twenty hizb for a goal leave a newcomer's pace at one" {
   tab.reload()
   expect amounts(tab) == [1, 1, 3]
 
-  choose(tab, "Back up or restore…")
-  tab.click("Download a backup")
-  phone = open_tab("/gathering", browser: "phone")
-  restore(phone, tab.downloads()[0].body)
+  phone = take_to_phone(tab)
   expect amounts(phone) == [1, 1, 3]
 
   // Her entry is struck out and logged again, and then corrected the other way round.
   strike(phone, "Binta, Hizb 1–20")
-  recite_on(phone, "Binta", "1-20", 8)
+  recite_on(phone, "Binta", "1-20", "2027-03-08")
   expect proposed_for_march_16(phone) == [1, 1, 3]
-  recite_on(phone, "Binta", "1-21", 7)
+  recite_on(phone, "Binta", "1-21", "2027-03-07")
   strike(phone, "Binta, Hizb 1–20")
   expect proposed_for_march_16(phone) == [1, 2, 3]
 }
@@ -94,7 +78,7 @@ test "what's shared out on top of a logged share counts for nothing in a pace" {
   tab.click("Share out the rest")
   expect offers(tab)[1] == "Hizb 4–22"
   tab.click("Log 3 pledges")
-  recite_on(tab, "Binta", "4-22", 1)
+  recite_on(tab, "Binta", "4-22", "2027-03-01")
   tab.click("Members")
   tab.click("Edit Binta")
   expect tab.has_text(css("select"), "Follow the log, starting at 1 hizb a week")

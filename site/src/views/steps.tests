@@ -1,6 +1,6 @@
 // Steps that the page tests share. In them, today is Monday, March 1, 2027.
 import json
-import test_tabs { BrowserTab, css, open_blank_tab, wait }
+import test_tabs { BrowserTab, css, in_row, open_blank_tab, open_tab, wait }
 import ../rules/goal { Count }
 import ../rules/lodge { Lodge }
 import ../rules/record { Record }
@@ -62,6 +62,13 @@ pub fn save_unheard(tab: BrowserTab, newer: Lodge) {
   tab.store(:unsent, "lodge", json.encode(newer), is_heard: false)
 }
 
+// Follows the top bar's link to a screen, unless it's the one that's shown.
+pub fn go_to(tab: BrowserTab, address: Str) {
+  if tab.address() != address {
+    tab.click(css("nav[aria-label=Screens] a[href='{address}']"))
+  }
+}
+
 pub fn fill_in(tab: BrowserTab, name: Str, portions: Str) {
   tab.type("Member", name)
   tab.press("escape")
@@ -72,6 +79,40 @@ pub fn log_recitation(tab: BrowserTab, name: Str, portions: Str) {
   tab.click("Recited")
   fill_in(tab, name, portions)
   tab.click("Log the recitation")
+}
+
+// Logs a recitation for a day such as "2027-03-08". If that completes a reading, this closes the
+// dialog that says so, and returns its heading.
+pub fn recite_on(tab: BrowserTab, name: Str, portions: Str, day: Str) -> ignorable Text {
+  go_to(tab, "/")
+  tab.type("Recited on", day)
+  log_recitation(tab, name, portions)
+  heading = tab.texts(css("#completion-title")).join("")
+  if heading != "" { tab.click("Continue") }
+  heading
+}
+
+// Strikes out an entry such as "Awa, Hizb 5", and returns what the question said would follow.
+// `dated` tells apart two that are alike, as in "Feb 27, 2027".
+pub fn strike(tab: BrowserTab, entry: Str, dated: Str = "") -> ignorable Text {
+  go_to(tab, "/log")
+  button = "Strike out: {entry}"
+  tab.click(if dated == "" { button } else { in_row(dated, button) })
+  said = tab.texts(css("dialog p")).join("")
+  tab.click("Strike it out")
+  said
+}
+
+// The rows of the Log, as in "Mar 1, 2027 Awa Hizb 5 Reading 1".
+pub fn entries(tab: BrowserTab) -> List<Text> {
+  go_to(tab, "/log")
+  tab.texts(css("tbody tr"))
+}
+
+// The rows of the Pledges table without their buttons, as in "Awa Hizb 5 Mar 1, 2027 Late".
+pub fn pledges(tab: BrowserTab) -> List<Text> {
+  go_to(tab, "/pledges")
+  tab.texts(css("tbody tr:has(.due)")).map(row => row.cut_text(" Recited").0)
 }
 
 pub fn progress(tab: BrowserTab) -> Text { tab.texts(css(".progress")).join("") }
@@ -94,6 +135,16 @@ pub fn amounts(tab: BrowserTab) -> List<Int> {
   })
 }
 
+pub fn forecast(tab: BrowserTab) -> Text { tab.texts(css(".forecast strong")).join("") }
+
+// Copies the message for the lodge's chat, which has to be the one that the screen shows.
+pub fn message(tab: BrowserTab) -> Text {
+  tab.click("Copy the message")
+  copied = tab.copied() else panic("it was copied")
+  expect tab.texts(css(".message")) == [copied.words().list().join(" ")]
+  copied
+}
+
 pub fn move_to_march(tab: BrowserTab, day: Int) {
   tab.type("Next gathering", "2027-03-{day.zero_pad(2)}")
   tab.focus("More for Awa")
@@ -105,6 +156,9 @@ pub fn set_goal(tab: BrowserTab, count: Str, occasion: Str = "") {
   tab.type("Occasion (optional)", occasion)
   tab.click("Save the goal")
 }
+
+// The goal's title, readings and day, as in "Gamou: Reading 1, by March 8, 2027".
+pub fn aim(tab: BrowserTab) -> Text { tab.texts(css(".goal h2, .aim")).join(": ") }
 
 // How much of the goal is recited, pledged in time and uncovered.
 pub fn cover(tab: BrowserTab) -> List<Text> { tab.texts(css(".cover dd")) }
@@ -120,4 +174,13 @@ pub fn restore(tab: BrowserTab, contents: [u8]) {
   choose(tab, "Back up or restore…")
   tab.add_file("backup.json", "application/json", contents)
   tab.type(css("input[type=file]"), "backup.json")
+}
+
+// Downloads a backup, restores it on another device, and returns that device's Gathering screen.
+pub fn take_to_phone(tab: BrowserTab) -> BrowserTab {
+  choose(tab, "Back up or restore…")
+  tab.click("Download a backup")
+  phone = open_tab("/gathering", browser: "phone")
+  restore(phone, tab.downloads()[0].body)
+  phone
 }

@@ -3,9 +3,7 @@ import test_tabs { BrowserTab, open_tab, wait }
 import ../rules/pace { usual_pace }
 import ../rules/record { Record }
 import ../rules/samples { awa, binta, cheikh, january, recite, three_members }
-import ./steps {
-  amounts, choose, fill_in, log_recitation, open_with, restore, saved_in, set_goal, today,
-}
+import ./steps { amounts, fill_in, open_with, recite_on, saved_in, set_goal, take_to_phone, today }
 
 with test_tabs
 
@@ -47,10 +45,7 @@ test "eight weeks' shares leave each pace as it was, through a reload and a back
   expect amounts(tab) == [2, 1, 1]
   tab.reload()
   expect amounts(tab) == [2, 1, 1]
-  choose(tab, "Back up or restore…")
-  tab.click("Download a backup")
-  phone = open_tab("/gathering", browser: "phone")
-  restore(phone, tab.downloads()[0].body)
+  phone = take_to_phone(tab)
   expect amounts(phone) == [2, 1, 1]
 }
 
@@ -66,8 +61,8 @@ test "so does a pledge in the form, whether it's logged at once or on each Monda
   tab = weeks_later(8, planning)
   first_week = if is_weekly { 1 } else { 8 }
   for week in first_week..=8 {
-    tab.type("Recited on", "{january(today + 7 * week)}")
-    log_recitation(tab, "Awa", if is_weekly { "{9 + 2 * week}-{10 + 2 * week}" } else { "11-26" })
+    portions = if is_weekly { "{9 + 2 * week}-{10 + 2 * week}" } else { "11-26" }
+    recite_on(tab, "Awa", portions, "{january(today + 7 * week)}")
     expect usual_pace(saved_in(tab).record, awa) == 8
   }
 
