@@ -6,6 +6,7 @@ import ../rules/marking
 import ../rules/pace { usual_pace }
 import ../rules/record { Id, Record }
 import ../rules/samples { awa, binta, hizb, january, pledge, recite, three_members }
+import ./calendar { wait_until }
 import ./steps {
   entries, gamou, open_lodge, open_with, pledges, recite_on, saved_in, strike, today, verdict,
 }
@@ -124,7 +125,8 @@ test "correcting an entry's day leaves the pledge that's still to come, in eithe
   recite(edit record, awa, first, today + 7)
   if not had_both { pledge(edit record, awa, second, today + 14) }
 
-  tab = open_lodge(Lodge { name: "Test lodge", record }, "/", after: 24h * 8)
+  wait_until("2027-03-09")
+  tab = open_lodge(Lodge { name: "Test lodge", record }, "/")
   correct(tab, first, is_struck_first)
   expect saved_in(tab).record.recitations.values().map(it => it.day) == [january(today + 6)]
   left = saved_in(tab).record.pledges.values()
@@ -140,7 +142,8 @@ test "correcting a special effort's day leaves her pace, and the goal met" {
   marking.finish_all(edit lodge.record, ids, march_8, march_8)
   pledge(edit lodge.record, awa, "41-60", today + 14)
 
-  tab = open_lodge(lodge, "/", after: 24h * 8)
+  wait_until("2027-03-09")
+  tab = open_lodge(lodge, "/")
   correct(tab, "41-60", each(false, true))
   expect pledges(tab) == ["Awa Hizb 41–60 Mar 15, 2027"]
   expect usual_pace(saved_in(tab).record, awa) == 4

@@ -1,8 +1,8 @@
-import test_tabs { BrowserTab, css, open_tab, role, wait }
+import test_tabs { BrowserTab, css, open_tab, role }
 import ../rules/samples { awa, binta, pledge, recite, three_members }
+import ./calendar { wait_until }
 import ./steps {
-  entries, fill_in, gaps, log_recitation, move_to_march, open_with, problem, progress,
-  start_near_midnight, today,
+  entries, fill_in, gaps, log_recitation, move_to_march, open_with, problem, progress, today,
 }
 
 with test_tabs
@@ -146,32 +146,32 @@ test "two tabs keep each other's entries, and neither can undo the other's" {
 }
 
 test "a tab that's left open overnight moves on to the new day" {
-  start_near_midnight()
+  wait_until("2027-03-01", at: "23:59:00")
   var record = three_members()
   pledge(edit record, awa, "1", today)
   tab = open_with(record)
   expect gaps(tab) == ["Open: Hizb 2–60", "Pledged: Hizb 1"]
-  wait(2m)
+  wait_until("2027-03-02", at: "00:01:00")
   expect gaps(tab) == ["Open: Hizb 2–60", "Late: Hizb 1"]
   expect tab.value("Recited on") == "2027-03-02"
 }
 
 test "a day that's been typed isn't replaced at midnight" {
-  start_near_midnight()
+  wait_until("2027-03-01", at: "23:59:00")
   tab = open_with(three_members())
   fill_in(tab, "Awa", "1")
   tab.type("Recited on", "2027-02-20")
-  wait(2m)
+  wait_until("2027-03-02", at: "00:01:00")
   tab.click("Log the recitation")
   expect entries(tab) == ["Feb 20, 2027 Awa Hizb 1 Reading 1"]
 }
 
 test "a day that was typed for yesterday's last entry isn't kept for today's first" {
-  start_near_midnight()
+  wait_until("2027-03-01", at: "23:59:00")
   tab = open_with(three_members())
   tab.type("Recited on", "2027-02-20")
   log_recitation(tab, "Awa", "1")
-  wait(2m)
+  wait_until("2027-03-02", at: "00:01:00")
   expect tab.value("Recited on") == "2027-03-02"
 }
 
@@ -211,7 +211,7 @@ type Meanwhile = midnight | gathering_moves | other_entry | other_reading | othe
 
 fn Meanwhile.happen(self, tab: BrowserTab, kind: Str) {
   match self {
-    :midnight => wait(2m)
+    :midnight => wait_until("2027-03-02", at: "00:01:00")
     :gathering_moves => move_to_march(open_tab("/gathering"), 15)
     :other_entry => log_recitation(open_tab("/"), "Binta", "30")
     :other_reading => tab.click("Reading 1")
@@ -225,7 +225,7 @@ test "whatever happens meanwhile, the form keeps all that's been typed" {
   (kind, field, day) =
     each(("Recited", "Recited on", "2027-02-20"), ("Pledged", "Due by", "2027-03-20"))
   (numbers, meanwhile) = (each("3, 7-9", "3, 7-", "3, 61", "9-7"), each(Meanwhile.all))
-  start_near_midnight()
+  wait_until("2027-03-01", at: "23:59:00")
   tab = open_with(three_members())
   tab.click(kind)
   tab.type(field, day)

@@ -1,13 +1,14 @@
-import test_tabs { css, wait }
+import test_tabs { css }
 import time { Date }
 import ../rules/goal { Goal }
 import ../rules/lodge { Lodge }
 import ../rules/record { Member, Record }
 import ../rules/samples { awa, awa_at, binta, cheikh, january, pledge, recite, three_members }
+import ./calendar { wait_until }
 import ./deeds { ready_lodge }
 import ./steps {
   amounts, forecast, gaps, message, move_to_march, offers, open_lodge, open_with, progress,
-  saved_in, start_near_midnight, today,
+  saved_in, today,
 }
 
 with test_tabs
@@ -179,10 +180,10 @@ test "the forecast and the message go on from the readings that are complete" {
 }
 
 test "logging the proposals fixes the gathering's date" {
-  start_near_midnight()
+  wait_until("2027-03-01", at: "23:59:00")
   tab = open_with(nearly_complete(), "/gathering")
   tab.click("Log 3 pledges")
-  wait(2m)
+  wait_until("2027-03-02", at: "00:01:00")
   expect tab.value("Next gathering") == "2027-03-08"
 }
 

@@ -1,9 +1,9 @@
 // Setting a goal, and what the screens say of it. The gathering is on March 8, unless it's moved.
-import test_tabs { css, open_tab, wait }
+import test_tabs { css, open_tab }
 import ../rules/samples { awa, january, recite, ten_four_and_one }
+import ./calendar { wait_until }
 import ./steps {
-  aim, log_recitation, open_lodge, open_with, problem, saved_in, set_goal, start_near_midnight,
-  take_to_phone, today,
+  aim, log_recitation, open_lodge, open_with, problem, saved_in, set_goal, take_to_phone, today,
 }
 
 with test_tabs
@@ -46,10 +46,10 @@ test "a goal keeps its first reading, moves with the gathering, and comes back w
 }
 
 test "setting a goal fixes the gathering's date, and one Undo takes back both" {
-  start_near_midnight()
+  wait_until("2027-03-01", at: "23:59:00")
   tab = open_with(ten_four_and_one(), "/gathering")
   set_goal(tab, "1")
-  wait(2m)
+  wait_until("2027-03-02", at: "00:01:00")
   expect tab.value("Next gathering") == "2027-03-08"
   tab.click("Undo the last change")
   expect saved_in(tab).goal is none and saved_in(tab).gathering is none
@@ -63,13 +63,13 @@ test "a backup takes the goal to another device" {
 }
 
 test "a goal is open through its day, and after that it's replaced and not changed" {
-  start_near_midnight()
+  wait_until("2027-03-01", at: "23:59:00")
   var lodge = Lodge { name: "Test lodge", record: ten_four_and_one(), gathering: january(today) }
   lodge.set_goal(2, "Gamou", january(today))
   recite(edit lodge.record, awa, "1-60", today)
   tab = open_lodge(lodge, "/gathering")
   expect tab.is_visible("Change the goal")
-  wait(2m)
+  wait_until("2027-03-02", at: "00:01:00")
   expect tab.is_visible("Set a new goal")
   set_goal(tab, "1", "Magal")
   expect aim(tab) == "Magal: Reading 2, by March 9, 2027"

@@ -1,11 +1,13 @@
 // Giving the gathering a later date on the goal's own day. The goal is Gamou, for March 8.
 import test_tabs { BrowserTab, css }
+import ./calendar { wait_until }
 import ./steps { aim, amounts, gamou, move_to_march, open_lodge, saved_in, set_goal, verdict }
 
 with test_tabs
 
 fn marked_on_march_8(is_cheikh_ticked: Bool) -> BrowserTab {
-  tab = open_lodge(gamou(), "/pledges", after: 24h * 7)
+  wait_until("2027-03-08")
+  tab = open_lodge(gamou(), "/pledges")
   tab.click("Mark all as recited…")
   if not is_cheikh_ticked { tab.click(css("dialog .whose", text: "Cheikh, Hizb 21–40")) }
   tab.click(css("dialog .primary"))
@@ -58,7 +60,8 @@ test "it's put off by setting it again" {
 }
 
 test "on the day before, it moves and is still open" {
-  tab = open_lodge(gamou(), "/gathering", after: 24h * 6)
+  wait_until("2027-03-07")
+  tab = open_lodge(gamou(), "/gathering")
   move_to_march(tab, 15)
   expect aim(tab) == "Gamou: Reading 1, by March 15, 2027" and tab.is_visible("Change the goal")
 }

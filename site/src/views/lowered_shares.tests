@@ -1,11 +1,10 @@
 // What becomes of a share that the secretary has lowered. The gathering is on March 8.
 import json
-import test_tabs { BrowserTab, css, open_tab, wait }
+import test_tabs { BrowserTab, css, open_tab }
 import ../rules/lodge { Lodge }
 import ../rules/samples { awa_at, binta, cheikh, january }
-import ./steps {
-  amounts, fill_in, move_to_march, offers, open_with, start_near_midnight, take_to_phone, today,
-}
+import ./calendar { wait_until }
+import ./steps { amounts, fill_in, move_to_march, offers, open_with, take_to_phone, today }
 
 with test_tabs
 
@@ -69,13 +68,13 @@ test "undoing the logging ends it" {
 }
 
 test "it lasts through the gathering's day, and is gone for the next gathering" {
-  start_near_midnight()
+  wait_until("2027-03-01", at: "23:59:00")
   record = awa_at(12)
   lodge = Lodge { name: "Test lodge", record, gathering: january(today), lowered: Set.of([binta]) }
   tab = open_tab("/gathering")
   tab.store(:unsent, "lodge", json.encode(lodge))
   expect tab.is_visible("Reset the amounts")
-  wait(2m)
+  wait_until("2027-03-02", at: "00:01:00")
   expect amounts(tab) == [3, 1, 1] and not tab.is_visible("Reset the amounts")
   tab.click("Log 3 pledges")
   expect not tab.is_visible("Reset the amounts")

@@ -1,12 +1,13 @@
 // "Mark all as recited…", after a gathering on March 8.
 import json
-import test_tabs { BrowserTab, css, in_row, open_blank_tab, open_tab, role, wait }
+import test_tabs { BrowserTab, css, in_row, open_tab, role, wait }
 import ../rules/lodge { Lodge }
 import ../rules/record { Member, Record }
 import ../rules/samples { awa, binta, cheikh, january, pledge, recite, three_members }
+import ./calendar { wait_until }
 import ./steps {
-  amounts, entries, gamou, open_lodge, open_with, pledges, problem, progress, saved_in,
-  start_near_midnight, strike, today, verdict,
+  amounts, blank_touch_screen, entries, gamou, load, open_lodge, open_with, pledges, problem,
+  progress, saved_in, strike, today, verdict,
 }
 
 with test_tabs
@@ -14,18 +15,14 @@ with test_tabs
 const mark_all = "Mark all as recited…"
 const all_three: List<Text> = ["Awa, Hizb 41–60", "Binta, Hizb 1–20", "Cheikh, Hizb 21–40"]
 
-fn open_on_march(day: Int, lodge: Lodge) -> BrowserTab {
-  wait(24h * (day - 1))
-  open_lodge(lodge, "/pledges")
-}
-
 fn listed(tab: BrowserTab) -> List<Text> { tab.texts(css("dialog .whose")) }
 
 fn tick(whose: Str) -> Text { css("dialog .whose", text: whose) }
 
 test "all that was due is logged for the gathering's day, and one Undo takes it back" {
   before = gamou()
-  tab = open_on_march(9, before)
+  wait_until("2027-03-09")
+  tab = open_lodge(before, "/pledges")
   tab.click(mark_all)
   expect tab.value("Recited on") == "2027-03-08" and listed(tab) == all_three
   tab.click("Log 3 recitations")
@@ -50,7 +47,8 @@ test "all that was due is logged for the gathering's day, and one Undo takes it 
 
 test "one that's unticked stays pledged, and logging it after the day doesn't meet the goal" {
   not_met = "The goal wasn’t met, with 20 hizb missing."
-  tab = open_on_march(9, gamou())
+  wait_until("2027-03-09")
+  tab = open_lodge(gamou(), "/pledges")
   tab.click(mark_all)
   tab.click(tick("Cheikh, Hizb 21–40"))
   tab.click("Log 2 recitations")
@@ -72,7 +70,8 @@ test "one that's unticked stays pledged, and logging it after the day doesn't me
 test "what's left of a pledge is logged, and each entry can be struck out alone" {
   var lodge = gamou()
   recite(edit lodge.record, awa, "41-50", today + 5)
-  tab = open_on_march(9, lodge)
+  wait_until("2027-03-09")
+  tab = open_lodge(lodge, "/pledges")
   tab.click(mark_all)
   expect listed(tab) == ["Awa, Hizb 51–60", "Binta, Hizb 1–20", "Cheikh, Hizb 21–40"]
   tab.click("Log 3 recitations")
@@ -95,7 +94,8 @@ test "the list follows the day, and what's unticked stays so" {
   var lodge = gamou()
   pledge(edit lodge.record, cheikh, "1", today + 4)
   pledge(edit lodge.record, awa, "2", today + 40)
-  tab = open_on_march(9, lodge)
+  wait_until("2027-03-09")
+  tab = open_lodge(lodge, "/pledges")
   tab.click(mark_all)
   expect tab.value("Recited on") == "2027-03-08"
   expect tab.texts(css("dialog li")) == [
@@ -124,7 +124,8 @@ test "a blank or future day is refused with a reason" {
   )
 
   before = gamou()
-  tab = open_on_march(9, before)
+  wait_until("2027-03-09")
+  tab = open_lodge(before, "/pledges")
   tab.click(mark_all)
   tab.type("Recited on", typed)
   tab.press("enter")
@@ -135,7 +136,8 @@ test "a blank or future day is refused with a reason" {
 
 test "nothing is logged with none ticked, or after Cancel, and the search makes no difference" {
   before = gamou()
-  tab = open_on_march(9, before)
+  wait_until("2027-03-09")
+  tab = open_lodge(before, "/pledges")
   tab.type("Search the pledges", "Awa")
   wait(1s)
   expect pledges(tab).size == 1
@@ -153,17 +155,18 @@ test "nothing is logged with none ticked, or after Cancel, and the search makes 
 }
 
 test "it's offered from the day that something is due" {
-  start_near_midnight()
   set_time_limit(2m)
-  tab = open_on_march(7, gamou())
+  wait_until("2027-03-07", at: "23:59:00")
+  tab = open_lodge(gamou(), "/pledges")
   expect pledges(tab).size == 3 and not tab.is_visible(mark_all)
-  wait(2m)
+  wait_until("2027-03-08", at: "00:01:00")
   tab.click(mark_all)
   expect tab.value("Recited on") == "2027-03-08"
 }
 
 test "a pledge's own button still logs it for today" {
-  tab = open_on_march(9, gamou())
+  wait_until("2027-03-09")
+  tab = open_lodge(gamou(), "/pledges")
   tab.click("Recited: Awa, Hizb 41–60")
   expect entries(tab) == ["Mar 9, 2027 Awa Hizb 41–60 Reading 1"]
 }
@@ -187,7 +190,8 @@ test "a pledge that was handed on is only logged if it's ticked by hand" {
 }
 
 test "the list follows another tab, so nothing is logged twice" {
-  tab = open_on_march(9, gamou())
+  wait_until("2027-03-09")
+  tab = open_lodge(gamou(), "/pledges")
   tab.click(mark_all)
   tab.click(tick("Cheikh, Hizb 21–40"))
   open_tab("/pledges").click("Recited: Awa, Hizb 41–60")
@@ -270,12 +274,10 @@ fn is_on_screen(tab: BrowserTab, target: Str, width: Int, height: Int) -> Bool {
 test "on a phone, each of sixty ticks and the button can be reached" {
   set_time_limit(3m)
   (width, height) = each((360, 640), (640, 360))
-  wait(24h * 8)
-  tab = open_blank_tab()
-  tab.add_touch_screen()
-  tab.resize(width, height)
-  tab.visit("/")
-  tab.store(:unsent, "lodge", json.encode(sixty_pledges()))
+  wait_until("2027-03-09")
+  tab = blank_touch_screen(width, height)
+  load(tab, sixty_pledges(), "/")
+  expect tab.value("Recited on") == "2027-03-09"
   tab.visit("/pledges")
   tab.tap(mark_all)
   wait(600ms)

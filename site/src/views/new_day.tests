@@ -1,25 +1,19 @@
 // The page is left open as March 1 ends.
 import test_tabs { BrowserTab, css, wait }
-import time
 import ../rules/lodge { Lodge }
 import ../rules/samples { awa, awa_at, january, pledge, three_members }
+import ./calendar { wait_until }
 import ./deeds { Deed, ready_lodge }
 import ./steps { amounts, choose, fill_in, open_lodge, pledges, saved_in, today }
 
 with test_tabs
 
-fn until_midnight() -> Duration {
-  (time.parse("2027-03-02T00:00:00Z") else panic("that's a time")) - Clock.now()
-}
-
-// It's opened at an odd time, so that none of its timers is due in the first half second of
+// The page is opened at an odd time, so that none of its timers is due in the first half second of
 // March 2.
-fn open_late(lodge: Lodge, address: Str) -> BrowserTab {
-  open_lodge(lodge, address, after: until_midnight() - 29_300ms)
-}
+const before_midnight = "23:59:30.700"
 
-// The date changes, and the page has had no chance to notice.
-fn pass_midnight() { wait(until_midnight() + 50ms) }
+// The date has changed, and the page has had no chance to notice.
+const just_after = "00:00:00.050"
 
 fn due_today() -> Lodge {
   var record = three_members()
@@ -32,28 +26,30 @@ fn days_logged(tab: BrowserTab) -> List<Text> {
 }
 
 test "the screens catch up within two seconds of midnight" {
-  tab = open_late(due_today(), "/pledges")
+  wait_until("2027-03-01", at: before_midnight)
+  tab = open_lodge(due_today(), "/pledges")
   expect pledges(tab) == ["Awa Hizb 5 Mar 1, 2027"]
-  wait(until_midnight() + 2s)
+  wait_until("2027-03-02", at: "00:00:02")
   expect pledges(tab) == ["Awa Hizb 5 Mar 1, 2027 Late"]
   tab.click("Readings")
   expect tab.value("Recited on") == "2027-03-02"
 }
 
 test "a pledge's own Recited logs it for the day on which it's pressed" {
-  after_midnight = each(50ms, 15s)
-  tab = open_late(due_today(), "/pledges")
-  wait(until_midnight() + after_midnight)
+  wait_until("2027-03-01", at: before_midnight)
+  tab = open_lodge(due_today(), "/pledges")
+  wait_until("2027-03-02", at: each(just_after, "00:00:15"))
   tab.click("Recited: Awa, Hizb 5")
   expect days_logged(tab) == ["2027-03-02"]
 }
 
 test "the form logs for the new day, unless another was typed" {
   typed = each("", "2027-03-02", "2027-02-20")
-  tab = open_late(due_today(), "/")
+  wait_until("2027-03-01", at: before_midnight)
+  tab = open_lodge(due_today(), "/")
   fill_in(tab, "Awa", "5")
   if typed != "" { tab.type("Recited on", typed) }
-  pass_midnight()
+  wait_until("2027-03-02", at: just_after)
   tab.click("Log the recitation")
   expect days_logged(tab) == [if typed == "" { "2027-03-02" } else { typed }]
 }
@@ -65,18 +61,20 @@ test "a day that's typed stays, though it's the old one or all that's in the for
     ("Pledged", "Due by", "2027-03-08"),
   )
 
-  tab = open_late(due_today(), "/")
+  wait_until("2027-03-01", at: before_midnight)
+  tab = open_lodge(due_today(), "/")
   tab.click(kind)
   for typed in ["2027-02-10", day] { tab.type(field, typed) }
   tab.focus(css("#portions"))
-  wait(2m)
+  wait_until("2027-03-02", at: "00:02:00")
   expect tab.value(field) == day
 }
 
 test "so does a date for the gathering that isn't saved yet" {
-  tab = open_late(due_today(), "/gathering")
+  wait_until("2027-03-01", at: before_midnight)
+  tab = open_lodge(due_today(), "/gathering")
   tab.type("Next gathering", "2027-03-20")
-  wait(2m)
+  wait_until("2027-03-02", at: "00:02:00")
   tab.press("enter")
   expect saved_in(tab).gathering == january(today + 19)
 }
@@ -84,20 +82,22 @@ test "so does a date for the gathering that isn't saved yet" {
 test "so does one that's half typed, key by key" {
   set_time_limit(2m)
   (address, field) = each(("/", "Recited on"), ("/gathering", "Next gathering"))
-  tab = open_late(due_today(), address)
+  wait_until("2027-03-01", at: before_midnight)
+  tab = open_lodge(due_today(), address)
   tab.press_in(field, "backspace")
   expect tab.value(field) == ""
   for key in ["0", "4", "1", "5", "2", "0"] { tab.press(key) }
-  wait(1m)
+  wait_until("2027-03-02", at: "00:00:30")
   for key in ["2", "8"] { tab.press(key) }
   expect tab.value(field) == "2028-04-15"
 }
 
 test "proposals that the new day has changed are shown before they're logged" {
   lodge = Lodge { name: "Test lodge", record: awa_at(28), gathering: january(today + 9) }
-  tab = open_late(lodge, "/gathering")
+  wait_until("2027-03-01", at: before_midnight)
+  tab = open_lodge(lodge, "/gathering")
   expect amounts(tab)[0] == 10
-  pass_midnight()
+  wait_until("2027-03-02", at: just_after)
   tab.click("Log 3 pledges")
   expect saved_in(tab) == lodge and tab.has_text(css(".toasts"), "The date has changed")
   expect amounts(tab)[0] == 9
@@ -109,12 +109,13 @@ test "proposals that the new day has changed are shown before they're logged" {
 test "each change that's made just after midnight is what it would be once the page had caught up" {
   set_time_limit(5m)
   deed = each(Deed.all)
-  prompt = open_late(ready_lodge(), deed.address)
+  wait_until("2027-03-01", at: before_midnight)
+  prompt = open_lodge(ready_lodge(), deed.address)
   patient = open_lodge(ready_lodge(), deed.address, browser: "another")
   (last_step, _) = (deed.prepare(prompt), deed.prepare(patient))
-  pass_midnight()
+  wait_until("2027-03-02", at: just_after)
   prompt.click(last_step)
-  wait(2m)
+  wait_until("2027-03-02", at: "00:02:00")
   patient.click(last_step)
   expect saved_in(prompt) == saved_in(patient) and saved_in(prompt) != ready_lodge()
 }
@@ -164,13 +165,14 @@ test "so is what's shown, copied or downloaded" {
   lodge.set_goal(1, "Gamou", january(today))
   pledge(edit lodge.record, awa, "6", today + 1)
   pledge(edit lodge.record, awa, "7", today)
-  prompt = open_late(lodge, "/")
+  wait_until("2027-03-01", at: before_midnight)
+  prompt = open_lodge(lodge, "/")
   patient = open_lodge(lodge, "/", browser: "another")
   (last_step, _) = (press.prepare(prompt), press.prepare(patient))
-  pass_midnight()
+  wait_until("2027-03-02", at: just_after)
   prompt.click(last_step)
   at_once = outcome(prompt)
-  wait(2m)
+  wait_until("2027-03-02", at: "00:02:00")
   patient.click(last_step)
   expect at_once == outcome(patient)
 }

@@ -1,12 +1,13 @@
 // A special effort for a goal isn't taken for a habit. All three members are newcomers.
 import json
-import test_tabs { BrowserTab, css, open_tab, wait }
+import test_tabs { BrowserTab, css, open_tab }
 import ../rules/pace { usual_pace }
 import ../rules/record { Ratio }
 import ../rules/samples { awa, binta, three_members }
+import ./calendar { wait_until }
 import ./steps {
-  amounts, move_to_march, offers, open_with, open_with_goal, recite_on, restore, saved_in, strike,
-  take_to_phone, verdict,
+  amounts, gamou, move_to_march, offers, open_with, open_with_goal, recite_on, restore, saved_in,
+  strike, take_to_phone, verdict,
 }
 
 with test_tabs
@@ -27,9 +28,10 @@ test "twenty hizb for a goal leave a newcomer's pace at one" {
   planning.click("Share out the rest")
   expect offers(planning) == ["Hizb 41–60", "Hizb 1–20", "Hizb 21–40"]
   planning.click("Log 3 pledges")
+  expect saved_in(planning) == gamou()
   planning.close()
 
-  wait(24h * 7 + 15h - 5m)
+  wait_until("2027-03-08", at: "23:55:00")
   tab = open_tab("/")
   recite_on(tab, "Awa", "41-50", "2027-03-06")
   recite_on(tab, "Awa", "51-60", "2027-03-08")
@@ -38,7 +40,7 @@ test "twenty hizb for a goal leave a newcomer's pace at one" {
   tab.click("Gathering")
   expect verdict(tab) == "The goal is met."
 
-  wait(10m)
+  wait_until("2027-03-09", at: "00:05:00")
   expect proposed_for_march_16(tab) == [1, 1, 3] and verdict(tab) == "The goal was met."
   tab.reload()
   expect amounts(tab) == [1, 1, 3]

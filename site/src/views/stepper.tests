@@ -1,19 +1,11 @@
 // On a phone, a proposal's + and − stay under the finger.
-import json
-import test_tabs { BrowserTab, css, open_blank_tab, role, wait }
+import test_tabs { BrowserTab, css, role, wait }
 import ../rules/lodge { Lodge }
 import ../rules/record { Member }
 import ../rules/samples { awa_at, cheikh, january, recite }
-import ./steps { today }
+import ./steps { blank_touch_screen, load, today }
 
 with test_tabs
-
-fn phone(width: Int, height: Int) -> BrowserTab {
-  tab = open_blank_tab()
-  tab.add_touch_screen()
-  tab.resize(width, height)
-  tab
-}
 
 // A button shrinks a little as it's pressed, so this goes by its middle.
 fn middle(tab: BrowserTab, button: Str) -> (F64, F64) {
@@ -36,7 +28,7 @@ fn hizb_for_awa(tab: BrowserTab) -> Text { tab.texts(css(".offer > :first-child"
 
 test "four taps in one place are four steps, up and then down" {
   set_time_limit(3m)
-  tab = phone(each(320, 360, 390, 412), 800)
+  tab = blank_touch_screen(each(320, 360, 390, 412), 800)
   tab.visit("/gathering")
   tab.scroll_by(css("h1"), 0.0, tab.bounding_box(role(:heading, "Proposals")).y - 150.0)
   wait(1s)
@@ -62,10 +54,8 @@ fn nearly_complete() -> Lodge {
 test "no tap on + or − moves it, whatever else it changes, at any width" {
   set_time_limit(5m)
   (width, height) = each((320, 900), (390, 1100), (412, 700), (560, 900), (940, 500), (1280, 500))
-  tab = phone(width, height)
-  tab.visit("/")
-  tab.store(:unsent, "lodge", json.encode(nearly_complete()))
-  tab.visit("/gathering")
+  tab = blank_touch_screen(width, height)
+  load(tab, nearly_complete(), "/gathering")
   for (label, times) in [
     ("More for Binta", 10), ("Less for Binta", 13), ("Less for Awa", 6), ("More for Awa", 2),
   ] {

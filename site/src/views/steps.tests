@@ -1,10 +1,13 @@
-// Steps that the page tests share. In them, today is Monday, March 1, 2027.
+// Steps that the page tests share. Today is Monday, March 1, 2027, until a test moves on by
+// calendar.tests.
 import json
-import test_tabs { BrowserTab, css, in_row, open_blank_tab, open_tab, wait }
+import test_tabs { BrowserTab, css, in_row, open_blank_tab, open_tab }
 import ../rules/goal { Count }
 import ../rules/lodge { Lodge }
+import ../rules/proposals
+import ../rules/readings { assemble }
 import ../rules/record { Record }
-import ../rules/samples { hizb, january, three_members }
+import ../rules/samples { awa, binta, cheikh, hizb, january, three_members }
 
 // Days are counted as `samples.january` counts them.
 pub const today = 60
@@ -23,34 +26,32 @@ pub fn open_with_goal(record: Record, count: Count, address: Str = "/gathering")
 // A goal of one reading for March 8, shared out and logged today. Binta has pledged Hizb 1–20,
 // Cheikh 21–40 and Awa 41–60.
 pub fn gamou() -> Lodge {
-  tab = open_with_goal(three_members(), 1)
-  tab.click("Share out the rest")
-  tab.click("Log 3 pledges")
-  lodge = saved_in(tab)
-  tab.close()
+  var lodge = Lodge { name: "Test lodge", record: three_members() }
+  lodge.set_goal(1, "Gamou", january(today))
+  twenty_each = Map.of([awa, binta, cheikh], member => (member, Size(80)))
+  plan = proposals.propose(lodge, assemble(lodge.record), twenty_each, january(today))
+  proposals.accept(edit lodge, plan, january(today))
   lodge
 }
 
-// The page is first opened once the time `after` has passed.
-pub fn open_lodge(
-  saved: Lodge,
-  address: Str,
-  after: Duration = 0s,
-  browser: Str = "tab",
-) -> BrowserTab {
+pub fn open_lodge(saved: Lodge, address: Str, browser: Str = "tab") -> BrowserTab {
   tab = open_blank_tab(browser: browser)
-  if after > 0s { wait(after) }
-  tab.visit("/")
-  tab.store(:unsent, "lodge", json.encode(saved))
-  tab.visit(address)
+  load(tab, saved, address)
   tab
 }
 
-// Goes on to a minute before March 1 ends. An open page looks at the date every second, so it would
-// be slow to wait with one.
-pub fn start_near_midnight() {
-  open_blank_tab().close()
-  wait(15h - 1m)
+// Saves a lodge in a tab's browser, and visits a screen.
+pub fn load(tab: BrowserTab, saved: Lodge, address: Str) {
+  tab.visit("/")
+  tab.store(:unsent, "lodge", json.encode(saved))
+  tab.visit(address)
+}
+
+pub fn blank_touch_screen(width: Int, height: Int) -> BrowserTab {
+  tab = open_blank_tab()
+  tab.add_touch_screen()
+  tab.resize(width, height)
+  tab
 }
 
 pub fn saved_in(tab: BrowserTab) -> Lodge {

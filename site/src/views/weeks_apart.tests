@@ -1,8 +1,9 @@
-// Shares in a lodge whose gatherings are several weeks apart.
-import test_tabs { BrowserTab, open_tab, wait }
+// Shares in a lodge whose gatherings are several weeks apart. April 26 is eight weeks away.
+import test_tabs { BrowserTab, open_tab }
 import ../rules/pace { usual_pace }
 import ../rules/record { Record }
 import ../rules/samples { awa, binta, cheikh, january, recite, three_members }
+import ./calendar { wait_until }
 import ./steps { amounts, fill_in, open_with, recite_on, saved_in, set_goal, take_to_phone, today }
 
 with test_tabs
@@ -19,12 +20,6 @@ fn gather_in(weeks: Int, tab: BrowserTab) {
   tab.click("Set the date")
 }
 
-fn weeks_later(weeks: Int, tab: BrowserTab) -> BrowserTab {
-  tab.close()
-  wait(24h * 7 * weeks)
-  open_tab("/")
-}
-
 fn mark_all(tab: BrowserTab) {
   tab.click("Pledges")
   tab.click("Mark all as recited…")
@@ -38,8 +33,10 @@ test "eight weeks' shares leave each pace as it was, through a reload and a back
   gather_in(8, planning)
   expect amounts(planning) == [16, 8, 8]
   planning.click("Log 3 pledges")
+  planning.close()
 
-  tab = weeks_later(8, planning)
+  wait_until("2027-04-26")
+  tab = open_tab("/")
   mark_all(tab)
   gather_in(9, tab)
   expect amounts(tab) == [2, 1, 1]
@@ -57,8 +54,10 @@ test "so does a pledge in the form, whether it's logged at once or on each Monda
   fill_in(planning, "Awa", "11-26")
   planning.type("Due by", "2027-04-26")
   planning.click("Log the pledge")
+  planning.close()
 
-  tab = weeks_later(8, planning)
+  wait_until("2027-04-26")
+  tab = open_tab("/")
   first_week = if is_weekly { 1 } else { 8 }
   for week in first_week..=8 {
     portions = if is_weekly { "{9 + 2 * week}-{10 + 2 * week}" } else { "11-26" }
@@ -77,8 +76,10 @@ test "twice the share, with no goal, doubles the pace" {
   for _ in 0..16 { planning.click("More for Awa") }
   expect amounts(planning) == [32, 8, 8]
   planning.click("Log 3 pledges")
+  planning.close()
 
-  tab = weeks_later(8, planning)
+  wait_until("2027-04-26")
+  tab = open_tab("/")
   mark_all(tab)
   gather_in(9, tab)
   expect amounts(tab) == [4, 1, 1]
@@ -90,7 +91,9 @@ test "the shares are the same at each of six gatherings that are three or six we
   var tab = open_with(eight_mondays())
   for turn in 1..=6 {
     if turn > 1 {
-      tab = weeks_later(apart, tab)
+      tab.close()
+      wait_until("{january(today + 7 * apart * (turn - 1))}")
+      tab = open_tab("/")
       mark_all(tab)
     }
 
@@ -109,8 +112,10 @@ test "a special effort over eight weeks leaves a newcomer's pace at one" {
   planning.click("Share out the rest")
   expect amounts(planning) == [20, 20, 20]
   planning.click("Log 3 pledges")
+  planning.close()
 
-  tab = weeks_later(8, planning)
+  wait_until("2027-04-26")
+  tab = open_tab("/")
   mark_all(tab)
   expect [awa, binta, cheikh].map(it => usual_pace(saved_in(tab).record, it)) == [4, 4, 4]
 }
