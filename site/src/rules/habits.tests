@@ -1,8 +1,9 @@
 // Draws steady habits, and expects each to come out as the pace that it really is.
-import ./pace { share, usual_pace }
+import ./pace { usual_pace }
 import ./passage { passage_where }
 import ./record { Pace, Record }
 import ./samples { awa, january, three_members }
+import ./shares { share }
 
 type Days = Int where 1 <= it <= 70
 type Weekday = Int where 0 <= it <= 6

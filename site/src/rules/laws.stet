@@ -7,6 +7,7 @@ import ./passage { Passage, Quarter }
 import ./proposals { Proposal }
 import ./readings { assemble }
 import ./record { Id, Promise, Record }
+import ./shares
 import ./sheet { lay_out }
 
 // A reading is complete when every quarter has been recited for it, and only then.
@@ -403,8 +404,8 @@ pub fn whole_weeks_give_their_worth(
   require weeks >= 1 and time.days_between(today, due) == weeks * 7
   claim result
 
-  (usual, carried) = (pace.usual_pace(record, member), pace.carried(record, member))
-  room = pace.room(record, member, today, due)
+  (usual, carried) = (pace.usual_pace(record, member), shares.carried(record, member))
+  room = shares.room(record, member, today, due)
   spec spare = usual * weeks - carried
   proof_only(room == rounded_down(min(max(spare, 0), record.numbering.quarters())))
 }
@@ -422,9 +423,9 @@ pub fn whole_weeks_are_proposed(
   claim result
 
   record = lodge.record
-  (usual, carried) = (pace.usual_pace(record, member), pace.carried(record, member))
+  (usual, carried) = (pace.usual_pace(record, member), shares.carried(record, member))
   gathering = lodge.next_gathering(today)
-  share = pace.share(record, member, today, gathering, gathering)
+  share = shares.share(record, member, today, gathering, gathering)
   plan = proposals.propose(lodge, assemble(record), Map(), today)
   spec spare = min(max(usual * weeks - carried, 0), record.numbering.quarters())
   spec amount = if carried > 0 and spare < 4 { 0 } else { rounded_down(spare) }
@@ -447,14 +448,14 @@ pub fn a_near_gathering_goes_by_its_week(
   require record.members.has(member)
   claim result
 
-  (usual, carried) = (pace.usual_pace(record, member), pace.carried(record, member))
+  (usual, carried) = (pace.usual_pace(record, member), shares.carried(record, member))
   away = time.days_between(today, gathering)
-  room = pace.room_for_share(record, member, today, due, gathering)
+  room = shares.room_for_share(record, member, today, due, gathering)
   if due != gathering or away < 1 or away > 6 or record.members[member].is_resting {
-    return proof_only(room == pace.room(record, member, today, due))
+    return proof_only(room == shares.room(record, member, today, due))
   }
 
-  spec recited = record.recited_by(member).sum(it => pace.used_of_week(it, gathering))
+  spec recited = record.recited_by(member).sum(it => shares.used_of_week(it, gathering))
   spec spare = max(usual * (away + 1) / 7 - carried, usual - carried - recited)
   proof_only(room == rounded_down(min(max(spare, 0), record.numbering.quarters())))
 }
@@ -470,8 +471,8 @@ pub fn a_week_is_never_overfilled(
   require record.members.has(member) and 0 <= time.days_between(today, due) <= 7
   claim result
 
-  (usual, carried) = (pace.usual_pace(record, member), pace.carried(record, member))
-  share = pace.share(record, member, today, due, gathering)
+  (usual, carried) = (pace.usual_pace(record, member), shares.carried(record, member))
+  share = shares.share(record, member, today, due, gathering)
   proof_only(share == 0 or share + carried <= usual)
 }
 
@@ -479,7 +480,7 @@ pub fn a_week_is_never_overfilled(
 // gathering's week is proposed a week's worth, on any of the seven days before it.
 pub fn a_free_week_is_proposed_whole(lodge: Lodge, member: Id, today: Date) -> ProofOnly<Bool> {
   require lodge.record.members.has(member) and not lodge.record.members[member].is_resting
-  require not lodge.is_lowered(member, today) and pace.carried(lodge.record, member) == 0
+  require not lodge.is_lowered(member, today) and shares.carried(lodge.record, member) == 0
   require 1 <= time.days_between(today, lodge.next_gathering(today)) <= 7
   require every _, it in lodge.record.recitations {
     it.member != member or time.days_between(it.day, lodge.next_gathering(today)) >= 7
@@ -489,10 +490,10 @@ pub fn a_free_week_is_proposed_whole(lodge: Lodge, member: Id, today: Date) -> P
 
   record = lodge.record
   (usual, gathering) = (pace.usual_pace(record, member), lodge.next_gathering(today))
-  share = pace.share(record, member, today, gathering, gathering)
+  share = shares.share(record, member, today, gathering, gathering)
   plan = proposals.propose(lodge, assemble(record), Map(), today)
   spec amount = rounded_down(min(max(usual, 0), record.numbering.quarters()))
-  prove record.recited_by(member).sum(it => pace.used_of_week(it, gathering)) == 0
+  prove record.recited_by(member).sum(it => shares.used_of_week(it, gathering)) == 0
   prove share == amount
   proof_only(
     plan.any(it => it.member == member)
@@ -547,7 +548,7 @@ pub fn a_lowered_share_stays_off(
 
   (member, gathering) = (plan[index].member, lodge.next_gathering(today))
   if later > gathering { return true }
-  share = pace.share(lodge.record, member, today, gathering, gathering)
+  share = shares.share(lodge.record, member, today, gathering, gathering)
   if plan[index].passage.size >= share { return true }
   var after = copy lodge
   proposals.accept(edit after, plan, today) catch _ { return true }
@@ -586,8 +587,9 @@ pub fn a_share_ignores_the_others(
   proved require one.numbering == other.numbering and one.members.has(member)
   proved require one.members.get(member) == other.members.get(member)
   proved require identical(one.recited_by(member), other.recited_by(member))
-  proved require pace.carried(one, member) == pace.carried(other, member)
+  proved require shares.carried(one, member) == shares.carried(other, member)
   claim result
 
-  pace.share(one, member, today, due, gathering) == pace.share(other, member, today, due, gathering)
+  shares.share(one, member, today, due, gathering)
+    == shares.share(other, member, today, due, gathering)
 }

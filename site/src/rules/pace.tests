@@ -1,6 +1,7 @@
 import json
 import ./record { Member, Ratio }
-import ./samples { awa, awa_at, binta, hizb, january, pledge, recite, three_members }
+import ./samples { awa, awa_at, binta, hizb, january, recite, three_members }
+import ./shares
 
 test "a newcomer starts gently, and a pace that's asked for outweighs the log" {
   var record = three_members()
@@ -59,31 +60,6 @@ test pace_of_a_hizb_on {
   [1, 51]                               => 4
 }
 
-test "room follows the days that are left, less what's already pledged" {
-  var record = three_members()
-  record.change_member(awa, Member { name: "Awa", pace: 8 })
-  expect [1, 3, 7, 14].map(due => room(record, awa, january(1), january(due))) == [1, 2, 8, 16]
-  expect room(record, awa, january(1), january(-5)) == 0
-  expect room(record, awa, january(1), january(900_000)) == 240
-
-  id = pledge(edit record, awa, "1-2a", 7)
-  expect room(record, awa, january(1), january(7)) == 2
-  _ = record.hand_on(id, binta, january(7), january(1))
-  expect room(record, awa, january(1), january(7)) == 8
-  expect room(record, binta, january(1), january(7)) == 0
-}
-
-test "a member who's resting has no room" {
-  var record = three_members()
-  record.change_member(awa, Member { name: "Awa", is_resting: true })
-  expect room(record, awa, january(1), january(7)) == 0
-}
-
-test "a share is adjusted by quarters, then halves, then whole portions" {
-  expect [0, 1, 2, 4, 6, 8, 12].map(it => more(it)) == [1, 2, 4, 6, 8, 12, 16]
-  expect [0, 1, 2, 4, 6, 8, 12].map(it => less(it)) == [0, 0, 1, 2, 4, 6, 8]
-}
-
 fn recite_at(edit record: Record, typed: Str, usual: Size, pledged: Size) {
   ratio = Ratio { usual, pledged }
   record.finish(record.pledge(awa, hizb(typed), january(1), january(1), ratio: ratio), january(1))
@@ -105,7 +81,7 @@ test "ratios add up exactly, however many there are, so that a tie still goes up
 test "a special effort uses up the gathering's week in full" {
   var record = awa_at(56)
   recite_at(edit record, "1-5", 4, 20)
-  expect share(record, awa, january(5), january(6), january(6)) == 36
+  expect shares.share(record, awa, january(5), january(6), january(6)) == 36
 }
 
 // Awa has recited 2 hizb a week up to day 0, when she makes a pledge. Then come her entries.

@@ -4,10 +4,10 @@ import ./gap { Gap, gaps_for }
 import ./goal { Goal }
 import ./lodge { Lodge }
 import ./need { goes_by_turns, is_most_needed, leaves_no_gap_behind, times_proposed }
-import ./pace
-import ./passage { Passage, Quarter, passage_where, tally, times_in }
+import ./passage { Passage, Quarter, tally, times_in }
 import ./readings { Readings, placing }
 import ./record { Id, Origin, Pledge, Ratio, Record }
+import ./shares
 
 pub data Share { member: Id, quarters: Size }
 
@@ -40,10 +40,10 @@ fn misfit(ranks: [Int], quarter: Int, amount: Size) -> Int {
 }
 
 // Gives each share in turn the most needed passage that's left.
-pub fn share_out(gaps: [Gap], shares: [Share]) -> List<Proposal> {
+pub fn share_out(gaps: [Gap], wanted: [Share]) -> List<Proposal> {
   require gaps.size <= 240
-  claim result.size == shares.size
-  claim every i, share in shares {
+  claim result.size == wanted.size
+  claim every i, share in wanted {
     result[i].member == share.member and result[i].passage.size == min(share.quarters, gaps.size)
   }
 
@@ -51,7 +51,7 @@ pub fn share_out(gaps: [Gap], shares: [Share]) -> List<Proposal> {
   claim leaves_no_gap_behind(gaps, result)
 
   var taken = List.filled(gaps.size, 0), proposals = List<Proposal>()
-  for share in shares {
+  for share in wanted {
     invariant every quarter in 0..gaps.size { taken[quarter] == times_proposed(proposals, quarter) }
 
     // Each turn so far took what was most needed when it came.
@@ -93,7 +93,7 @@ pub fn propose(
     spec amount = match adjusted.get(proposal.member) {
       some(by_hand) => by_hand
       none if lodge.is_lowered(proposal.member, today) => 0
-      none => pace.share(lodge.record, proposal.member, today, due, due)
+      none => shares.share(lodge.record, proposal.member, today, due, due)
     }
 
     proposal.passage.size == min(amount, readings.numbering.quarters())
@@ -103,7 +103,7 @@ pub fn propose(
   claim every proposal in result {
     adjusted.has(proposal.member)
       or proposal.passage.size
-        <= pace.room_for_share(lodge.record, proposal.member, today, due, due)
+        <= shares.room_for_share(lodge.record, proposal.member, today, due, due)
   }
 
   // Nor is anyone whose share was lowered proposed any more.
@@ -121,13 +121,13 @@ pub fn propose(
 
   record = lodge.record
   gathering = lodge.next_gathering(today)
-  shares = turns(record, gathering).map(member => Share {
+  wanted = turns(record, gathering).map(member => Share {
     member,
     quarters: adjusted.get(member) else unadjusted_share(lodge, member, today),
   })
 
   names = record.members_by_name()
-  var plan = share_out(gaps_for(lodge, readings, gathering, today), shares)
+  var plan = share_out(gaps_for(lodge, readings, gathering, today), wanted)
   spec in_turn = plan
   plan.sort_by(proposal => names.find(proposal.member) else panic("it's a member's"))
 
@@ -167,7 +167,7 @@ proof fn sorted_by_place(sorted: [Id], names: [Id]) {
 fn unadjusted_share(lodge: Lodge, member: Id, today: Date) -> Size {
   if lodge.is_lowered(member, today) { return 0 }
   gathering = lodge.next_gathering(today)
-  pace.share(lodge.record, member, today, gathering, gathering)
+  shares.share(lodge.record, member, today, gathering, gathering)
 }
 
 // Whether a proposal is for less than the page would have proposed by itself. Its member may have

@@ -5,6 +5,7 @@ import ./pace
 import ./proposals { Proposal, left_uncovered, propose, turns }
 import ./readings { Readings }
 import ./record { Id }
+import ./shares
 
 // Returns `adjusted`, with the amounts that are raised. `by_hand` has the members whose amounts the
 // secretary has set.
@@ -46,7 +47,7 @@ pub fn share_the_rest(
 
   var loads = takers.map(id => Load {
     amount: proposed[id],
-    carried: pace.carried(record, id),
+    carried: shares.carried(record, id),
     pace: pace.usual_pace(record, id),
   })
 

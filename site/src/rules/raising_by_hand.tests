@@ -9,6 +9,7 @@ import ./raising { share_the_rest }
 import ./readings { assemble }
 import ./record { Id, Member, Pace, Record }
 import ./samples { january, quarters, three_members }
+import ./shares
 
 type Small = Int where 0 <= it <= 14
 type Readings = Int where 1 <= it <= 4
@@ -94,7 +95,7 @@ fn share_by_hand(table: Table, count: Int) -> Map<Id, Size> {
       .filter(id => not record.members[id].is_resting)
       .filter(id => not lodge.lowered.has(id) and not table.by_hand.has(id))
       .sorted_by(
-        id => (pace.carried(record, id) + amounts[id] + 4) * 60 / pace.usual_pace(record, id)
+        id => (shares.carried(record, id) + amounts[id] + 4) * 60 / pace.usual_pace(record, id)
       )
       .first_where(id => useful_part(lodge, count, amounts, id) > 0)
     member = next else return amounts

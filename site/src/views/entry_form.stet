@@ -3,11 +3,11 @@ import locale
 import time { Date }
 import ../rules/gap { gaps_for }
 import ../rules/notation { describe, shorthand }
-import ../rules/pace
 import ../rules/passage { Passage }
 import ../rules/proposals
 import ../rules/readings { placing }
 import ../rules/record { Id, Refusal }
+import ../rules/shares
 import ../state
 import ./day_field { DayField, Typed }
 import ./member_field { MemberField }
@@ -171,7 +171,7 @@ fn save(member: Id, passage: Passage, day: Date, is_pledge: Bool) {
 
 // The most needed passage that a member has room for.
 view Offer(member: Id, due: Date, on.take: Passage) {
-  share = pace.share(state.record, member, state.today, due, state.next_gathering)
+  share = shares.share(state.record, member, state.today, due, state.next_gathering)
   gaps = gaps_for(state.lodge, state.readings, due, state.today)
   offer = proposals.most_needed(gaps.map(gap => gap.rank(0)), share)
 

@@ -6,9 +6,9 @@ import time { Date }
 import widgets/toasts
 import ../rules/lodge { Lodge }
 import ../rules/notation { amount, describe, name_readings }
-import ../rules/pace
 import ../rules/proposals { Proposal }
 import ../rules/record { Refusal }
+import ../rules/shares
 import ../state
 import ./day_field { DayField, Typed }
 import ./frame { Frame }
@@ -150,7 +150,7 @@ view ProposalRow(proposal: Proposal, readings: List<Int>, edit headroom: F64, on
         <small class="muted">{name_readings(readings)}</small>
       } else if member.is_resting {
         <span class="muted">"Resting"</span>
-      } else if pace.carried(state.record, proposal.member) > 0 {
+      } else if shares.carried(state.record, proposal.member) > 0 {
         <span class="muted">"Has a pledge already"</span>
       } else {
         <span class="muted">"Nothing this time"</span>

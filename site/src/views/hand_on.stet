@@ -2,8 +2,8 @@
 import time { Date }
 import widgets/dialog
 import ../rules/notation { describe }
-import ../rules/pace
 import ../rules/record { Id, Pledge, Refusal }
+import ../rules/shares
 import ../state
 import ./day_field { DayField, Typed }
 import ./member_field { MemberField }
@@ -67,7 +67,7 @@ fn members_with_room(pledge: Pledge, due: Date) -> List<Text> {
   record = state.record
   record.members_by_name()
     .filter(
-      id => id != pledge.member and pace.room(record, id, state.today, due) >= pledge.passage.size
+      id => id != pledge.member and shares.room(record, id, state.today, due) >= pledge.passage.size
     )
     .map(id => record.name_of(id))
 }

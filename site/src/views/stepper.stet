@@ -1,7 +1,7 @@
 // A proposal's − and +, which stay where they are as they're pressed.
 import browser
 import icons { Icon }
-import ../rules/pace
+import ../rules/shares
 import ../state
 
 // `headroom` is the pixels of space that the screen leaves at its top.
@@ -26,7 +26,7 @@ pub view Stepper(name: Str, size: Size, edit headroom: F64, on.adjust: Size) {
       class="icon small"
       aria-label="Less for {name}"
       disabled={size == 0}
-      on.click={step_to(pace.less(size))}
+      on.click={step_to(shares.less(size))}
     >
       <Icon name={icons.minus}/>
     </button>
@@ -34,7 +34,7 @@ pub view Stepper(name: Str, size: Size, edit headroom: F64, on.adjust: Size) {
       class="icon small"
       aria-label="More for {name}"
       disabled={size == state.numbering.quarters()}
-      on.click={step_to(pace.more(size))}
+      on.click={step_to(shares.more(size))}
     >
       <Icon name={icons.plus}/>
     </button>
