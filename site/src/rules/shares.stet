@@ -1,6 +1,7 @@
 // How much more a member has room for at their pace, and so how large a share they're proposed.
 // It's all in quarters.
 import time { Date }
+import ./days { days_to_recite }
 import ./pace { usual_pace }
 import ./record { Id, Recitation, Record }
 
@@ -12,16 +13,6 @@ pub fn carried(record: Record, member: Id) -> Int {
   record.pledges.values()
     .filter(it => it.member == member and not it.is_handed_on)
     .sum(it => it.passage.size)
-}
-
-// The days that there are to recite in. Both today and `due` count, unless they're whole weeks
-// apart, or else a weekly gathering's day would be counted in two weeks.
-pub fn days_to_recite(today: Date, due: Date) -> Int {
-  spec apart = time.days_between(today, due)
-  claim result == apart + 1 - Int(apart >= 7 and apart / 7 * 7 == apart)
-
-  away = time.days_between(today, due)
-  if away > 0 and away % 7 == 0 { away } else { away + 1 }
 }
 
 // How much more a member could recite from today to `due`.
