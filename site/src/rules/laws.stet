@@ -336,13 +336,8 @@ pub fn striking_loses_no_pledge(record: Record, id: Id, promise: Promise) -> Pro
 }
 
 // Nor does it reopen the wrong one. No later entry of that member's that has a quarter is left with
-// no pledge for it, or with one that's needed later than the one that's open again.
-pub fn striking_reopens_the_last_needed(
-  record: Record,
-  id: Id,
-  later: Id,
-  quarter: Quarter,
-) -> Bool {
+// no pledge for it, or with one that's due later than the one that's open again.
+pub fn striking_reopens_the_last_due(record: Record, id: Id, later: Id, quarter: Quarter) -> Bool {
   require record.recitations.has(id) and record.recitations.has(later) and later > id
   require record.recitations[later].member == record.recitations[id].member
   claim succeeds and result

@@ -34,7 +34,7 @@ fn Papers.awaited(self, quarter: Int) -> List<Slip> {
   @slips.filter(it => it.quarter == quarter and not it.is_handed_on).sorted_by(it => it.due)
 }
 
-// A member's recitation settles the pledge that's needed soonest, and one that was handed on last.
+// A member's recitation settles the pledge that's due first, and one that was handed on last.
 fn Papers.cross_off(edit self, member: Id, quarter: Int) {
   handed_on = @slips.filter(it => it.quarter == quarter and it.is_handed_on).sorted_by(it => it.due)
   first = (@awaited(quarter) + handed_on).first_where(it => it.member == member) else return

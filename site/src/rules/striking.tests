@@ -116,7 +116,7 @@ fn drawn_record(pledges: [(Who, Bits, Day)], steps: [Step]) -> Record {
   record
 }
 
-test "each later entry keeps the slip that's needed sooner, and the one that's left is pledged again" (
+test "each later entry keeps the slip that's due sooner, and the one that's left is pledged again" (
   pledges: List<(Who, Bits, Day)>,
   steps: List<Step>,
   last_strikes: List<u8>,

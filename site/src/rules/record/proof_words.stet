@@ -73,11 +73,11 @@ pub spec fn Record.times_settled(self, promise: Promise) -> Int {
   @recitations.values().sum(it => it.times_settled(promise))
 }
 
-// How soon each of the pledges that have a quarter is needed.
-spec fn needs(pledges: [Pledge], quarter: Quarter) -> [Int] {
+// How soon each of the pledges that have a quarter is due.
+spec fn due_ranks(pledges: [Pledge], quarter: Quarter) -> [Int] {
   claim result.size == pledges.count(it => it.passage.has(quarter))
 
-  pledges.filter(it => it.passage.has(quarter)).map(it => it.need())
+  pledges.filter(it => it.passage.has(quarter)).map(it => it.due_rank())
 }
 
 spec fn are_sooner(offered: [Int], own: [Int]) -> Bool {
@@ -90,11 +90,12 @@ spec fn are_for(pledges: [Pledge], member: Id, numbering: Numbering) -> Bool {
   every it in pledges { it.member == member and fits(it.passage, numbering) }
 }
 
+// Whether it has a quarter, and has settled no pledge with it.
 pub spec fn Recitation.has_spare(self, quarter: Quarter) -> Bool {
-  @passage.has(quarter) and needs(@kept, quarter).size == 0
+  @passage.has(quarter) and due_ranks(@kept, quarter).size == 0
 }
 
 // Whether no entry from `first` on has settled a quarter twice. Only one that's edited by hand has.
 pub spec fn Record.settles_singly(self, first: Id, quarter: Quarter) -> Bool {
-  every id, entry in @recitations { id < first or needs(entry.kept, quarter).size <= 1 }
+  every id, entry in @recitations { id < first or due_ranks(entry.kept, quarter).size <= 1 }
 }

@@ -3,13 +3,13 @@ part of record
 
 const more_days_than_any = 1 << 33
 
-// The lower this is, the sooner the lodge needs it. One that was handed on comes after any day.
-fn Pledge.need(self) -> Int {
+// The lower this is, the sooner it's due. One that was handed on counts as due after any day.
+fn Pledge.due_rank(self) -> Int {
   Int(@due.day_number()) + if @is_handed_on { more_days_than_any } else { 0 }
 }
 
-pub proof fn need_goes_by_due_day(one: Pledge, other: Pledge) {
-  claim (one.need() < other.need())
+pub proof fn rank_goes_by_due_day(one: Pledge, other: Pledge) {
+  claim (one.due_rank() < other.due_rank())
     == if one.is_handed_on == other.is_handed_on { one.due < other.due } else { other.is_handed_on }
 }
 
@@ -20,11 +20,11 @@ pub fn Record.pledges_by_due(self) -> List<Id> {
     every j in 0..i { result[i] != result[j] }
   }
 
-  @pledges.keys().sorted_by(id => (@pledges[id].need(), id))
+  @pledges.keys().sorted_by(id => (@pledges[id].due_rank(), id))
 }
 
 // Takes a passage off a member's pledges, and returns the parts that came off. A quarter that they
-// pledged twice comes off just one, which is the one that the lodge needs soonest.
+// pledged twice comes off just one, which is the one that's due first.
 fn Record.settle(edit self, member: Id, passage: Passage) -> List<Pledge> {
   claim identical(self, Record { ..old self, pledges: @pledges })
   claim every id, pledge in old @pledges { pledge.member == member or @pledges.get(id) == pledge }

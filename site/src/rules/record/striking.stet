@@ -89,8 +89,8 @@ fn Record.without_entry(self, struck: Id) -> (Map<Id, Recitation>, List<Pledge>)
     }
 
     if @settles_singly(struck, quarter) {
-      needs(result.1, quarter).size
-        == if is_taken { 0 } else { needs(@recitations[struck].kept, quarter).size }
+      due_ranks(result.1, quarter).size
+        == if is_taken { 0 } else { due_ranks(@recitations[struck].kept, quarter).size }
     }
   }
 
@@ -98,7 +98,7 @@ fn Record.without_entry(self, struck: Id) -> (Map<Id, Recitation>, List<Pledge>)
   gone = entries.swap_remove(struck) else panic("it was there")
   later = @logged_after(struck, gone.member)
   var loose = copy gone.kept
-  for done, heir in later {
+  for done, next in later {
     invariant are_for(loose, member, @numbering)
     invariant every _, entry in entries { are_for(entry.kept, entry.member, @numbering) }
     invariant every id in later[..done] {
@@ -109,16 +109,16 @@ fn Record.without_entry(self, struck: Id) -> (Map<Id, Recitation>, List<Pledge>)
     invariant done > 0 or loose == gone.kept
     invariant every quarter: Quarter {
       if @settles_singly(struck, quarter) {
-        needs(loose, quarter).size
+        due_ranks(loose, quarter).size
           == if later[..done].any(id => @recitations[id].has_spare(quarter)) {
             0
           } else {
-            needs(gone.kept, quarter).size
+            due_ranks(gone.kept, quarter).size
           }
       }
     }
 
-    entries[heir].trade(edit loose)
+    entries[next].trade(edit loose)
   }
 
   (entries, loose)
@@ -138,16 +138,16 @@ fn Record.logged_after(self, first: Id, member: Id) -> List<Id> {
 }
 
 // Whether this would have settled a loose pledge of a quarter, had that been open when it was
-// logged. It would if it settled none, or one that's needed later.
+// logged. It would if it settled none, or one that's due later.
 pub fn Recitation.would_take(self, loose: [Pledge], quarter: Quarter) -> Bool {
   claim result
-    == (@passage.has(quarter) and are_sooner(needs(loose, quarter), needs(@kept, quarter)))
+    == (@passage.has(quarter) and are_sooner(due_ranks(loose, quarter), due_ranks(@kept, quarter)))
 
   @passage.has(quarter)
     and loose.any(it => it.passage.has(quarter))
     and loose.all(
       it => not it.passage.has(quarter)
-        or @kept.all(own => not own.passage.has(quarter) or it.need() < own.need())
+        or @kept.all(own => not own.passage.has(quarter) or it.due_rank() < own.due_rank())
     )
 }
 
@@ -165,12 +165,12 @@ fn Recitation.trade(edit self, edit loose: List<Pledge>) {
   }
 
   claim every quarter: Quarter {
-    spec (own, offered) = (needs(old @kept, quarter), needs(old loose, quarter))
-    (needs(@kept, quarter), needs(loose, quarter))
+    spec (own, offered) = (due_ranks(old @kept, quarter), due_ranks(old loose, quarter))
+    (due_ranks(@kept, quarter), due_ranks(loose, quarter))
       == if (old self).would_take(old loose, quarter) { (offered, own) } else { (own, offered) }
   }
 
-  // What's loose is only ever needed later, so an entry that had turned it down still would.
+  // What's loose is only ever due later, so an entry that had turned it down still would.
   claim every other: Recitation {
     every quarter: Quarter {
       other.would_take(old loose, quarter) or not other.would_take(loose, quarter)
@@ -188,13 +188,19 @@ fn Recitation.trade(edit self, edit loose: List<Pledge>) {
 
   taken: Passage = @passage.filter(quarter => @would_take(loose, quarter))
   if taken.is_empty() { return }
-  given_up = parts_of(@kept, taken, true)
-  @kept = parts_of(@kept, taken, false) + parts_of(loose, taken, true)
-  loose = parts_of(loose, taken, false) + given_up
+  given_up = parts_of(@kept, :inside, taken)
+  @kept = parts_of(@kept, :outside, taken) + parts_of(loose, :inside, taken)
+  loose = parts_of(loose, :outside, taken) + given_up
+}
+
+type Side = inside | outside
+
+fn side_of(quarters: Passage, quarter: Quarter) -> Side {
+  if quarters.has(quarter) { :inside } else { :outside }
 }
 
 // The parts of some pledges that are inside a passage, or those that are outside it.
-fn parts_of(pledges: [Pledge], quarters: Passage, is_inside: Bool) -> List<Pledge> {
+fn parts_of(pledges: [Pledge], side: Side, quarters: Passage) -> List<Pledge> {
   claim every part in result {
     part.passage.size > 0 and any whole in pledges {
       part.member == whole.member and every quarter in part.passage { whole.passage.has(quarter) }
@@ -202,13 +208,13 @@ fn parts_of(pledges: [Pledge], quarters: Passage, is_inside: Bool) -> List<Pledg
   }
 
   claim every quarter: Quarter {
-    needs(result, quarter)
-      == if quarters.has(quarter) == is_inside { needs(pledges, quarter) } else { [] }
+    due_ranks(result, quarter)
+      == if side_of(quarters, quarter) == side { due_ranks(pledges, quarter) } else { [] }
   }
 
   claim every promise: Promise {
     result.count(it => it.makes(promise))
-      == if quarters.has(promise.quarter) == is_inside {
+      == if side_of(quarters, promise.quarter) == side {
         pledges.count(it => it.makes(promise))
       } else {
         0
@@ -218,20 +224,20 @@ fn parts_of(pledges: [Pledge], quarters: Passage, is_inside: Bool) -> List<Pledg
   var parts = List<Pledge>()
   for done, pledge in pledges {
     invariant every quarter: Quarter {
-      needs(parts, quarter)
-        == if quarters.has(quarter) == is_inside { needs(pledges[..done], quarter) } else { [] }
+      due_ranks(parts, quarter)
+        == if side_of(quarters, quarter) == side { due_ranks(pledges[..done], quarter) } else { [] }
     }
 
     invariant every promise: Promise {
       parts.count(it => it.makes(promise))
-        == if quarters.has(promise.quarter) == is_inside {
+        == if side_of(quarters, promise.quarter) == side {
           pledges[..done].count(it => it.makes(promise))
         } else {
           0
         }
     }
 
-    passage: Passage = pledge.passage.filter(quarter => quarters.has(quarter) == is_inside)
+    passage: Passage = pledge.passage.filter(quarter => side_of(quarters, quarter) == side)
     if not passage.is_empty() { parts.push(Pledge { ..pledge, passage }) }
   }
 
