@@ -1,14 +1,15 @@
-// The rules about a goal, each stated from end to end, as those in laws.stet are.
+// When a goal is covered or met, and what it changes in the proposals.
+// Nothing calls these laws: `stet prove` shows that each returns true for every record.
 import time { Date }
-import ./gap { gaps_for }
-import ./goal { Count, Goal }
-import ./lodge { Lodge }
-import ./marking
-import ./need
-import ./passage { Quarter }
-import ./proposals { Proposal }
-import ./readings { assemble }
-import ./record { Id, Record }
+import ../gap { gaps_for }
+import ../goal { Count, Goal }
+import ../lodge { Lodge }
+import ../marking
+import ../need
+import ../passage { Quarter }
+import ../proposals { Proposal }
+import ../readings { assemble }
+import ../record { Id, Record }
 
 // A goal is met when every quarter has been recited by its day for each reading up to its last, and
 // only then.
