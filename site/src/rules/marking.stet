@@ -3,7 +3,7 @@ import text_search
 import time { Date }
 import ./goal { Goal }
 import ./passage { Quarter, shared }
-import ./record { Id, Pledge, Recitation, Record, Refusal }
+import ./record { Id, Pledge, Recitation, Record, Refusal, are_distinct }
 
 // The latest day, up to today, on which a pledge that's awaited was due.
 pub fn latest_due(record: Record, today: Date) -> Date? {
@@ -56,12 +56,6 @@ pub fn repeats(record: Record, ids: [Id], day: Date) -> List<Id> {
 
 fn overlap(one: Pledge, other: Pledge) -> Bool {
   one.member == other.member and not shared(one.passage, other.passage).is_empty()
-}
-
-spec fn are_distinct(ids: [Id]) -> Bool {
-  every i in 0..ids.size {
-    every j in 0..i { ids[i] != ids[j] }
-  }
 }
 
 // A pledge's own entry in the log, which is for all of it and settles just that pledge.

@@ -3,7 +3,7 @@
 import ./gap { Gap }
 import ./passage { Passage, Quarter }
 import ./proposals { Proposal }
-import ./record { Id }
+import ./record { Id, are_distinct }
 
 pub spec fn times_proposed(proposals: [Proposal], quarter: Int) -> Int {
   proposals.count(it => it.passage.has(quarter))
@@ -76,10 +76,7 @@ pub proof fn listing_changes_nothing(
 ) {
   require is_permutation(listed, in_turn), in_turn.size == order.size, gaps.size <= 240
   require every i in 0..order.size { in_turn[i].member == order[i] }
-  require every i in 0..order.size {
-    every j in 0..i { order[i] != order[j] }
-  }
-
+  require are_distinct(order)
   require every i in 0..order.size { is_most_needed(in_turn[i].passage, gaps, in_turn[..i]) }
   require leaves_no_gap_behind(gaps, in_turn)
   claim goes_by_turns(order, gaps, listed)
@@ -113,10 +110,7 @@ proof fn same_need(passage: Passage, gaps: [Gap], earlier: [Proposal], reordered
 proof fn earlier_turns(order: [Id], in_turn: [Proposal], listed: [Proposal], turn: Int) {
   require is_permutation(listed, in_turn), 0 <= turn < in_turn.size == order.size
   require every i in 0..order.size { in_turn[i].member == order[i] }
-  require every i in 0..order.size {
-    every j in 0..i { order[i] != order[j] }
-  }
-
+  require are_distinct(order)
   claim is_permutation(
     listed.filter(it => comes_before(order, it.member, order[turn])),
     in_turn[..turn],

@@ -6,7 +6,7 @@ import ./lodge { Lodge }
 import ./need { goes_by_turns, is_most_needed, leaves_no_gap_behind, times_proposed }
 import ./passage { Passage, Quarter, tally, times_in }
 import ./readings { Readings, placing }
-import ./record { Id, Origin, Pledge, Ratio, Record }
+import ./record { Id, Origin, Pledge, Ratio, Record, are_distinct }
 import ./shares
 
 pub data Share { member: Id, quarters: Size }
@@ -151,10 +151,7 @@ pub fn propose(
 // Sorting members by their places in a list of them gives that list.
 proof fn sorted_by_place(sorted: [Id], names: [Id]) {
   require is_permutation(sorted, names)
-  require every i in 0..names.size {
-    every j in 0..i { names[i] != names[j] }
-  }
-
+  require are_distinct(names)
   require every i in 1..sorted.size {
     (names.find(sorted[i - 1]) else 0) <= (names.find(sorted[i]) else 0)
   }
@@ -265,9 +262,7 @@ pub fn readings_for(
 // each week, so that the opening of the Quran doesn't always fall to the same person.
 pub fn turns(record: Record, gathering: Date) -> List<Id> {
   claim is_permutation(result, record.members.keys())
-  claim every i in 0..result.size {
-    every j in 0..i { result[i] != result[j] }
-  }
+  claim are_distinct(result)
 
   members = record.members_by_name()
   if members.is_empty() { return [] }

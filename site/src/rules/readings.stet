@@ -3,7 +3,7 @@
 // next reading that lacks it. Readings are counted from 0 here, and from 1 on the page.
 import time { Date }
 import ./passage { Numbering, Passage, Quarter, passage_where }
-import ./record { Id, Record }
+import ./record { Id, Record, are_distinct }
 
 // What one reading has for one quarter. The id is that of the recitation or the pledge.
 pub type Standing = recited(Id) | pledged(Id) | open
@@ -85,10 +85,7 @@ fn recitations_of(record: Record, quarter: Quarter) -> List<Id> {
   }
 
   claim every id in result { record.recitations.has(id) }
-  claim every i in 0..result.size {
-    every j in 0..i { result[i] != result[j] }
-  }
-
+  claim are_distinct(result)
   claim every i in 0..result.size {
     every j in 0..i {
       record.recitations[result[j]].day <= record.recitations[result[i]].day

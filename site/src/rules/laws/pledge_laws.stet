@@ -3,7 +3,7 @@
 import time { Date }
 import ../passage { Passage, Quarter }
 import ../readings { assemble }
-import ../record { Id, Record }
+import ../record { Id, Record, are_distinct }
 
 // A pledge completes no reading, and closes no gap.
 pub fn a_pledge_is_not_done(
@@ -74,10 +74,7 @@ pub fn everyone_who_held_it_can_finish(
       after.pledges.has(held[j]) and after.pledges[held[j]].passage == passage
     }
 
-    invariant every j in 0..held.size {
-      every k in 0..j { held[k] != held[j] }
-    }
-
+    invariant are_distinct(held)
     invariant not after.pledges[held[i]].is_handed_on
       and after.pledges[held[i]].member
         == if i == 0 { record.pledges[id].member } else { takers[i - 1] }

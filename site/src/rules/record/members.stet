@@ -16,10 +16,7 @@ pub fn Record.members_by_name(self) -> List<Id> {
 
 fn by_name(members: Map<Id, Member>) -> List<Id> {
   claim is_permutation(result, members.keys())
-  claim every i in 0..result.size {
-    every j in 0..i { result[i] != result[j] }
-  }
-
+  claim are_distinct(result)
   claim every i in 1..result.size {
     text_search.fold(members[result[i - 1]].name) <= text_search.fold(members[result[i]].name)
   }

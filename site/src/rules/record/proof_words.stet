@@ -1,6 +1,13 @@
 // The words in which the claims about a record are written. The page never runs any of this.
 part of record
 
+// Whether no id is there twice.
+pub spec fn are_distinct(ids: [Id]) -> Bool {
+  every i in 0..ids.size {
+    every j in 0..i { ids[i] != ids[j] }
+  }
+}
+
 pub spec fn Record.may_log(self, member: Id, passage: Passage) -> Bool {
   @members.has(member) and fits(passage, @numbering)
 }

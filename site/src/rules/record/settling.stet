@@ -16,9 +16,7 @@ pub proof fn rank_goes_by_due_day(one: Pledge, other: Pledge) {
 // The pledges' ids, from the one that's due first. Those that were handed on come last.
 pub fn Record.pledges_by_due(self) -> List<Id> {
   claim is_permutation(result, @pledges.keys())
-  claim every i in 0..result.size {
-    every j in 0..i { result[i] != result[j] }
-  }
+  claim are_distinct(result)
 
   @pledges.keys().sorted_by(id => (@pledges[id].due_rank(), id))
 }
