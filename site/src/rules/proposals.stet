@@ -79,7 +79,6 @@ pub fn propose(
   adjusted: Map<Id, Size>,
   today: Date,
 ) -> List<Proposal> {
-  claim result.size == lodge.record.members.size
   claim result.map(it => it.member) == lodge.record.members_by_name()
   claim every member, _ in lodge.record.members { result.any(it => it.member == member) }
   claim every proposal in result {
@@ -87,7 +86,8 @@ pub fn propose(
       and every quarter in proposal.passage { quarter < readings.numbering.quarters() }
   }
 
-  // Each has just the amount that the secretary set, or else their share.
+  // Each has just the amount that the secretary set, or else their share, which is nothing once
+  // it's been lowered.
   spec due = lodge.next_gathering(today)
   claim every proposal in result {
     spec amount = match adjusted.get(proposal.member) {
@@ -97,20 +97,6 @@ pub fn propose(
     }
 
     proposal.passage.size == min(amount, readings.numbering.quarters())
-  }
-
-  // Unless the secretary asks for it, nobody is proposed more than they have room for.
-  claim every proposal in result {
-    adjusted.has(proposal.member)
-      or proposal.passage.size
-        <= shares.room_for_share(lodge.record, proposal.member, today, due, due)
-  }
-
-  // Nor is anyone whose share was lowered proposed any more.
-  claim every proposal in result {
-    if lodge.is_lowered(proposal.member, today) {
-      adjusted.has(proposal.member) or proposal.passage.is_empty()
-    }
   }
 
   // Each has the most needed passage that's left by those whose turn comes before theirs.

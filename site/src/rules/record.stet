@@ -75,8 +75,9 @@ pub type Record {
   claim every id, recitation in @recitations {
     id < @next_id and @members.has(recitation.member) and fits(recitation.passage, @numbering)
   }
-  // These also bind any method that's added later. Nothing else counts as reciting, takes a
-  // recitation away or rewrites it, or changes the pledges or the numbering.
+  // These also bind any method that's added later. Nothing else counts as reciting, so a pledge
+  // alone never does. Nor does anything else take a recitation away or rewrite it, or change the
+  // pledges or the numbering.
   claim every method except [recite, finish, strike] { identical(@recitations, old @recitations) }
   claim every method except [strike] {
     every id, recitation in old @recitations { @recitations.get(id) == recitation }
@@ -113,8 +114,6 @@ pub fn Record.pledge(
     origin: Origin { day: today, quarters: passage.size },
   }
 
-  // A pledge alone never counts as done.
-  claim identical(@recitations, old @recitations)
   claim succeeds == (@members.has(member) and fits(passage, @numbering) and due >= today)
   claim if succeeds { @pledges.get(result) == made }
 
@@ -137,7 +136,6 @@ pub fn Record.pledge(
 // Gives another member a pledge for the same passage. The first pledge stays, so that both can be
 // finished, and only that one keeps its ratio.
 pub fn Record.hand_on(edit self, id: Id, to: Id, due: Date, today: Date) -> Id {
-  claim identical(@recitations, old @recitations)
   claim if fails { identical(self, old self) }
   claim succeeds
     == ((old @pledges).get(id) is some(pledge)

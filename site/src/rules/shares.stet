@@ -77,9 +77,6 @@ pub fn room_for_share(record: Record, member: Id, today: Date, due: Date, gather
 // once the proposals have been logged, there are no more.
 pub fn share(record: Record, member: Id, today: Date, due: Date, gathering: Date) -> Size {
   spec whole = room_for_share(record, member, today, due, gathering)
-  claim result <= whole
-
-  // All of that room is used, if it's a portion or more or they have no pledge.
   claim result == if whole >= 4 or carried(record, member) == 0 { whole } else { 0 }
 
   free = room_for_share(record, member, today, due, gathering)

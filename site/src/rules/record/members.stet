@@ -7,6 +7,7 @@ pub fn Record.name_of(self, member: Id) -> Text {
 
 // Members are only ever listed by name, so that no list ranks them.
 pub fn Record.members_by_name(self) -> List<Id> {
+  claim is_permutation(result, @members.keys())
   claim every i in 1..result.size {
     text_search.fold(@members[result[i - 1]].name) <= text_search.fold(@members[result[i]].name)
   }
@@ -48,7 +49,6 @@ fn Record.checked(self, id: Id, member: Member) -> Member {
 }
 
 pub fn Record.add_member(edit self, member: Member) -> Id {
-  claim identical(@recitations, old @recitations)
   claim every other, it in old @members { @members.get(other) == it }
 
   id = copy @next_id
