@@ -8,10 +8,11 @@ import widgets/toasts
 import ./rules/example { example }
 import ./rules/lodge { Lodge }
 import ./rules/raising
-import ./rules/record { Id, Refusal }
 import ./rules/readings { assemble }
+import ./rules/record { Id, Refusal }
 
-// The date that the screens show, which may be a second behind. A press goes by `read_date`.
+// The date that the screens show, which may be a second behind. So each press that goes by the date
+// begins with `update_today` or `read_date`.
 pub var today = local_today()
 
 // The `:unsent` area is the one that survives a browser's being killed.
@@ -177,11 +178,17 @@ pub fn dismiss_completion() { @just_completed = none }
 
 fn local_today() -> Date { locale.local_date(Clock.now()) else time.date(Clock.now()) }
 
-// The device's date at this moment. It brings the screens and the live values up to that date too.
-pub fn read_date() -> ignorable Date {
+// Brings `today` up to the device's date, and with it the screens and every live value that goes by
+// the date, such as the next gathering, the proposals and the message.
+pub fn update_today() {
   now = local_today()
   if now != @today { @today = now }
-  now
+}
+
+// The same, for a press that needs the date itself too.
+pub fn read_date() -> Date {
+  update_today()
+  @today
 }
 
 // A timer stands still while the device sleeps, so one that was set for midnight could be days
@@ -189,6 +196,6 @@ pub fn read_date() -> ignorable Date {
 task follow_the_date {
   loop {
     await sleep(1s)
-    read_date()
+    update_today()
   }
 }

@@ -9,24 +9,24 @@ import ../rules/readings { placing }
 import ../rules/record { Id, Refusal }
 import ../rules/shares
 import ../state
-import ./day_field { DayField, Typed }
+import ./day_field { DayField, TypedDay, no_day }
 import ./member_field { MemberField }
+
+// The form keeps a day for each kind of entry.
+data Days { recited_on: TypedDay = :untouched, due: TypedDay = :untouched }
 
 pub view EntryForm(edit typed: Text, children: view(), on.logged) {
   var is_pledge = false
   var name = ""
-  var recited_on = Typed.untouched
-  var due = Typed.untouched
-
-  // The days as they were left by the last entry.
-  var left_over = (Typed.untouched, Typed.untouched)
+  var days = Days {}
+  var days_of_last_entry = Days {}
   var problem: Text? = none
   live member = state.record.member_named(@name)
   live passage = chosen(@typed)
   live day = if @is_pledge {
-    @due.or_else(state.next_gathering)
+    @days.due.or_else(state.next_gathering)
   } else {
-    @recited_on.or_else(state.today)
+    @days.recited_on.or_else(state.today)
   }
 
   // A day that was typed for an earlier entry isn't kept for a new day's first.
@@ -34,13 +34,13 @@ pub view EntryForm(edit typed: Text, children: view(), on.logged) {
     restart on state.today, state.next_gathering
 
     if not (@name.is_blank() and @typed.is_blank()) { return }
-    if @recited_on == @left_over.0 { @recited_on = :untouched }
-    if @due == @left_over.1 { @due = :untouched }
-    @left_over = (:untouched, :untouched)
+    if @days.recited_on == @days_of_last_entry.recited_on { @days.recited_on = :untouched }
+    if @days.due == @days_of_last_entry.due { @days.due = :untouched }
+    @days_of_last_entry = Days {}
   }
 
   task withdraw_the_problem {
-    restart on @is_pledge, @name, @typed, @recited_on, @due
+    restart on @is_pledge, @name, @typed, @days
 
     @problem = none
   }
@@ -48,7 +48,7 @@ pub view EntryForm(edit typed: Text, children: view(), on.logged) {
   action submit() {
     skip if running
 
-    state.read_date()
+    state.update_today()
     chosen_day = copy @day
 
     // What's typed means the same in a newer record, but there it may be a repeat.
@@ -58,14 +58,14 @@ pub view EntryForm(edit typed: Text, children: view(), on.logged) {
       return refuse(mistake.explain(state.numbering))
     }
 
-    when = chosen_day else return refuse("Enter a date.")
+    when = chosen_day else return refuse(no_day)
     if not @is_pledge and state.record.has_logged(who, what, when) {
       if not await confirm_repeat(who, when) { return }
     }
 
     save(who, what, when, @is_pledge) catch refusal { return refuse(refusal.message) }
     (@name, @typed) = ("", "")
-    @left_over = (@recited_on, @due)
+    @days_of_last_entry = @days
     await on.logged()
 
     // This readies the next entry, but on a phone it would bring up the keyboard over the tiles.
@@ -123,9 +123,9 @@ pub view EntryForm(edit typed: Text, children: view(), on.logged) {
     </div>
     children()
     if @is_pledge {
-      <DayField label="Due by" usual={state.next_gathering} day={edit @due}/>
+      <DayField label="Due by" usual={state.next_gathering} day={edit @days.due}/>
     } else {
-      <DayField label="Recited on" usual={state.today} day={edit @recited_on}/>
+      <DayField label="Recited on" usual={state.today} day={edit @days.recited_on}/>
     }
     if @day is some(day) {
       <Placing passage={@passage} day={day} is_pledge={@is_pledge}/>

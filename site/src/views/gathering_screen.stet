@@ -10,14 +10,14 @@ import ../rules/proposals { Proposal }
 import ../rules/record { Refusal }
 import ../rules/shares
 import ../state
-import ./day_field { DayField, Typed }
+import ./day_field { DayField, TypedDay }
 import ./frame { Frame }
 import ./goal_card { GoalCard }
 import ./message_card { MessageCard }
 import ./stepper { Stepper }
 
 view GatheringScreen() at "/gathering" in Frame {
-  var typed_day = Typed.untouched
+  var typed_day = TypedDay.untouched
   var headroom = 0.0
   live lodge = as_typed(@typed_day)
   live gathering = @lodge.next_gathering(state.today)
@@ -27,9 +27,12 @@ view GatheringScreen() at "/gathering" in Frame {
   live has_lowered = state.record.members.any((id, _) => @lodge.is_lowered(id, state.today))
 
   fn log_pledges() {
-    shown = (copy @plan, copy @gathering)
+    (plan_shown, gathering_shown) = (copy @plan, copy @gathering)
+
+    // If midnight has just passed, this works out both of those again, for the new date.
     today = state.read_date()
-    if (@plan, @gathering) != shown { return state.report(:date_changed) }
+    if @plan != plan_shown or @gathering != gathering_shown { return state.report(:date_changed) }
+
     accept(@plan, @count, @gathering, today) catch refusal { return state.report(refusal) }
     state.forget_amounts()
     @typed_day = :untouched
@@ -49,7 +52,7 @@ view GatheringScreen() at "/gathering" in Frame {
   }
 
   fn reset_amounts() {
-    state.read_date()
+    state.update_today()
     state.forget_amounts()
     if not @has_lowered { return }
     state.change("The amounts were reset.", it => it.lowered.clear()) catch refusal {
@@ -112,7 +115,7 @@ view GatheringScreen() at "/gathering" in Frame {
 
 // The lodge as it will be once a date that's being typed is saved, which is what the proposals go
 // by.
-fn as_typed(typed: Typed) -> Lodge {
+fn as_typed(typed: TypedDay) -> Lodge {
   var lodge = copy state.lodge
   if typed is :typed(some(day)) and day >= state.today { lodge.set_gathering(day, state.today) }
   lodge
@@ -161,7 +164,7 @@ view ProposalRow(proposal: Proposal, readings: List<Int>, edit headroom: F64, on
 }
 
 // A date passes through others as it's typed or picked, so it's only saved once it's finished.
-view GatheringDate(edit day: Typed) {
+view GatheringDate(edit day: TypedDay) {
   task follow_the_record {
     restart on state.lodge.gathering
 

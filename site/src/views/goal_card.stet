@@ -14,7 +14,7 @@ pub view GoalCard(lodge: Lodge, plan: List<Proposal>, on.share_the_rest) {
   live open = lodge.open_goal(state.today)
 
   fn start_editing() {
-    state.read_date()
+    state.update_today()
     @is_editing = true
   }
 

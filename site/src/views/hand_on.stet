@@ -5,12 +5,12 @@ import ../rules/notation { describe }
 import ../rules/record { Id, Pledge, Refusal }
 import ../rules/shares
 import ../state
-import ./day_field { DayField, Typed }
+import ./day_field { DayField, TypedDay, no_day }
 import ./member_field { MemberField }
 
 pub view HandOnDialog(id: Id, pledge: Pledge, on.close) {
   var name = ""
-  var typed_due = Typed.untouched
+  var typed_due = TypedDay.untouched
   var problem: Text? = none
   live due = @typed_due.or_else(state.next_gathering)
   live passage = describe(pledge.passage, state.numbering)
@@ -19,7 +19,7 @@ pub view HandOnDialog(id: Id, pledge: Pledge, on.close) {
   fn submit() {
     today = state.read_date()
     to = state.record.member_named(@name) else return refuse(Refusal.no_such_member.message)
-    day = copy (@due else return refuse("Enter a date."))
+    day = copy (@due else return refuse(no_day))
     hand_on(id, @passage, to, day, today) catch refusal { return refuse(refusal.message) }
     on.close()
   }

@@ -6,14 +6,16 @@ import ../rules/marking
 import ../rules/notation { describe }
 import ../rules/record { Id, Pledge }
 import ../state
+import ./day_field { StrictDayField, TypedDay, no_day }
 
 pub view MarkAllDialog(first_day: Date, on.close) {
-  var typed_day: Date? = first_day
+  var typed_day = TypedDay.untouched
 
   // The ticks that the secretary has changed, including those of pledges that aren't listed now.
   var changed = Map<Id, Bool>()
   var problem: Text? = none
-  live day = if @typed_day is some(it) and it <= state.today { @typed_day } else { none }
+  live chosen_day = @typed_day.or_else(first_day)
+  live day = if @chosen_day is some(it) and it <= state.today { @chosen_day } else { none }
   live listed = @day.map(it => marking.due_by(state.record, it)) else []
   live ticked = @listed.filter(id => is_ticked(id, @changed))
 
@@ -35,9 +37,9 @@ pub view MarkAllDialog(first_day: Date, on.close) {
   <dialog.Dialog class="mark-all" aria-labelledby="mark-all-title" on.close={on.close()}>
     <form on.submit={submit()} on.input={@problem = none}>
       <h2 id="mark-all-title">"Mark all as recited"</h2>
-      <label>"Recited on" <input type="date" value={edit @typed_day}/></label>
-      if @typed_day is none {
-        <p class="alert danger" role="alert">"Enter a date."</p>
+      <StrictDayField label="Recited on" usual={first_day} day={edit @typed_day}/>
+      if @chosen_day is none {
+        <p class="alert danger" role="alert">{no_day}</p>
       } else if @day is none {
         <p class="alert danger" role="alert">
           "That day hasn’t come yet. Choose today or an earlier one."

@@ -134,6 +134,17 @@ test "a blank or future day is refused with a reason" {
   expect problem(tab) == "" and listed(tab) == all_three
 }
 
+test "so is one that's half typed, and nothing is listed until it's whole" {
+  set_time_limit(2m)
+  wait_until("2027-03-09")
+  tab = open_lodge(gamou(), "/pledges")
+  tab.click(mark_all)
+  tab.press_in("Recited on", "backspace")
+  expect problem(tab) == "Enter a date." and listed(tab) == []
+  tab.press("3")
+  expect problem(tab) == "" and listed(tab) == all_three
+}
+
 test "nothing is logged with none ticked, or after Cancel, and the search makes no difference" {
   before = gamou()
   wait_until("2027-03-09")

@@ -16,7 +16,7 @@ pub view MessageCard() {
   action copy_text() {
     skip if running
 
-    state.read_date()
+    state.update_today()
     if await Clipboard.write(@text) {
       toasts.show("The message was copied.")
     } else {

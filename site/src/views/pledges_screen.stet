@@ -34,7 +34,7 @@ view PledgesScreen() at "/pledges" in Frame {
   }
 
   fn start_handing_on(id: Id) {
-    state.read_date()
+    state.update_today()
     @handing_on = id
   }
 
