@@ -31,14 +31,6 @@ li {
   print-color-adjust: exact;
 }
 
-.date { display: grid; grid-template-columns: minmax(0, 1fr) auto; gap: 0.5rem; }
-.date button { align-self: end; }
-.outlook input, .outlook button { color: var(--foreground); background: var(--card); }
-.outlook a { color: var(--late-on-night); }
-.outlook p { margin: 0; }
-.forecast { display: grid; gap: 0.4rem; }
-.forecast strong { color: var(--gold); font: 1.5rem/1.2 var(--font-heading); font-variant-numeric: lining-nums; }
-
 @media (max-width: 58rem) {
   .gathering { grid-template-columns: minmax(0, 1fr); }
   .beside { display: contents; }
@@ -56,5 +48,5 @@ li {
 }
 
 @media print {
-  .heading button, .date button { display: none; }
+  .heading button { display: none; }
 }

@@ -1,23 +1,26 @@
 // Before a gathering, proposes a passage for each member, which the secretary can adjust and then
 // log as pledges.
 import avatar
-import locale
 import time { Date }
 import widgets/toasts
 import ../rules/lodge { Lodge }
 import ../rules/notation { amount, describe, name_readings }
 import ../rules/proposals { Proposal }
-import ../rules/record { Refusal }
+import ../rules/record { Member }
 import ../rules/shares
 import ../state
-import ./day_field { DayField, TypedDay }
+import ./day_field { TypedDay }
+import ./forecast { Forecast }
 import ./frame { Frame }
+import ./gathering_date { GatheringDate, as_typed }
 import ./goal_card { GoalCard }
 import ./message_card { MessageCard }
 import ./stepper { Stepper }
 
 view GatheringScreen() at "/gathering" in Frame {
   var typed_day = TypedDay.untouched
+
+  // The pixels of space at the top, which the steppers use to keep their place.
   var headroom = 0.0
   live lodge = as_typed(@typed_day)
   live gathering = @lodge.next_gathering(state.today)
@@ -92,12 +95,15 @@ view GatheringScreen() at "/gathering" in Frame {
         </div>
         <ul aria-label="Proposals">
           for proposal in @plan {
-            <ProposalRow
-              proposal={proposal}
-              readings={@readings[proposal.member]}
-              headroom={edit @headroom}
-              on.adjust={state.adjust(proposal.member, value)}
-            />
+            member = state.record.members.get(proposal.member) else continue
+            <ProposalRow member={member} proposal={proposal} readings={@readings[proposal.member]}>
+              <Stepper
+                name={member.name}
+                size={proposal.passage.size}
+                headroom={edit @headroom}
+                on.adjust={state.adjust(proposal.member, value)}
+              />
+            </ProposalRow>
           }
         </ul>
       }
@@ -111,14 +117,6 @@ view GatheringScreen() at "/gathering" in Frame {
       <MessageCard/>
     </div>
   </div>
-}
-
-// The lodge as it will be once a date that's being typed is saved, which is what the proposals go
-// by.
-fn as_typed(typed: TypedDay) -> Lodge {
-  var lodge = copy state.lodge
-  if typed is :typed(some(day)) and day >= state.today { lodge.set_gathering(day, state.today) }
-  lodge
 }
 
 // Pressing it leaves the focus where it is. Leaving the date's field would save the date, and with
@@ -140,15 +138,12 @@ fn accept(plan: [Proposal], count: Int, gathering: Date, today: Date) {
   }, day: gathering)
 }
 
-view ProposalRow(proposal: Proposal, readings: List<Int>, edit headroom: F64, on.adjust: Size) {
-  member = state.record.members.get(proposal.member) else return
-  size = proposal.passage.size
-
+view ProposalRow(member: Member, proposal: Proposal, readings: List<Int>, children: view()) {
   <li>
     <avatar.Avatar name={member.name}/>
     <span class="name">{member.name}</span>
     <span class="offer">
-      if size > 0 {
+      if not proposal.passage.is_empty() {
         <b>{describe(proposal.passage, state.numbering)}</b>
         <small class="muted">{name_readings(readings)}</small>
       } else if member.is_resting {
@@ -159,75 +154,6 @@ view ProposalRow(proposal: Proposal, readings: List<Int>, edit headroom: F64, on
         <span class="muted">"Nothing this time"</span>
       }
     </span>
-    <Stepper name={member.name} size={size} headroom={edit @headroom} on.adjust={on.adjust(value)}/>
+    children()
   </li>
-}
-
-// A date passes through others as it's typed or picked, so it's only saved once it's finished.
-view GatheringDate(edit day: TypedDay) {
-  task follow_the_record {
-    restart on state.lodge.gathering
-
-    @day = :untouched
-  }
-
-  fn submit() {
-    today = state.read_date()
-    set_gathering(@day.or_else(state.next_gathering), today)
-  }
-
-  fn leave() {
-    today = state.read_date()
-    if @day is :typed(typed) and typed != state.next_gathering { set_gathering(typed, today) }
-    @day = :untouched
-  }
-
-  <form class="date" on.submit={submit()}>
-    <DayField
-      label="Next gathering"
-      usual={state.next_gathering}
-      day={edit @day}
-      on.blur={leave()}
-    />
-    <button>"Set the date"</button>
-  </form>
-  if @day is :typed(some(typed)) and typed < state.today {
-    <p role="alert">{Refusal.day_gone_by.message}</p>
-  }
-}
-
-fn set_gathering(typed: Date?, today: Date) {
-  day = typed else return
-  if day < today or day == state.lodge.gathering { return }
-  state.change(
-    "The gathering is on {locale.date(day, :long)}.",
-    it => it.set_gathering(day, today),
-  ) catch refusal {
-    state.report(refusal)
-  }
-}
-
-view Forecast(plan: List<Proposal>, gathering: Date) {
-  now = state.readings.completed()
-  then = proposals.forecast(state.record, plan, gathering)
-  late = state.record.pledges.count((_, pledge) => pledge.is_late(state.today))
-
-  <div class="forecast">
-    <p>"If these passages, and the pledges due by then, are all recited:"</p>
-    <strong>
-      match then - now {
-        0 => "Reading {now + 1} will still have gaps."
-        1 => "Reading {then} will be complete."
-        2 => "Readings {now + 1} and {then} will be complete."
-        else => "Readings {now + 1} to {then} will be complete."
-      }
-    </strong>
-    if late > 0 {
-      <p>
-        "That includes "
-        <a href="/pledges">{late.with_noun("late pledge", "late pledges")}</a>
-        ", which you can hand on."
-      </p>
-    }
-  </div>
 }
