@@ -1,5 +1,5 @@
 .entry { display: grid; gap: 0.9rem; }
-h2, p { margin: 0; }
+h2, p, .entry > :global(.alert) { margin: 0; }
 .segmented { display: flex; width: 100%; }
 .segmented button { flex: 1; }
 .field { display: grid; gap: 0.35rem; }

@@ -11,6 +11,7 @@ import ../rules/shares
 import ../state
 import ./day_field { DayField, TypedDay, no_day }
 import ./member_field { MemberField }
+import ./problem { Problem, ProblemAlert }
 
 // The form keeps a day for each kind of entry.
 data Days { recited_on: TypedDay = :untouched, due: TypedDay = :untouched }
@@ -20,7 +21,7 @@ pub view EntryForm(edit typed: Text, children: view(), on.logged) {
   var name = ""
   var days = Days {}
   var days_of_last_entry = Days {}
-  var problem: Text? = none
+  var problem = Problem()
   live member = state.record.member_named(@name)
   live passage = chosen(@typed)
   live day = if @is_pledge {
@@ -42,7 +43,7 @@ pub view EntryForm(edit typed: Text, children: view(), on.logged) {
   task withdraw_the_problem {
     restart on @is_pledge, @name, @typed, @days
 
-    @problem = none
+    @problem.clear()
   }
 
   action submit() {
@@ -53,17 +54,17 @@ pub view EntryForm(edit typed: Text, children: view(), on.logged) {
 
     // What's typed means the same in a newer record, but there it may be a repeat.
     state.catch_up()
-    who = copy (@member else return refuse(Refusal.no_such_member.message))
+    who = copy (@member else return @problem.show(Refusal.no_such_member.message))
     what = notation.parse(@typed, state.numbering) catch mistake {
-      return refuse(mistake.explain(state.numbering))
+      return @problem.show(mistake.explain(state.numbering))
     }
 
-    when = chosen_day else return refuse(no_day)
+    when = chosen_day else return @problem.show(no_day)
     if not @is_pledge and state.record.has_logged(who, what, when) {
       if not await confirm_repeat(who, when) { return }
     }
 
-    save(who, what, when, @is_pledge) catch refusal { return refuse(refusal.message) }
+    save(who, what, when, @is_pledge) catch refusal { return @problem.show(refusal.message) }
     (@name, @typed) = ("", "")
     @days_of_last_entry = @days
     await on.logged()
@@ -71,8 +72,6 @@ pub view EntryForm(edit typed: Text, children: view(), on.logged) {
     // This readies the next entry, but on a phone it would bring up the keyboard over the tiles.
     if Window.matches_media("(pointer: fine)") { Window.focus("member") }
   }
-
-  fn refuse(reason: Str) { @problem = reason }
 
   <form class="entry card" aria-labelledby="entry-title" on.submit={submit()}>
     <h2 id="entry-title">"Log a portion"</h2>
@@ -130,7 +129,7 @@ pub view EntryForm(edit typed: Text, children: view(), on.logged) {
     if @day is some(day) {
       <Placing passage={@passage} day={day} is_pledge={@is_pledge}/>
     }
-    if @problem is some(message) { <p class="alert danger" role="alert">{message}</p> }
+    <ProblemAlert problem={@problem}/>
     <button class="primary">
       if @is_pledge { "Log the pledge" } else { "Log the recitation" }
     </button>

@@ -7,6 +7,7 @@ import ../rules/lodge { Lodge }
 import ../rules/notation { amount }
 import ../rules/proposals { Proposal }
 import ../state
+import ./problem { Problem, ProblemAlert }
 
 // `lodge` has the gathering's date as it's typed.
 pub view GoalCard(lodge: Lodge, plan: List<Proposal>, on.share_the_rest) {
@@ -111,11 +112,11 @@ fn remove() {
 view GoalDialog(open: Goal?, on.close) {
   var typed_count: Text = "{open?.count else 1}"
   var typed_occasion: Text = open?.occasion else ""
-  var problem: Text? = none
+  var problem = Problem()
 
   fn save() {
     count = parse_count(@typed_count)
-      else return refuse("Enter a whole number of readings, from 1 to 99.")
+      else return @problem.show("Enter a whole number of readings, from 1 to 99.")
 
     occasion: Text = unicode.trim(@typed_occasion)
     today = state.read_date()
@@ -123,13 +124,11 @@ view GoalDialog(open: Goal?, on.close) {
       "The goal is {count.with_noun("reading", "readings")}.",
       it => it.set_goal(count, occasion, today),
     ) catch refusal {
-      return refuse(refusal.message)
+      return @problem.show(refusal.message)
     }
 
     on.close()
   }
-
-  fn refuse(reason: Str) { @problem = reason }
 
   <dialog.Dialog aria-labelledby="goal-title" on.close={on.close()}>
     <form on.submit={save()}>
@@ -143,11 +142,11 @@ view GoalDialog(open: Goal?, on.close) {
           inputmode="numeric"
           autocomplete="off"
           value={edit @typed_count}
-          on.input={@problem = none}
+          on.input={@problem.clear()}
         />
       </label>
       <label>"Occasion (optional)" <input autocomplete="off" value={edit @typed_occasion}/></label>
-      if @problem is some(message) { <p class="alert danger" role="alert">{message}</p> }
+      <ProblemAlert problem={@problem}/>
       <footer>
         <button type="button" on.click={on.close()}>"Cancel"</button>
         <button class="primary">"Save the goal"</button>

@@ -7,24 +7,23 @@ import ../rules/shares
 import ../state
 import ./day_field { DayField, TypedDay, no_day }
 import ./member_field { MemberField }
+import ./problem { Problem, ProblemAlert }
 
 pub view HandOnDialog(id: Id, pledge: Pledge, on.close) {
   var name = ""
   var typed_due = TypedDay.untouched
-  var problem: Text? = none
+  var problem = Problem()
   live due = @typed_due.or_else(state.next_gathering)
   live passage = describe(pledge.passage, state.numbering)
   live with_room = members_with_room(pledge, @due else state.next_gathering)
 
   fn submit() {
     today = state.read_date()
-    to = state.record.member_named(@name) else return refuse(Refusal.no_such_member.message)
-    day = copy (@due else return refuse(no_day))
-    hand_on(id, @passage, to, day, today) catch refusal { return refuse(refusal.message) }
+    to = state.record.member_named(@name) else return @problem.show(Refusal.no_such_member.message)
+    day = copy (@due else return @problem.show(no_day))
+    hand_on(id, @passage, to, day, today) catch refusal { return @problem.show(refusal.message) }
     on.close()
   }
-
-  fn refuse(reason: Str) { @problem = reason }
 
   <dialog.Dialog aria-labelledby="hand-on-title" on.close={on.close()}>
     <form on.submit={submit()}>
@@ -49,7 +48,7 @@ pub view HandOnDialog(id: Id, pledge: Pledge, on.close) {
       }
       <MemberField name={edit @name}/>
       <DayField label="Due by" usual={state.next_gathering} day={edit @typed_due}/>
-      if @problem is some(message) { <p class="alert danger" role="alert">{message}</p> }
+      <ProblemAlert problem={@problem}/>
       <footer>
         <button type="button" on.click={on.close()}>"Cancel"</button>
         <button class="primary">"Hand it on"</button>

@@ -11,6 +11,7 @@ import ../rules/lodge { Lodge }
 import ../rules/passage { Numbering }
 import ../rules/record { Record, Refusal }
 import ../state
+import ./problem { Problem, ProblemAlert }
 
 type Question = start | rename | backup
 
@@ -137,17 +138,16 @@ view RenameDialog() {
 }
 
 view BackupDialog() {
-  var problem: Text? = none
+  var problem = Problem()
   var has_unreadable = state.unreadable_text() is not none
 
   action restore(file: File) {
     skip if running
 
-    @problem = none
-    backup = json.try_decode<Lodge>(await Files.read_text(file) else "") else {
-      @problem = "That file isn’t a backup of a record, or it’s damaged. Nothing was changed."
-      return
-    }
+    @problem.clear()
+    backup = json.try_decode<Lodge>(await Files.read_text(file) else "") else return @problem.show(
+      "That file isn’t a backup of a record, or it’s damaged. Nothing was changed."
+    )
 
     if not await may_replace("the backup of {backup.name}") { return }
     state.replace_lodge("The backup was restored.", backup) catch refusal {
@@ -180,7 +180,7 @@ view BackupDialog() {
         <p>"This browser also has a record that couldn’t be read."</p>
         <button on.click={download_unreadable()}>"Download the unreadable record"</button>
       }
-      if @problem is some(message) { <p class="alert danger" role="alert">{message}</p> }
+      <ProblemAlert problem={@problem}/>
     </div>
   </dialog.Dialog>
 }

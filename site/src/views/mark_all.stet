@@ -7,13 +7,14 @@ import ../rules/notation { describe }
 import ../rules/record { Id, Pledge }
 import ../state
 import ./day_field { StrictDayField, TypedDay, no_day }
+import ./problem { Alert, Problem, ProblemAlert }
 
 pub view MarkAllDialog(first_day: Date, on.close) {
   var typed_day = TypedDay.untouched
 
   // The ticks that the secretary has changed, including those of pledges that aren't listed now.
   var changed = Map<Id, Bool>()
-  var problem: Text? = none
+  var problem = Problem()
   live chosen_day = @typed_day.or_else(first_day)
   live day = if @chosen_day is some(it) and it <= state.today { @chosen_day } else { none }
   live listed = @day.map(it => marking.due_by(state.record, it)) else []
@@ -28,22 +29,18 @@ pub view MarkAllDialog(first_day: Date, on.close) {
       if not await confirm_repeats(repeats, when) { return }
     }
 
-    save(ids, when) catch refusal { return refuse(refusal.message) }
+    save(ids, when) catch refusal { return @problem.show(refusal.message) }
     await on.close()
   }
 
-  fn refuse(reason: Str) { @problem = reason }
-
   <dialog.Dialog class="mark-all" aria-labelledby="mark-all-title" on.close={on.close()}>
-    <form on.submit={submit()} on.input={@problem = none}>
+    <form on.submit={submit()} on.input={@problem.clear()}>
       <h2 id="mark-all-title">"Mark all as recited"</h2>
       <StrictDayField label="Recited on" usual={first_day} day={edit @typed_day}/>
       if @chosen_day is none {
-        <p class="alert danger" role="alert">{no_day}</p>
+        <Alert>{no_day}</Alert>
       } else if @day is none {
-        <p class="alert danger" role="alert">
-          "That day hasn’t come yet. Choose today or an earlier one."
-        </p>
+        <Alert>"That day hasn’t come yet. Choose today or an earlier one."</Alert>
       } else if @listed.is_empty() {
         <p class="muted">"Nothing was due by that day."</p>
       } else {
@@ -54,7 +51,7 @@ pub view MarkAllDialog(first_day: Date, on.close) {
           }
         </ul>
       }
-      if @problem is some(message) { <p class="alert danger" role="alert">{message}</p> }
+      <ProblemAlert problem={@problem}/>
       <footer>
         <button type="button" on.click={on.close()}>"Cancel"</button>
         <button class="primary" disabled={@ticked.is_empty()}>

@@ -4,6 +4,7 @@ import ../rules/notation { amount }
 import ../rules/pace
 import ../rules/record { Id, Member, Pace }
 import ../state
+import ./problem { Problem, ProblemAlert }
 
 const paces: List<Pace> = [1, 2, 4, 6, 8, 12, 16, 20, 28, 40, 60, 120, 240]
 
@@ -11,7 +12,7 @@ pub view MemberDialog(id: Id, member: Member, on.close) {
   var name = member.name
   var asked: Pace? = member.pace
   var is_resting = member.is_resting
-  var problem: Text? = none
+  var problem = Problem()
 
   fn save() {
     (who, changed) = (copy id, Member { name: @name, pace: @asked, is_resting: @is_resting })
@@ -19,7 +20,7 @@ pub view MemberDialog(id: Id, member: Member, on.close) {
       "{changed.name.trim()} was updated.",
       it => it.record.change_member(who, changed),
     ) catch refusal {
-      return refuse(refusal.message)
+      return @problem.show(refusal.message)
     }
 
     on.close()
@@ -28,13 +29,11 @@ pub view MemberDialog(id: Id, member: Member, on.close) {
   fn remove() {
     who = copy id
     state.change("{member.name} was removed.", it => it.record.remove_member(who)) catch refusal {
-      return refuse(refusal.message)
+      return @problem.show(refusal.message)
     }
 
     on.close()
   }
-
-  fn refuse(reason: Str) { @problem = reason }
 
   <dialog.Dialog aria-labelledby="member-title" on.close={on.close()}>
     <form on.submit={save()}>
@@ -52,7 +51,7 @@ pub view MemberDialog(id: Id, member: Member, on.close) {
       <label>
         <input type="checkbox" checked={edit @is_resting}/>"Resting: propose nothing for now"
       </label>
-      if @problem is some(message) { <p class="alert danger" role="alert">{message}</p> }
+      <ProblemAlert problem={@problem}/>
       <footer>
         if not state.record.has_entries(id) {
           <button

@@ -1,6 +1,6 @@
 .new-member { display: flex; flex-flow: row wrap; gap: 0.5rem; max-width: 28rem; }
 .new-member input { flex: 1; width: auto; min-width: 0; }
-.new-member p { flex-basis: 100%; }
+.new-member :global(.alert) { flex-basis: 100%; }
 
 .members {
   display: grid;

@@ -6,6 +6,7 @@ import ../rules/record { Id, Member }
 import ../state
 import ./frame { Frame }
 import ./member_dialog { MemberDialog }
+import ./problem { Problem, ProblemAlert }
 
 view MembersScreen() at "/members" in Frame {
   var editing: Id? = none
@@ -36,7 +37,7 @@ view MembersScreen() at "/members" in Frame {
 
 view NewMemberForm() {
   var name = ""
-  var problem: Text? = none
+  var problem = Problem()
 
   fn add() {
     member = Member { name: @name }
@@ -44,8 +45,7 @@ view NewMemberForm() {
       "{member.name.trim()} was added.",
       it => _ = it.record.add_member(member),
     ) catch refusal {
-      @problem = refusal.message
-      return
+      return @problem.show(refusal.message)
     }
 
     @name = ""
@@ -57,10 +57,10 @@ view NewMemberForm() {
       placeholder="New member’s name"
       autocomplete="off"
       value={edit @name}
-      on.input={@problem = none}
+      on.input={@problem.clear()}
     />
     <button class="primary"><Icon name={icons.plus}/>"Add"</button>
-    if @problem is some(message) { <p class="alert danger" role="alert">{message}</p> }
+    <ProblemAlert problem={@problem}/>
   </form>
 }
 
