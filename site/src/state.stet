@@ -43,6 +43,7 @@ pub live record = @lodge.record
 pub live numbering = @record.numbering
 pub live readings = assemble(@record)
 pub live next_gathering = @lodge.next_gathering(@today)
+pub live late_pledges = @record.pledges.count((_, pledge) => pledge.is_late(@today))
 
 // The last reading that has anything to show, by its number on the page.
 pub live last_reading = max(@readings.begun(), @lodge.goal.map(goal => goal.end()) else 0)

@@ -1,5 +1,6 @@
 // A number of readings that the lodge means to complete by a gathering.
 import time { Date }
+import ./notation { name_run }
 import ./passage { Quarter, times_in }
 import ./record { Record }
 
@@ -12,13 +13,7 @@ pub data Goal { first: Size, count: Count, occasion: Text = "", day: Date }
 pub fn Goal.end(self) -> Int { Int(@first) + @count }
 
 // Such as "Reading 4", "Readings 4 and 5" or "Readings 4 to 6".
-pub fn Goal.name_readings(self) -> Text {
-  match @count {
-    1 => "Reading {@end()}"
-    2 => "Readings {@first + 1} and {@end()}"
-    else => "Readings {@first + 1} to {@end()}"
-  }
-}
+pub fn Goal.name_readings(self) -> Text { name_run(@first, @count) }
 
 // What it's called on the screens and in the message.
 pub fn Goal.title(self) -> Text {

@@ -147,6 +147,15 @@ pub fn name_readings(readings: [Int]) -> Text {
   "Readings {numbers[..numbers.size - 1].join(", ")} and {numbers[numbers.size - 1]}"
 }
 
+// Names the `count` readings that begin with `first`, as in "Reading 4" or "Readings 4 to 6".
+pub fn name_run(first: Int, count: Int) -> Text {
+  match count {
+    1 => name_readings([first])
+    2 => name_readings([first, first + 1])
+    else => "Readings {first + 1} to {first + count}"
+  }
+}
+
 pub fn Mistake.explain(self, numbering: Numbering) -> Text {
   match self {
     :unreadable(word) => "“{word}” isn’t a portion. Write 12, 12-14, 12a or 12q3."

@@ -70,3 +70,8 @@ test "no typing makes the reader panic" (typed: Text) {
 test "amounts are written with fractions" {
   expect [0, 1, 2, 4, 11].map(in_portions) == ["0", "¼", "½", "1", "2¾"]
 }
+
+test "a run of three or more readings is named by its ends" {
+  expect [1, 2, 3].map(count => name_run(3, count))
+    == ["Reading 4", "Readings 4 and 5", "Readings 4 to 6"]
+}

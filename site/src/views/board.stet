@@ -45,9 +45,9 @@ view Tile(number: Int, marks: List<Mark>, quarters_chosen: Int, on.pick) {
   </button>
 }
 
-fn overview(marks: [Mark]) -> Text { Set.of(marks.map(in_words)).keys().join(". ") }
+fn overview(marks: [Mark]) -> Text { Set.of(marks.map(describe_mark)).keys().join(". ") }
 
-fn in_words(mark: Mark) -> Text {
+fn describe_mark(mark: Mark) -> Text {
   day = locale.date(mark.day else return "Open", :month_and_day)
   match mark.state {
     :recited => "Recited by {mark.name}, {day}"
@@ -74,7 +74,7 @@ pub view QuarterPicker(sheet: Sheet, number: Int, chosen: Passage, on.pick: Pass
           on.change={on.pick([quarter])}
         />
         <span>"{name} ¼"</span>
-        <span class="muted standing">{in_words(sheet.marks[quarter])}</span>
+        <span class="muted standing">{describe_mark(sheet.marks[quarter])}</span>
       </label>
     }
   </fieldset>

@@ -1,5 +1,4 @@
 // The form in which the secretary logs what a member has recited or pledged.
-import locale
 import time { Date }
 import ../rules/gap { gaps_for }
 import ../rules/notation { describe, shorthand }
@@ -12,6 +11,7 @@ import ../state
 import ./day_field { DayField, TypedDay, no_day }
 import ./member_field { MemberField }
 import ./problem { Problem, ProblemAlert }
+import ./repeat_question { confirm_repeat }
 
 // The form keeps a day for each kind of entry.
 data Days { recited_on: TypedDay = :untouched, due: TypedDay = :untouched }
@@ -61,7 +61,7 @@ pub view EntryForm(edit typed: Text, children: view(), on.logged) {
 
     when = chosen_day else return @problem.show(no_day)
     if not @is_pledge and state.record.has_logged(who, what, when) {
-      if not await confirm_repeat(who, when) { return }
+      if not await confirm_repeat(:entry_by(who), when) { return }
     }
 
     save(who, what, when, @is_pledge) catch refusal { return @problem.show(refusal.message) }
@@ -139,14 +139,6 @@ pub view EntryForm(edit typed: Text, children: view(), on.logged) {
 // The passage that's been typed so far. A mistake is only pointed out when the form is sent.
 pub fn chosen(typed: Str) -> Passage {
   notation.parse(typed, state.numbering) catch _ { return [] }
-}
-
-pub fn confirm_repeat(member: Id, day: Date) -> Bool {
-  await state.confirm(
-    "Was this recited twice?",
-    "{state.record.name_of(member)} already has some of it logged for {locale.date(day)}. Logging it again counts it toward another reading.",
-    "Log it again",
-  )
 }
 
 fn save(member: Id, passage: Passage, day: Date, is_pledge: Bool) {

@@ -51,10 +51,8 @@ pub view Frame(children: view()) {
 }
 
 view LateCount() {
-  late = state.record.pledges.count((_, pledge) => pledge.is_late(state.today))
-
-  if late > 0 {
-    <span class="late-count">"{late}" <span class="sr-only">" late"</span></span>
+  if state.late_pledges > 0 {
+    <span class="late-count">"{state.late_pledges}" <span class="sr-only">" late"</span></span>
   }
 }
 

@@ -60,9 +60,9 @@ view Progress(goal: Goal, plan: List<Proposal>, on.share_the_rest) {
   live left = proposals.left_uncovered(goal, state.record, plan)
 
   <dl class="cover">
-    <div><dt>"Recited"</dt><dd>{in_words(@cover.recited)}</dd></div>
-    <div><dt>"Pledged in time"</dt><dd>{in_words(@cover.pledged)}</dd></div>
-    <div><dt>"Uncovered"</dt><dd>{in_words(@cover.uncovered)}</dd></div>
+    <div><dt>"Recited"</dt><dd>{with_unit(@cover.recited)}</dd></div>
+    <div><dt>"Pledged in time"</dt><dd>{with_unit(@cover.pledged)}</dd></div>
+    <div><dt>"Uncovered"</dt><dd>{with_unit(@cover.uncovered)}</dd></div>
   </dl>
   <EarlierGaps goal={goal} quarters={@cover.earlier}/>
   <p class="verdict" role="status">
@@ -73,7 +73,7 @@ view Progress(goal: Goal, plan: List<Proposal>, on.share_the_rest) {
     } else if @left == 0 {
       "The proposals cover the goal."
     } else {
-      "The proposals leave {in_words(@left)} uncovered."
+      "The proposals leave {with_unit(@left)} uncovered."
     }
   </p>
   if @left > 0 {
@@ -88,7 +88,7 @@ view Outcome(goal: Goal) {
     if @cover.is_met() {
       "The goal was met."
     } else {
-      "The goal wasn’t met, with {in_words(@cover.missing())} missing."
+      "The goal wasn’t met, with {with_unit(@cover.missing())} missing."
     }
   </p>
   <EarlierGaps goal={goal} quarters={@cover.earlier}/>
@@ -97,11 +97,11 @@ view Outcome(goal: Goal) {
 view EarlierGaps(goal: Goal, quarters: Int) {
   if quarters == 0 { return }
   <p class="earlier muted">
-    "That includes {in_words(quarters)} still needed before reading {goal.first + 1}."
+    "That includes {with_unit(quarters)} still needed before reading {goal.first + 1}."
   </p>
 }
 
-fn in_words(quarters: Int) -> Text { amount(quarters, state.numbering) }
+fn with_unit(quarters: Int) -> Text { amount(quarters, state.numbering) }
 
 fn remove() {
   state.change("The goal was removed.", it => it.goal = none) catch refusal {

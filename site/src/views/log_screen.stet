@@ -114,12 +114,12 @@ fn what_reopens(id: Id, settled: [Pledge]) -> Text {
   var words: Text = if own.is_empty() {
     "What it settled passes to a later entry."
   } else {
-    "The pledge that it settled will be open again for {in_words(own)}. The rest passes to a later entry."
+    "The pledge that it settled will be open again for {describe_together(own)}. The rest passes to a later entry."
   }
 
   given_up = reopened.filter(it => not own.has(it))
   for due in Set.of(given_up.map(it => it.due)) {
-    passage = in_words(given_up.filter(it => it.due == due))
+    passage = describe_together(given_up.filter(it => it.due == due))
     words.add(" The pledge of {passage} for {locale.date(due)} will be open again instead.")
   }
 
@@ -130,6 +130,6 @@ fn is_part_of(part: Pledge, pledges: [Pledge]) -> Bool {
   pledges.any(whole => part == Pledge { ..whole, passage: shared(whole.passage, part.passage) })
 }
 
-fn in_words(pledges: [Pledge]) -> Text {
+fn describe_together(pledges: [Pledge]) -> Text {
   describe(passage_where(quarter => pledges.any(it => it.passage.has(quarter))), state.numbering)
 }

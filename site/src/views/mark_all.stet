@@ -8,6 +8,7 @@ import ../rules/record { Id, Pledge }
 import ../state
 import ./day_field { StrictDayField, TypedDay, no_day }
 import ./problem { Alert, Problem, ProblemAlert }
+import ./repeat_question { confirm_repeat }
 
 pub view MarkAllDialog(first_day: Date, on.close) {
   var typed_day = TypedDay.untouched
@@ -26,7 +27,8 @@ pub view MarkAllDialog(first_day: Date, on.close) {
     (ids, when) = (copy @ticked, copy (@day else return))
     repeats = marking.repeats(state.record, ids, when)
     if not repeats.is_empty() {
-      if not await confirm_repeats(repeats, when) { return }
+      named = repeats.map(id => whose(state.record.pledges[id])).join("; ")
+      if not await confirm_repeat(:pledges(named), when) { return }
     }
 
     save(ids, when) catch refusal { return @problem.show(refusal.message) }
@@ -90,15 +92,6 @@ view Tick(id: Id, is_ticked: Bool, on.change: Bool) {
 
 fn whose(pledge: Pledge) -> Text {
   "{state.record.name_of(pledge.member)}, {describe(pledge.passage, state.numbering)}"
-}
-
-fn confirm_repeats(repeats: [Id], day: Date) -> Bool {
-  named = repeats.map(id => whose(state.record.pledges[id])).join("; ")
-  await state.confirm(
-    "Was this recited twice?",
-    "Some of this would be logged twice for {locale.date(day)}: {named}. Logging it again counts it toward another reading.",
-    "Log it again",
-  )
 }
 
 fn save(ids: [Id], day: Date) {

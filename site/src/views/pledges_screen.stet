@@ -8,10 +8,10 @@ import ../rules/marking
 import ../rules/notation { describe }
 import ../rules/record { Id }
 import ../state
-import ./entry_form { confirm_repeat }
 import ./frame { Frame }
 import ./hand_on { HandOnDialog }
 import ./mark_all { MarkAllDialog }
+import ./repeat_question { confirm_repeat }
 
 data Row { id: Id, member: Text, passage: Text, due: Date, is_late: Bool, is_handed_on: Bool }
 
@@ -119,7 +119,7 @@ action finish(row: Row) {
   today = state.read_date()
   if state.record.pledges.get(row.id) is some(pledge)
       and state.record.has_logged(pledge.member, pledge.passage, today) {
-    if not await confirm_repeat(copy pledge.member, today) { return }
+    if not await confirm_repeat(:entry_by(pledge.member), today) { return }
   }
 
   state.change(
