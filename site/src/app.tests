@@ -3,8 +3,9 @@ import ./rules/lodge { Lodge }
 import ./rules/passage { portion }
 import ./rules/record { Member }
 import ./rules/samples { awa, january, pledge, recite, three_members }
+import ./views/calendar { wait_until }
 import ./views/steps {
-  log_recitation, open_lodge, open_with, open_with_goal, progress, today, verdict,
+  gaps, log_recitation, offers, open_lodge, open_with, open_with_goal, progress, today, verdict,
 }
 
 with test_tabs
@@ -18,6 +19,31 @@ test "a first visit shows an example, with its gaps" {
     "Hizb 24–25",
     "Hizb 41 (2nd quarter), 47, 50–51, 53",
   ]
+}
+
+// Whose turn is first goes round in three weeks.
+test "README.md's example runs as it's shown, in any week" {
+  wait_until(each("2027-03-02", "2027-03-10", "2027-03-21"))
+  tab = open_tab("/")
+  tab.click("Start your own record")
+  tab.type("Name of the lodge", "Dahira Thiès")
+  tab.click("Start")
+  for name in ["Awa", "Binta", "Cheikh"] {
+    tab.type("New member’s name", name)
+    tab.click("Add")
+  }
+
+  tab.click("Gathering")
+  expect offers(tab).sorted() == ["Hizb 1", "Hizb 2", "Hizb 3"]
+  tab.click("Log 3 pledges")
+  tab.click("Pledges")
+  for passage in ["Hizb 1", "Hizb 3"] {
+    tab.click(css("[aria-label^='Recited'][aria-label$='{passage}']"))
+  }
+
+  tab.click("Readings")
+  expect progress(tab) == "2 of 60 hizb recited"
+  expect gaps(tab) == ["Open: Hizb 4–60", "Pledged: Hizb 2"]
 }
 
 test "every screen fits a phone, even with a long name" {
