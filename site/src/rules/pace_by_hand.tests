@@ -1,5 +1,5 @@
 // Follows README.md's steps for working out a pace, and compares the code with them on uneven logs.
-// The steps use nothing from pace.stet, so that one slip can't change both.
+// The steps use nothing from pace.stet or pace/, so that one slip can't change both.
 import time
 import ./pace { logged_pace }
 import ./passage { passage_where }

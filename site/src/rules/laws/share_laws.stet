@@ -112,6 +112,7 @@ pub fn a_free_week_is_proposed_whole(lodge: Lodge, member: Id, today: Date) -> P
   plan = proposals.propose(lodge, assemble(record), Map(), today)
   spec amount = rounded_down(min(max(usual, 0), record.numbering.quarters()))
   prove record.recited_by(member).sum(it => shares.used_of_week(it, gathering)) == 0
+  prove shares.room_for_share(record, member, today, gathering, gathering) == amount
   prove share == amount
   proof_only(
     plan.any(it => it.member == member)
